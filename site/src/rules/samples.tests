@@ -1,9 +1,9 @@
 // Seams for the tests of the rules.
-import vectors { Vec2 }
+import ../point { point }
 import ./seam { Seam, Stitch, Stripe }
 
 pub fn stitch(front: Stripe, behind: Stripe) -> Stitch {
-  Stitch { start: Vec2.zero(), end: Vec2.zero(), front, behind }
+  Stitch { start: point(0.0, 0.0), end: point(0.0, 0.0), front, behind }
 }
 
 pub fn seam_of(matching: Size, broken: Size, front: Size = 0, behind: Size = 1) -> Seam {

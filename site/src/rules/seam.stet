@@ -1,6 +1,6 @@
 // The rule for when two zebras merge. It knows nothing of their shapes, only of the stripes that
 // meet along the boundary between them.
-import vectors { Vec2 }
+import ../point { Point }
 
 // Stripes still run on if they bend by this many degrees at the boundary.
 pub const widest_bend = 25
@@ -17,7 +17,7 @@ pub type Strictness = Int where 50 < it <= 100
 pub data Stripe { is_dark: Bool, heading: Heading }
 
 // A short piece of boundary, with the stripe on each side of it. All are about the same length.
-pub data Stitch { start: Vec2<F64>, end: Vec2<F64>, front: Stripe, behind: Stripe }
+pub data Stitch { start: Point, end: Point, front: Stripe, behind: Stripe }
 
 // All the visible boundary between two zebras, which are given by their places in the herd.
 pub data Seam { front: Size, behind: Size, stitches: List<Stitch> }

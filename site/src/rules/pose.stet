@@ -1,0 +1,80 @@
+// Where a zebra stands, and where it's allowed to.
+import json { Json }
+import ../point { Point, point }
+
+pub const steepest_tilt = 40
+
+// No part of a zebra is further than this from its middle.
+pub const reach = 130
+
+// In degrees, clockwise on the screen.
+pub type Tilt = Int where -steepest_tilt <= it <= steepest_tilt
+
+// A zebra faces right unless it's flipped.
+pub data Pose { x: i32, y: i32, tilt: Tilt = 0, is_flipped: Bool = false }
+pub Pose is Json
+
+pub fn Pose.center(self) -> Point { point(F64(@x), F64(@y)) }
+
+// The zebra as it would be in a mirror that stood through its middle.
+pub fn Pose.flipped(self) -> Pose { Pose { ..self, tilt: -@tilt, is_flipped: not @is_flipped } }
+
+pub fn Pose.tilted_to(self, degrees: Int) -> Pose {
+  Pose { ..self, tilt: degrees.clamp(-steepest_tilt, steepest_tilt) }
+}
+
+// Where this zebra ends up if it's fixed to another, which goes `from` one pose `to` another. It's
+// none if that would tilt it too far.
+pub fn Pose.carried(self, from: Pose, to: Pose) -> Pose? {
+  center = to.frame().to_plain(from.frame().to_body(@center()))
+  is_mirrored = from.is_flipped != to.is_flipped
+  lean = if is_mirrored { from.tilt - @tilt } else { @tilt - from.tilt }
+  Pose {
+    x: try i32.of(try center.x.round().to_int()),
+    y: try i32.of(try center.y.round().to_int()),
+    tilt: try Tilt.of(to.tilt + lean),
+    is_flipped: @is_flipped != is_mirrored,
+  }
+}
+
+// A pose's axes, for going between places on the plain and places on the zebra's own body.
+pub data Frame { origin: Point, forward: Point, down: Point }
+
+pub fn Pose.frame(self) -> Frame {
+  angle = F64(@tilt).to_radians()
+  right = point(angle.cos(), angle.sin())
+  forward = if @is_flipped { -right } else { right }
+  Frame { origin: @center(), forward, down: point(-right.y, right.x) }
+}
+
+pub fn Frame.turn(self, offset: Point) -> Point { @forward * offset.x + @down * offset.y }
+pub fn Frame.to_plain(self, on_body: Point) -> Point { @origin + @turn(on_body) }
+
+pub fn Frame.to_body(self, on_plain: Point) -> Point {
+  offset = on_plain - @origin
+  point(offset.dot(@forward), offset.dot(@down))
+}
+
+// The zebras from the furthest to the nearest. As on any plain, the lower one is in front.
+pub fn back_to_front(poses: [Pose]) -> List<Size> {
+  List<Size>.filled_by(poses.size, zebra => zebra).sorted_by(zebra => poses[zebra].y)
+}
+
+pub type Span = Int where 2 * reach <= it <= 2000
+
+pub data Plain { width: Span, height: Span }
+
+// Whether all of the zebra is sure to be in the picture.
+pub fn Plain.holds(self, pose: Pose) -> Bool {
+  reach <= pose.x <= @width - reach and reach <= pose.y <= @height - reach
+}
+
+// Slides a zebra as near to a place as the plain's edges let it go.
+pub fn Plain.slide(self, pose: Pose, x: Int, y: Int) -> Pose {
+  claim @holds(result)
+  claim result.tilt == pose.tilt and result.is_flipped == pose.is_flipped
+  claim if reach <= x <= @width - reach { result.x == x }
+  claim if reach <= y <= @height - reach { result.y == y }
+
+  Pose { ..pose, x: i32(x.clamp(reach, @width - reach)), y: i32(y.clamp(reach, @height - reach)) }
+}
