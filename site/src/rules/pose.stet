@@ -5,7 +5,7 @@ import ../point { Point, point }
 pub const steepest_tilt = 40
 
 // No part of a zebra is further than this from its middle.
-pub const reach = 130
+pub const reach = 140
 
 // In degrees, clockwise on the screen.
 pub type Tilt = Int where -steepest_tilt <= it <= steepest_tilt

@@ -30,5 +30,5 @@ test "the lower zebra is in front, and of two that are level, the later one" {
 
 test "a zebra stops at the edge of the plain" {
   plain = Plain { width: 600, height: 400 }
-  expect plain.slide(Pose { x: 300, y: 200 }, -50, 999) == Pose { x: 130, y: 270 }
+  expect plain.slide(Pose { x: 300, y: 200 }, -50, 999) == Pose { x: 140, y: 260 }
 }

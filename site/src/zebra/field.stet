@@ -4,7 +4,7 @@ import ../point { Point, point }
 import ../rules/pose
 
 const cell = 2.0
-const half_width = F64(pose.reach + 10)
+const half_width = F64(pose.reach + 4)
 pub const side = (2.0 * half_width / cell).to_int_clamped() + 1
 
 // What a field is at its border and beyond it, so that every contour closes.
