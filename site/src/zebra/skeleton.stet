@@ -123,4 +123,8 @@ pub fn Skeleton.hoofs(self) -> List<Point> {
 }
 
 pub fn Skeleton.muzzle(self) -> Point { @head[@head.size - 1].place }
-pub fn Skeleton.tail_tip(self) -> Point { @tail[@tail.size - 1].place }
+
+// The two ends of the tuft on the tail.
+pub fn Skeleton.tuft(self) -> (Point, Point) {
+  (@tail[@tail.size - 2].place, @tail[@tail.size - 1].place)
+}
