@@ -134,15 +134,15 @@ fn spread_samples(depth: Field) -> List<Point> {
   samples
 }
 
+pub fn Body.of(take skeleton: Skeleton, take depth: Field, take stripes: Field) -> Body {
+  outline = contour.trace(depth).map(edge => contour.evenly_spaced(edge, outline_spacing))
+  Body { samples: spread_samples(depth), skeleton, depth, stripes, outline }
+}
+
 pub fn Body.new(edit rng: Rng) -> Body {
   skeleton = Skeleton(edit rng)
   bones = skeleton.limbs().flat_map(limb => bones_of(limb))
   depth = Field.of(place => flesh_depth(bones, place))
-  Body {
-    stripes: grow_stripes(skeleton, depth, edit rng),
-    outline: contour.trace(depth).map(edge => contour.evenly_spaced(edge, outline_spacing)),
-    samples: spread_samples(depth),
-    skeleton,
-    depth,
-  }
+  stripes = grow_stripes(skeleton, depth, edit rng)
+  Body.of(skeleton, depth, stripes)
 }
