@@ -78,3 +78,5 @@ pub fn Plain.slide(self, pose: Pose, x: Int, y: Int) -> Pose {
 
   Pose { ..pose, x: i32(x.clamp(reach, @width - reach)), y: i32(y.clamp(reach, @height - reach)) }
 }
+
+pub fn Plain.holds_all(self, poses: [Pose]) -> Bool { poses.all(pose => @holds(pose)) }

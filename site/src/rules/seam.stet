@@ -3,10 +3,10 @@
 import ../point { Point }
 
 // Stripes still run on if they bend by this many degrees at the boundary.
-pub const widest_bend = 25
+pub const widest_bend = 35
 
 // A touch of two hoofs fools nobody, so a seam needs at least this many matching stitches.
-pub const fewest_matches = 40
+pub const fewest_matches = 20
 
 // The way that a stripe runs, in degrees. A stripe has no front or back, so 180 would be 0 again.
 pub type Heading = Int where 0 <= it < 180

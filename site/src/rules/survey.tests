@@ -48,7 +48,7 @@ test "sliding by half a stripe swaps the colors, and by a whole one mends them" 
 }
 
 test "stripes that cross don't match, even where their colors do" {
-  seam = only_seam([disc(), disc()], [at(0, 100).tilted_to(35), at(0, 0)])
+  seam = only_seam([disc(), disc()], [at(0, 100).tilted_to(40), at(0, 0)])
   expect seam.stitches.count(stitch => stitch.front.is_dark == stitch.behind.is_dark) > 20
   expect seam.matches() == 0
 }

@@ -116,7 +116,7 @@ fn rippled(place: Point, ripples: [Ripple]) -> Point {
 fn grow_stripes(skeleton: Skeleton, depth: Field, edit rng: Rng) -> Field {
   limbs = skeleton.striped_limbs().map(limb => bones_of(limb, first_phase: rng.float()))
   ripples = List.filled_by(4, _ => Ripple(edit rng))
-  fineness = between(edit rng, 0.92, 1.12)
+  fineness = between(edit rng, 0.76, 0.82)
   Field.of(place => {
     if depth.at(place) < -fringe { return 0.0 }
     blend_limbs(limbs, rippled(place, ripples), fineness)
