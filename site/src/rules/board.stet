@@ -1,0 +1,73 @@
+// Where the herd stands now. Every move that the player makes goes through here.
+import ./pose { Plain, Pose, reach }
+
+pub type Board { pub readonly plain: Plain, pub readonly poses: List<Pose> }
+  // No zebra can be pushed out of sight.
+  claim @plain.holds_all(@poses)
+
+pub fn Board.of(plain: Plain, poses: [Pose]) -> Board? {
+  claim (result is not none) == plain.holds_all(poses)
+  claim if result is some(board) { board.plain == plain and board.poses == poses }
+
+  if not plain.holds_all(poses) { return none }
+  Board { plain, poses }
+}
+
+// Puts one zebra in a pose, or as near to it as the plain allows.
+pub fn Board.place(edit self, zebra: Size, pose: Pose) {
+  require zebra < @poses.size
+  claim @plain == old @plain and @poses.size == old @poses.size
+  claim if @plain.holds(pose) { @poses[zebra] == pose }
+  claim every other in 0..@poses.size { other == zebra or @poses[other] == old @poses[other] }
+
+  @poses[zebra] = @plain.slide(pose, pose.x, pose.y)
+}
+
+// How far the chosen zebras can all go of this way, before one of them meets an edge.
+fn Board.room(self, is_chosen: [Bool], dx: Int, dy: Int) -> (Int, Int) {
+  require is_chosen.size == @poses.size
+  claim every i, pose in @poses {
+    if is_chosen[i] {
+      reach <= pose.x + result.0 <= @plain.width - reach
+        and reach <= pose.y + result.1 <= @plain.height - reach
+    }
+  }
+
+  var across = dx, down = dy
+  for i, pose in @poses {
+    if not is_chosen[i] { continue }
+    across = across.clamp(reach - pose.x, @plain.width - reach - pose.x)
+    down = down.clamp(reach - pose.y, @plain.height - reach - pose.y)
+  }
+
+  (across, down)
+}
+
+// Slides the chosen zebras as one piece. When any of them meets an edge, they all stop.
+pub fn Board.slide(edit self, is_chosen: [Bool], dx: Int, dy: Int) {
+  require is_chosen.size == @poses.size
+  spec before = old @poses
+  claim @plain == old @plain and @poses.size == before.size
+  claim every i, pose in @poses {
+    if is_chosen[i] {
+      pose == Pose { ..before[i], x: pose.x, y: pose.y }
+    } else {
+      pose == before[i]
+    }
+  }
+
+  claim every i, a in @poses {
+    every j, b in @poses {
+      if is_chosen[i] and is_chosen[j] {
+        a.x - b.x == before[i].x - before[j].x and a.y - b.y == before[i].y - before[j].y
+      }
+    }
+  }
+
+  (across, down) = @room(is_chosen, dx, dy)
+  for i, edit pose in @poses {
+    if is_chosen[i] {
+      pose = Pose { ..pose, x: i32(pose.x + across), y: i32(pose.y + down) }
+    }
+  }
+}
