@@ -1,0 +1,109 @@
+// One sitting at a puzzle: the board, the zebra that's chosen, the drag that's under way, and what
+// can be undone.
+import extra/undo { History }
+import ../point { Point }
+import ../rules/board { Board }
+import ../rules/pose { Pose }
+
+pub type Hold =
+  // `offset` goes from the pointer to the zebra's middle, and `movers` marks those that go along.
+  | body(offset: Point, movers: List<Bool>)
+  | knob
+
+data Grip { pointer: Int, hold: Hold, before: Board }
+
+// A run of small changes of one kind, such as presses of an arrow key, is undone as one step.
+type Run = sliding | tilting
+
+pub type Session {
+  pub readonly board: Board,
+  pub readonly chosen: Size = 0,
+  grip: Grip? = none,
+  run: Run? = none,
+  history: History<Board> = History.new(),
+}
+
+pub fn Session.new(take board: Board) -> Session { Session { board } }
+
+pub fn Session.pose(self) -> Pose { @board.poses[@chosen] }
+pub fn Session.is_dragging(self) -> Bool { @grip is not none }
+pub fn Session.can_undo(self) -> Bool { @history.can_undo() }
+pub fn Session.can_redo(self) -> Bool { @history.can_redo() }
+
+// A drag keeps its zebra until it ends.
+pub fn Session.choose(edit self, zebra: Size) {
+  if @is_dragging() or zebra >= @board.poses.size { return }
+  @chosen = zebra
+  @run = none
+}
+
+// A change in the middle of a drag, such as a turn of the wheel, is a part of that drag's step.
+fn Session.change(edit self, make_change: fn(edit Board), run: Run? = none) {
+  before = @board
+  make_change(edit @board)
+  if @is_dragging() or @board == before { return }
+  if run is none or run != @run { @history.record(before) }
+  @run = run
+}
+
+pub fn Session.nudge(edit self, movers: [Bool], dx: Int, dy: Int) {
+  @change(it => it.slide(movers, dx, dy), run: :sliding)
+}
+
+pub fn Session.tilt_to(edit self, degrees: Int) {
+  (zebra, pose) = (@chosen, @pose().tilted_to(degrees))
+  @change(it => it.place(zebra, pose), run: :tilting)
+}
+
+pub fn Session.place(edit self, pose: Pose) {
+  zebra = @chosen
+  @change(it => it.place(zebra, pose))
+}
+
+pub fn Session.start_over(edit self, start: Board) {
+  @cancel()
+  @change(it => it = start)
+}
+
+// A second finger is ignored while the first is down.
+pub fn Session.grab(edit self, pointer: Int, take hold: Hold) {
+  if @is_dragging() { return }
+  @grip = Grip { pointer, hold, before: @board }
+  @run = none
+}
+
+pub fn Session.is_held_by(self, pointer: Int) -> Bool { @grip?.pointer == pointer }
+
+pub fn Session.drag_to(edit self, place: Point) {
+  grip = @grip else return
+  from_center = place - @pose().center()
+  match grip.hold {
+    :body(offset, movers) => {
+      way = from_center + offset
+      @board.slide(movers, way.x.round().to_int_clamped(), way.y.round().to_int_clamped())
+    }
+    :knob => @tilt_to(from_center.x.atan2(-from_center.y).to_degrees().round().to_int_clamped())
+  }
+}
+
+pub fn Session.release(edit self) {
+  grip = @grip.take() else return
+  if @board != grip.before { @history.record(grip.before) }
+}
+
+// Puts back whatever is being dragged.
+pub fn Session.cancel(edit self) {
+  grip = @grip.take() else return
+  @board = grip.before
+}
+
+// In the middle of a drag, it's that drag which is undone.
+pub fn Session.undo(edit self) {
+  @run = none
+  if @is_dragging() { @cancel() } else { @history.undo(edit @board) }
+}
+
+pub fn Session.redo(edit self) {
+  @run = none
+  if not @is_dragging() { @history.redo(edit @board) }
+}

@@ -1,0 +1,110 @@
+import ../point { point }
+import ../rules/pose { Plain }
+
+const first = Pose { x: 200, y: 200 }
+const only_first = [true, false]
+
+fn start() -> Board {
+  Board.of(Plain { width: 800, height: 500 }, [first, Pose { x: 500, y: 300 }]) else panic("no fit")
+}
+
+// The first zebra is held 10 to the right of its middle, and has been dragged by (50, 30).
+fn mid_drag() -> Session {
+  var session = Session(start())
+  session.grab(1, :body(point(-10.0, 0.0), only_first))
+  session.drag_to(point(230.0, 210.0))
+  session.drag_to(point(260.0, 230.0))
+  session
+}
+
+test "a drag is one step, along with a tilt that's made during it" {
+  var session = mid_drag()
+  session.tilt_to(10)
+  session.release()
+  expect session.pose() == Pose { x: 250, y: 230, tilt: 10 }
+  session.undo()
+  expect session.board == start() and not session.can_undo()
+  session.redo()
+  expect session.pose() == Pose { x: 250, y: 230, tilt: 10 }
+}
+
+test "a drag that's canceled or undone leaves nothing behind" {
+  var session = mid_drag()
+  if each(true, false) { session.cancel() } else { session.undo() }
+  session.drag_to(point(400.0, 400.0))
+  session.release()
+  expect session.board == start() and not session.can_undo() and not session.can_redo()
+}
+
+test "a drag keeps its zebra and its pointer" {
+  var session = mid_drag()
+  session.choose(1)
+  session.grab(2, :knob)
+  expect session.chosen == 0 and session.is_held_by(1) and not session.is_held_by(2)
+}
+
+test "a zebra that's dragged off the plain is under the pointer again when that comes back" {
+  var session = mid_drag()
+  session.drag_to(point(-900.0, 230.0))
+  expect session.pose().x == 140
+  session.drag_to(point(310.0, 230.0))
+  expect session.pose().x == 300
+}
+
+test "the knob leans the zebra toward the pointer, as far as it can go" {
+  var session = Session(start())
+  session.grab(1, :knob)
+  session.drag_to(point(236.0, 100.0))
+  expect session.pose().tilt == 20
+  session.drag_to(point(0.0, 200.0))
+  expect session.pose().tilt == -40
+}
+
+test "a run of nudges is one step, until something else is done" {
+  var session = Session(start())
+  for _ in 0..3 { session.nudge(only_first, 1, 0) }
+  for degrees in 1..=3 { session.tilt_to(degrees) }
+  session.undo()
+  expect session.pose() == Pose { x: 203, y: 200 }
+  session.nudge(only_first, 1, 0)
+  session.undo()
+  expect session.pose() == Pose { x: 203, y: 200 }
+  session.undo()
+  expect session.board == start()
+}
+
+type Step =
+  | choose(Bool)
+  | nudge(i8, i8)
+  | tilt(i8)
+  | flip
+  | grab
+  | drag(i16, i16)
+  | release
+  | cancel
+  | undo
+  | redo
+  | start_over
+
+test "whatever is done, undoing it all goes back to the start" (steps: List<Step>) {
+  var session = Session(start())
+  for step in steps {
+    movers = [session.chosen == 0, session.chosen == 1]
+    match step {
+      :choose(is_second) => session.choose(if is_second { 1 } else { 0 })
+      :nudge(dx, dy) => session.nudge(movers, dx, dy)
+      :tilt(degrees) => session.tilt_to(degrees)
+      :flip => session.place(session.pose().flipped())
+      :grab => session.grab(1, :body(point(0.0, 0.0), movers))
+      :drag(x, y) => session.drag_to(point(F64(x), F64(y)))
+      :release => session.release()
+      :cancel => session.cancel()
+      :undo => session.undo()
+      :redo => session.redo()
+      :start_over => session.start_over(start())
+    }
+  }
+
+  while session.is_dragging() or session.can_undo() { session.undo() }
+  expect session.board == start()
+}
