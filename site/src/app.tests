@@ -1,10 +1,41 @@
-import test_tabs { css, open_tab }
+import test_tabs { css }
+import ./helpers { first_herd }
+import ./point { point }
+import ./rules/pose { Pose }
 
-test "a zebra is drawn with stripes, on golden grass" with test_tabs {
-  tab = open_tab("/")
-  flank = List.filled_by(40, i => tab.color_at(css("#plain"), 170.0 + F64(i), 255.0))
-  expect flank.any(color => color.b < 50) and flank.any(color => color.b > 200)
+with test_tabs
 
-  grass = tab.color_at(css("#plain"), 360.0, 180.0)
-  expect grass.r > grass.g > grass.b
+test "the first herd stands apart, and the lion counts both" {
+  player = first_herd()
+  expect player.count() == "2"
+  for zebra, pose in player.puzzle.start { expect player.shows(zebra, pose) }
+}
+
+test "a zebra follows the pointer from where it was picked up" {
+  player = first_herd()
+  start = player.puzzle.start[0]
+  player.drag(start.center() + point(20.0, 0.0), start.center() + point(30.0, -60.0))
+  expect player.shows(0, Pose { ..start, x: start.x + 10, y: start.y - 60 })
+  expect not player.shows(0, start) and player.shows(1, player.puzzle.start[1])
+}
+
+test "a drag on the grass moves nothing" {
+  player = first_herd()
+  player.drag(point(330.0, 420.0), point(330.0, 300.0))
+  for zebra, pose in player.puzzle.start { expect player.shows(zebra, pose) }
+}
+
+test "a second finger can't take over a drag, and an interrupted one is put back" {
+  player = first_herd()
+  (start, plain) = (player.puzzle.start, css("#plain"))
+  (first, second) = (player.pixel(start[0].center()), player.pixel(start[1].center()))
+  player.tab.finger_down(plain, first.x, first.y)
+  player.tab.finger_move(plain, first.x, player.pixel(start[0].center() - point(0.0, 50.0)).y)
+  player.tab.finger_down(plain, second.x, second.y, finger: 2)
+  player.tab.finger_move(plain, second.x, second.y - 90.0, finger: 2)
+  player.tab.finger_up(finger: 2)
+  expect player.shows(0, Pose { ..start[0], y: start[0].y - 50 }) and player.shows(1, start[1])
+
+  player.tab.cancel_touch()
+  expect player.shows(0, start[0])
 }

@@ -1,15 +1,21 @@
 // The herd as the player sees it.
 import browser
 import ../point { point }
-import ../rules/pose { Plain, Pose, back_to_front }
+import ../rules/pose { Pose, back_to_front }
 import ./hide { Hide }
-import ./pen { Pen, fill_oval, posed }
+import ./pen { Pen, fill_oval, posed, stroke_path }
+import ./scene { Scene }
 import ./scenery
 
-pub fn draw(pen: Pen, plain: Plain, hides: [Hide], poses: [Pose]) {
-  scenery.draw(pen, plain, scenery.afternoon)
-  for pose in poses { draw_shadow(pen, pose) }
-  for zebra in back_to_front(poses) { posed(pen, poses[zebra], () => hides[zebra].draw(pen)) }
+pub fn draw(pen: Pen, scene: Scene, hides: [Hide]) {
+  scenery.draw(pen, scene.plain, scenery.afternoon)
+  for pose in scene.poses { draw_shadow(pen, pose) }
+  for zebra in back_to_front(scene.poses) {
+    posed(pen, scene.poses[zebra], () => {
+      if zebra == scene.chosen { stroke_path(pen, hides[zebra].shape, 7.0, "#ffffff99") }
+      hides[zebra].draw(pen)
+    })
+  }
 }
 
 // The shadow lies flat under the lowest hoofs, however the zebra is tilted.
