@@ -23,3 +23,5 @@ canvas { display: block; width: 100%; aspect-ratio: 3 / 2; border-radius: var(--
 #plain { touch-action: none; user-select: none }
 #plain.can-grab { cursor: grab }
 #plain.grabbing { cursor: grabbing }
+
+.field { display: grid; gap: 12px; align-content: start }

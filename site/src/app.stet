@@ -1,12 +1,16 @@
+import widgets/tooltips { Tooltips }
 import ./play/game
+import ./play/keys
 import ./views/plain_view { PlainView }
+import ./views/toolbar { Toolbar }
 
 view Page() {
-  <div class="game dark">
+  <div class="game dark" on.keydown={keys.press(event)}>
     <header><h1>"How Many Zebras"</h1></header>
     <main>
-      <section class="field" aria-label="The plain"><PlainView/></section>
+      <section class="field" aria-label="The plain"><PlainView/><Toolbar/></section>
       <p role="status">"The lion counts " <strong id="count">"{game.verdict.count}"</strong></p>
     </main>
+    <Tooltips/>
   </div>
 }

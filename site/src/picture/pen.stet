@@ -19,6 +19,10 @@ pub fn fresh_pen(canvas: HTMLCanvasElement, plain: Plain) -> Pen? {
   pen
 }
 
+// How many of the pen's units make a pixel. Labels and handles are drawn at this scale, so that
+// they're the same size on a phone as on a large screen.
+pub fn mark_scale(pen: Pen) -> F64 { window.device_pixel_ratio / pen.get_transform().a }
+
 // Draws in the units of a zebra's own body.
 pub fn posed(pen: Pen, pose: Pose, draw: fn()) {
   frame = pose.frame()

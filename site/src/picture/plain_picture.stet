@@ -3,8 +3,8 @@ import browser
 import ../point { point }
 import ../rules/pose { Pose, back_to_front }
 import ./hide { Hide }
-import ./pen { Pen, fill_oval, posed, stroke_path }
-import ./scene { Scene }
+import ./pen { Pen, fill_circle, fill_oval, mark_scale, posed, stroke_line, stroke_path }
+import ./scene { Scene, knob_height, knob_place }
 import ./scenery
 
 pub fn draw(pen: Pen, scene: Scene, hides: [Hide]) {
@@ -16,6 +16,20 @@ pub fn draw(pen: Pen, scene: Scene, hides: [Hide]) {
       hides[zebra].draw(pen)
     })
   }
+
+  draw_knob(pen, scene.poses[scene.chosen], mark_scale(pen))
+}
+
+fn draw_knob(pen: Pen, pose: Pose, size: F64) {
+  knob = knob_place(pose)
+  stroke_line(pen, pose.frame().to_plain(point(0.0, -42.0)), knob, 2.0 * size, "#ffffffcc")
+  fill_circle(pen, knob, 13.0 * size, "white")
+  fill_circle(pen, knob, 11.0 * size, "#2b211b")
+  posed(pen, pose, () => {
+    pen.translate(0, -knob_height)
+    pen.scale(size, size)
+    stroke_path(pen, Path2D("M-6 1Q0 -4 6 1M-6.5 -3.5V1.5H-2M6.5 -3.5V1.5H2"), 1.6, "white")
+  })
 }
 
 // The shadow lies flat under the lowest hoofs, however the zebra is tilted.

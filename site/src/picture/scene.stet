@@ -1,3 +1,4 @@
+import ../point { Point, point }
 import ../rules/pose { Plain, Pose }
 import ../rules/seam { Seam, Strictness }
 import ../rules/verdict { Verdict }
@@ -11,3 +12,8 @@ pub data Scene {
   verdict: Verdict,
   chosen: Size,
 }
+
+// The knob that tilts the chosen zebra is on a stalk above its back.
+pub const knob_height = 108.0
+
+pub fn knob_place(pose: Pose) -> Point { pose.frame().to_plain(point(0.0, -knob_height)) }

@@ -1,6 +1,6 @@
 // The page's state, and all that the player can do to it.
 import ../picture/hide { Hide }
-import ../picture/scene { Scene }
+import ../picture/scene { Scene, knob_place }
 import ../point { Point }
 import ../puzzle/puzzle { Puzzle, Recipe, deal }
 import ../rules/board { Board }
@@ -10,10 +10,12 @@ import ./session { Session }
 
 // How far outside a zebra a press still picks it up, since legs are thin and fingers aren't.
 const press_slack = 14.0
+const knob_pixels = 20.0
 
 pub var puzzle = deal(Recipe { size: 2, strictness: 55, seed: 1 })
 pub var hides = @puzzle.bodies.map(body => Hide(body))
 pub var session = Session(start_of(@puzzle))
+pub var slides_groups = false
 
 pub live poses = @session.board.poses
 pub live sighting = survey.look(@puzzle.bodies, @poses)
@@ -37,15 +39,25 @@ pub fn zebra_at(place: Point) -> Size? {
     else survey.zebra_at(place, @puzzle.bodies, @poses, slack: press_slack)
 }
 
-// The zebras that slide when the chosen one does.
-fn movers() -> List<Bool> {
-  List.filled_by(@poses.size, zebra => zebra == @session.chosen)
+// `scale` is how many of the plain's units there are in a pixel.
+pub fn is_on_knob(place: Point, scale: F64) -> Bool {
+  (knob_place(@session.pose()) - place).length() <= knob_pixels * scale
 }
 
-pub fn grab(pointer: Int, place: Point) {
-  zebra = zebra_at(place) else return
-  @session.choose(zebra)
-  @session.grab(pointer, :body(@session.pose().center() - place, movers()))
+// The zebras that slide when the chosen one does.
+fn movers() -> List<Bool> {
+  (leaders, chosen) = (@verdict.leaders, @session.chosen)
+  if @slides_groups { return leaders.map(leader => leader == leaders[chosen]) }
+  List.filled_by(leaders.size, zebra => zebra == chosen)
+}
+
+pub fn grab(pointer: Int, place: Point, scale: F64) {
+  if is_on_knob(place, scale) {
+    @session.grab(pointer, :knob)
+  } else if zebra_at(place) is some(zebra) {
+    @session.choose(zebra)
+    @session.grab(pointer, :body(@session.pose().center() - place, movers()))
+  }
 }
 
 pub fn drag(pointer: Int, place: Point) {
@@ -59,3 +71,15 @@ pub fn release(pointer: Int) {
 pub fn lose_grip(pointer: Int) {
   if @session.is_held_by(pointer) { @session.cancel() }
 }
+
+pub fn cancel_drag() { @session.cancel() }
+pub fn choose(zebra: Size) { @session.choose(zebra) }
+pub fn choose_next() { @session.choose((@session.chosen + 1) % @poses.size) }
+pub fn nudge(dx: Int, dy: Int) { @session.nudge(movers(), dx, dy) }
+pub fn tilt_to(degrees: Int) { @session.tilt_to(degrees) }
+pub fn tilt_by(degrees: Int) { tilt_to(@session.pose().tilt + degrees) }
+pub fn flip() { @session.place(@session.pose().flipped()) }
+pub fn undo() { @session.undo() }
+pub fn redo() { @session.redo() }
+pub fn start_over() { @session.start_over(start_of(@puzzle)) }
+pub fn toggle_groups() { @slides_groups = not @slides_groups }

@@ -32,7 +32,7 @@ pub fn Session.can_redo(self) -> Bool { @history.can_redo() }
 
 // A drag keeps its zebra until it ends.
 pub fn Session.choose(edit self, zebra: Size) {
-  if @is_dragging() or zebra >= @board.poses.size { return }
+  if @is_dragging() or zebra == @chosen or zebra >= @board.poses.size { return }
   @chosen = zebra
   @run = none
 }

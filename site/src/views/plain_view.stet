@@ -5,13 +5,23 @@ import ../picture/plain_picture
 import ../play/game
 import ../point { Point, point }
 
-fn place_of(event: PointerEvent) -> Point {
-  point(event.x, event.y) * (F64(game.puzzle.plain.width) / event.width)
+// How far the wheel turns for each degree. A mouse's notch is about 100, and a trackpad's far less.
+const wheel_per_degree = 50.0
+
+fn scale_of(event: PointerEvent) -> F64 { F64(game.puzzle.plain.width) / event.width }
+fn place_of(event: PointerEvent) -> Point { point(event.x, event.y) * scale_of(event) }
+
+// Chooses the zebra that's under the pointer, and returns false if there's none.
+fn choose_at(event: PointerEvent) -> Bool {
+  zebra = game.zebra_at(place_of(event)) else return false
+  game.choose(zebra)
+  true
 }
 
 pub view PlainView() {
   var width = 0
-  var is_over_zebra = false
+  var can_grab = false
+  var wheel_left_over = 0.0
 
   task paint {
     restart on game.scene, @width
@@ -24,19 +34,33 @@ pub view PlainView() {
 
   fn follow(event: PointerEvent) {
     game.drag(event.id, place_of(event))
-    @is_over_zebra = game.zebra_at(place_of(event)) is not none
+    @can_grab = game.zebra_at(place_of(event)) is not none
+      or game.is_on_knob(place_of(event), scale_of(event))
+  }
+
+  // Over the grass, the wheel is left to scroll the page.
+  fn turn_wheel(event: PointerEvent) {
+    if event.ctrl or not (game.session.is_dragging() or choose_at(event)) { return }
+    event.prevent_default()
+    turn = @wheel_left_over + event.dy
+    degrees = (turn / wheel_per_degree).to_int_clamped(-10, 10)
+    @wheel_left_over =
+      (turn - F64(degrees) * wheel_per_degree).clamp(-wheel_per_degree, wheel_per_degree)
+    game.tilt_by(degrees)
   }
 
   <canvas
     id="plain"
     role="img"
     aria-label="The plain, with {game.poses.size} zebras"
-    class.can-grab={@is_over_zebra}
+    class.can-grab={@can_grab}
     class.grabbing={game.session.is_dragging()}
     on.mount={ResizeObserver(_ => @width = element.client_width).observe(element)}
-    on.pointerdown={if event.button == 0 { game.grab(event.id, place_of(event)) }}
+    on.pointerdown={if event.button == 0 { game.grab(event.id, place_of(event), scale_of(event)) }}
     on.pointermove={follow(event)}
     on.pointerup={game.release(event.id)}
     on.pointercancel={game.lose_grip(event.id)}
+    on.dblclick={if choose_at(event) { game.flip() }}
+    on.wheel={turn_wheel(event)}
   ></canvas>
 }

@@ -1,0 +1,6 @@
+.toolbar { display: flex; flex-wrap: wrap; align-items: center; gap: 8px }
+.tilt { display: flex; flex: 1 1 190px; align-items: center; gap: 10px; max-width: 300px; margin: 0 }
+.tilt input { flex: 1; min-width: 0 }
+.tilt span { width: 2.6em }
+.history { display: flex; margin-left: auto }
+button[aria-pressed="true"] { background: var(--match); color: #10302b }

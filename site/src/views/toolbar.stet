@@ -1,0 +1,55 @@
+// The controls under the plain, which act on the chosen zebra.
+import icons { Icon }
+import ../play/game
+import ../rules/pose { steepest_tilt }
+
+pub view Toolbar() {
+  live tilt = Int(game.session.pose().tilt)
+
+  <div class="toolbar">
+    <label class="tilt">
+      "Tilt"
+      <input
+        type="range"
+        aria-label="Tilt"
+        min={-steepest_tilt}
+        max={steepest_tilt}
+        value={@tilt}
+        on.input={game.tilt_to(value)}
+        on.keydown.left={event.stop_propagation()}
+        on.keydown.right={event.stop_propagation()}
+      />
+      <span id="degrees" class="number">"{@tilt}°"</span>
+    </label>
+    <button data-tip="Or double-click a zebra" data-tip-keys="F" on.click={game.flip()}>
+      <Icon name={icons.flip_horizontal_2}/>"Flip"
+    </button>
+    <button
+      aria-pressed={game.slides_groups}
+      data-tip="Merged zebras slide together"
+      data-tip-keys="G"
+      on.click={game.toggle_groups()}
+    >
+      <Icon name={icons.link}/>"Slide groups"
+    </button>
+    <div class="history">
+      <Tool label="Undo" disabled={not game.session.can_undo()} on.click={game.undo()}>
+        <Icon name={icons.undo_2}/>
+      </Tool>
+      <Tool label="Redo" disabled={not game.session.can_redo()} on.click={game.redo()}>
+        <Icon name={icons.redo_2}/>
+      </Tool>
+      <Tool
+        label="Start over"
+        disabled={game.poses == game.puzzle.start}
+        on.click={game.start_over()}
+      >
+        <Icon name={icons.rotate_ccw}/>
+      </Tool>
+    </div>
+  </div>
+}
+
+pub view Tool(label: Str, children: view(), ...button) {
+  <button class="ghost icon" aria-label={label} data-tip={label} ...>children()</button>
+}
