@@ -10,7 +10,7 @@
   --break: #ff6b4a;
 }
 
-body { background: #1c1511 }
+html, body { background: #1c1511 }
 
 .game { max-width: 1500px; margin: auto; padding: 12px 20px 20px; background: none }
 .game > header { display: flex; flex-wrap: wrap; align-items: center; gap: 8px 20px; margin-bottom: 12px }
@@ -25,3 +25,7 @@ canvas { display: block; width: 100%; aspect-ratio: 3 / 2; border-radius: var(--
 #plain.grabbing { cursor: grabbing }
 
 .field { display: grid; gap: 12px; align-content: start }
+
+.panel { padding: 12px 16px; border-radius: var(--radius); background: var(--panel) }
+.panel h2 { display: flex; justify-content: space-between; align-items: baseline; gap: 8px; margin: 0; font-size: 1.05rem }
+.panel h2 small { font: 0.8rem var(--font-sans); color: var(--muted-foreground) }

@@ -3,6 +3,7 @@ import test_tabs { BrowserTab, TestColor, css }
 import ./point { Point, point }
 import ./puzzle/puzzle { Puzzle, Recipe, deal }
 import ./rules/pose { Pose }
+import ./rules/seam { Stitch }
 
 // A page that's open, and a puzzle that has been dealt as that page's was.
 pub data Player { tab: BrowserTab, puzzle: Puzzle }
@@ -47,3 +48,35 @@ pub fn Player.shows(self, zebra: Size, pose: Pose) -> Bool {
 }
 
 pub fn Player.count(self) -> Text { @tab.texts(css("#count")).join("") }
+
+// Takes a zebra from one pose to another by the keyboard, which is exact.
+pub fn Player.steer(self, zebra: Size, from: Pose, to: Pose) {
+  @tab.click(css(".herd button:nth-child({zebra + 1})"))
+  if from.is_flipped != to.is_flipped { @tab.press("f") }
+  for (way, back, forth) in [(to.x - from.x, "left", "right"), (to.y - from.y, "up", "down")] {
+    key = if way < 0 { back } else { forth }
+    for _ in 0..way.abs() / 10 { @tab.press("shift+{key}") }
+    for _ in 0..way.abs() % 10 { @tab.press(key) }
+  }
+
+  @tab.type("Tilt", "{to.tilt}")
+  @tab.focus("Flip")
+}
+
+// Takes the whole herd from where it starts to these poses.
+pub fn Player.arrange(self, poses: [Pose]) {
+  for zebra, pose in poses { @steer(zebra, @puzzle.start[zebra], pose) }
+}
+
+// Whether most of these stitches are painted in a color such as "#5eead4". A tag may cover a few.
+pub fn Player.most_show(self, stitches: [Stitch], color: Str, canvas: Str = "#plain") -> Bool {
+  [red, green, blue] =
+    [1, 3, 5].map(at => color[at..at + 2].parse_digits(16) else 0) else return false
+  tried = List.filled_by(10, i => stitches[i * stitches.size / 10])
+  painted = tried.count(stitch => {
+    seen = @color_at(stitch.start.mix(stitch.end, 0.5), canvas: canvas)
+    (seen.r - Int(red)).abs() + (seen.g - Int(green)).abs() + (seen.b - Int(blue)).abs() < 90
+  })
+
+  painted >= 7
+}

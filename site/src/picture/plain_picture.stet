@@ -2,7 +2,9 @@
 import browser
 import ../point { point }
 import ../rules/pose { Pose, back_to_front }
+import ../rules/seam { Seam, Strictness, fewest_matches }
 import ./hide { Hide }
+import ./marks { break_color, draw_stitches, draw_tag, match_color, tag_color }
 import ./pen { Pen, fill_circle, fill_oval, mark_scale, posed, stroke_line, stroke_path }
 import ./scene { Scene, knob_height, knob_place }
 import ./scenery
@@ -17,14 +19,38 @@ pub fn draw(pen: Pen, scene: Scene, hides: [Hide]) {
     })
   }
 
+  seams = scene.seams.filter(seam => seam.involves(scene.chosen))
+  for seam in seams { draw_seam(pen, seam) }
+  for zebra, pose in scene.poses {
+    if scene.verdict.flagged[zebra] { marks.draw_flag(pen, hides[zebra], pose) }
+  }
+
+  for seam in seams { draw_score(pen, seam, scene.strictness) }
   draw_knob(pen, scene.poses[scene.chosen], mark_scale(pen))
+}
+
+fn draw_seam(pen: Pen, seam: Seam) {
+  draw_stitches(pen, seam.stitches.filter(it => not it.is_match()), 3.0, break_color)
+  draw_stitches(pen, seam.stitches.filter(it => it.is_match()), 3.0, match_color)
+}
+
+// The score hangs below its seam, where it hides none of it. A mere touch gets none.
+fn draw_score(pen: Pen, seam: Seam, strictness: Strictness) {
+  if seam.stitches.size < fewest_matches / 2 { return }
+  lowest = seam.stitches.max_by(stitch => stitch.start.y) else return
+  place = lowest.start + point(0.0, 18.0 * mark_scale(pen))
+  match seam.fit(strictness) {
+    :merged => draw_tag(pen, place, "✓ {seam.percent()}%", match_color, tag_color)
+    :too_short => draw_tag(pen, place, "too short", tag_color, "white")
+    :mismatched => draw_tag(pen, place, "{seam.percent()}%", tag_color, "white")
+  }
 }
 
 fn draw_knob(pen: Pen, pose: Pose, size: F64) {
   knob = knob_place(pose)
   stroke_line(pen, pose.frame().to_plain(point(0.0, -42.0)), knob, 2.0 * size, "#ffffffcc")
   fill_circle(pen, knob, 13.0 * size, "white")
-  fill_circle(pen, knob, 11.0 * size, "#2b211b")
+  fill_circle(pen, knob, 11.0 * size, tag_color)
   posed(pen, pose, () => {
     pen.translate(0, -knob_height)
     pen.scale(size, size)

@@ -11,6 +11,11 @@ pub fn Cover.is_mostly_hidden(self) -> Bool {
   2 * @hidden > @total
 }
 
+// This rounds up, so that a zebra that's flagged never shows as just half hidden.
+pub fn Cover.percent(self) -> Int {
+  if @total == 0 { 0 } else { (100 * @hidden).ceil_div(@total) }
+}
+
 // All that can be seen of a herd. It has a cover for each zebra.
 pub data Sighting { covers: List<Cover>, seams: List<Seam> }
   where seams.all(seam => seam.front < covers.size and seam.behind < covers.size)

@@ -22,7 +22,7 @@ pub view Toolbar() {
       <span id="degrees" class="number">"{@tilt}°"</span>
     </label>
     <button data-tip="Or double-click a zebra" data-tip-keys="F" on.click={game.flip()}>
-      <Icon name={icons.flip_horizontal_2}/>"Flip"
+      <Icon name={icons.arrow_left_right}/>"Flip"
     </button>
     <button
       aria-pressed={game.slides_groups}

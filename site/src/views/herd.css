@@ -1,0 +1,15 @@
+.herd { display: flex; flex-wrap: wrap; gap: 4px }
+.herd button[aria-pressed="true"] { background: var(--panel); box-shadow: inset 0 0 0 1.5px var(--primary) }
+.dot { width: 11px; height: 11px; border-radius: 50% }
+.flag { display: inline-flex; align-items: center; gap: 3px; color: var(--break) }
+
+.seams p { margin: 8px 0 0 }
+.seams ul { margin: 6px 0 0; padding: 0; list-style: none }
+.seams li { display: grid; grid-template-columns: 3.3em 1fr 2.8em 6em; align-items: center; gap: 8px; margin: 0; padding: 2px 0 }
+.seams .number { text-align: right }
+.seams li.merged, .seams li.merged small { color: var(--match) }
+
+.bar { position: relative; height: 8px; border-radius: 4px; background: #ffffff1f }
+.filled { height: 100%; border-radius: 4px; background: var(--break) }
+.merged .filled { background: var(--match) }
+.goal { position: absolute; top: -3px; bottom: -3px; width: 2px; background: white }

@@ -1,0 +1,40 @@
+import test_tabs { css }
+import ../helpers { first_herd }
+import ../picture/marks { break_color, match_color }
+import ../rules/pose { Pose }
+import ../rules/survey
+
+with test_tabs
+
+test "a seam's row and its stitches go from broken to merged as the stripes line up" {
+  player = first_herd()
+  (tab, solution) = (player.tab, player.puzzle.solution)
+  expect tab.count(css(".seams li")) == 0 and tab.texts(css("#needed")) == ["55% fools this lion"]
+
+  off = Pose { ..solution[1], x: solution[1].x + 12 }
+  player.arrange([solution[0], off])
+  seam = survey.look(player.puzzle.bodies, [solution[0], off]).seams[0]
+  percent = 100 * seam.stitches.count(it => it.is_match()) / seam.stitches.size
+  expect tab.texts(css(".seams li")) == ["Zara {percent}% stripes break"] and player.count() == "2"
+  expect player.most_show(seam.stitches.filter(it => not it.is_match()), break_color)
+
+  player.steer(1, off, solution[1])
+  expect tab.texts(css(".seams li")) == ["Zara 100% merged"] and player.count() == "1"
+  expect player.most_show(
+    survey.look(player.puzzle.bodies, solution).seams[0].stitches,
+    match_color,
+  )
+}
+
+test "a zebra that's behind another is flagged, until it comes out" {
+  player = first_herd()
+  (tab, start) = (player.tab, player.puzzle.start)
+  over = Pose { ..start[0], y: start[0].y + 4 }
+  player.steer(1, start[1], over)
+  cover = survey.look(player.puzzle.bodies, [start[0], over]).covers[0]
+  expect cover.percent() > 70
+  expect tab.texts(css(".herd button")) == ["Zara {cover.percent()}% hidden", "Zeke"]
+
+  tab.click("Start over")
+  expect tab.texts(css(".herd button")) == ["Zara", "Zeke"]
+}
