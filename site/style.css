@@ -29,3 +29,10 @@ canvas { display: block; width: 100%; aspect-ratio: 3 / 2; border-radius: var(--
 .panel { padding: 12px 16px; border-radius: var(--radius); background: var(--panel) }
 .panel h2 { display: flex; justify-content: space-between; align-items: baseline; gap: 8px; margin: 0; font-size: 1.05rem }
 .panel h2 small { font: 0.8rem var(--font-sans); color: var(--muted-foreground) }
+
+.watch { display: grid; gap: 12px; align-content: start }
+.sight { position: relative; margin: 0 }
+.sight figcaption {
+  position: absolute; top: 8px; left: 8px; margin: 0; padding: 2px 10px; border-radius: 99px;
+  background: #11152bb3; color: #d5deee; font-size: 0.8rem;
+}

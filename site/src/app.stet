@@ -2,6 +2,7 @@ import widgets/tooltips { Tooltips }
 import ./play/game
 import ./play/keys
 import ./views/herd { HerdList, SeamList }
+import ./views/lion_view { LionView }
 import ./views/plain_view { PlainView }
 import ./views/toolbar { Toolbar }
 
@@ -10,8 +11,13 @@ view Page() {
     <header><h1>"How Many Zebras"</h1></header>
     <main>
       <section class="field" aria-label="The plain"><PlainView/><Toolbar/><HerdList/></section>
-      <p role="status">"The lion counts " <strong id="count">"{game.verdict.count}"</strong></p>
-      <SeamList/>
+      <div class="watch">
+        <p role="status">"The lion counts " <strong id="count">"{game.verdict.count}"</strong></p>
+        <figure class="sight">
+          <LionView id="sight"/><figcaption>"What the lion sees"</figcaption>
+        </figure>
+        <SeamList/>
+      </div>
     </main>
     <Tooltips/>
   </div>

@@ -29,6 +29,17 @@ pub const afternoon = Light {
   grass: "#a5772c99",
 }
 
+pub const dusk = Light {
+  sky_top: "#1b2145",
+  sky_bottom: "#4d5387",
+  sun: "#aab2d6",
+  hills: "#333a68",
+  trees: "#1b2040",
+  far_ground: "#39446b",
+  near_ground: "#222a48",
+  grass: "#56639066",
+}
+
 pub fn draw(pen: Pen, plain: Plain, light: Light) {
   (width, height) = (F64(plain.width), F64(plain.height))
   pen.fill_style = fade(pen, 0.0, light.sky_top, horizon, light.sky_bottom)
