@@ -1,7 +1,7 @@
 import widgets/tooltips { Tooltips }
-import ./play/game
 import ./play/keys
 import ./views/herd { HerdList, SeamList }
+import ./views/lion { Lion }
 import ./views/lion_view { LionView }
 import ./views/plain_view { PlainView }
 import ./views/toolbar { Toolbar }
@@ -12,7 +12,7 @@ view Page() {
     <main>
       <section class="field" aria-label="The plain"><PlainView/><Toolbar/><HerdList/></section>
       <div class="watch">
-        <p role="status">"The lion counts " <strong id="count">"{game.verdict.count}"</strong></p>
+        <Lion/>
         <figure class="sight">
           <LionView id="sight"/><figcaption>"What the lion sees"</figcaption>
         </figure>

@@ -102,3 +102,11 @@ test "starting over can be undone" {
   tab.click("Redo")
   expect player.shows(0, start)
 }
+
+test "the lion's face and words follow his count" {
+  player = first_herd()
+  expect player.tab.name_of(css(".lion svg")) == "The lion looks hungry"
+  expect player.tab.texts(css("#remark")) == ["“Two zebras. One for lunch, and one for later.”"]
+  player.arrange(player.puzzle.solution)
+  expect player.tab.name_of(css(".lion svg")) == "The lion looks alarmed"
+}

@@ -1,5 +1,6 @@
 // The names and sentences that the page shows.
 import ../rules/seam { Fit }
+import ../rules/verdict { Verdict }
 
 const names: List<Text> = ["Zara", "Zeke", "Ziggy", "Zola", "Zuri", "Zed", "Zinnia", "Zorro"]
 
@@ -9,4 +10,56 @@ pub table fit(of: Fit) -> Str {
   :merged     => "merged"
   :too_short  => "too short"
   :mismatched => "stripes break"
+}
+
+const numbers: List<Text> = ["No", "One", "Two", "Three", "Four", "Five", "Six", "Seven", "Eight"]
+
+pub type Mood = hungry | puzzled | suspicious | alarmed
+
+pub fn mood(verdict: Verdict) -> Mood {
+  if verdict.is_win { return :alarmed }
+  if verdict.flagged.has(true) { return :suspicious }
+  if verdict.count == verdict.leaders.size { :hungry } else { :puzzled }
+}
+
+// What the lion says to himself.
+pub fn remark(verdict: Verdict) -> Text {
+  (count, size) = (numbers[verdict.count], verdict.leaders.size)
+  match mood(verdict) {
+    :hungry => "{count} zebras. {appetite(size)}"
+    :puzzled => "{count}? {doubt(verdict.count, size)}"
+    :suspicious => "{count}, but I can smell {hiders(verdict).join(" and ")} hiding back there."
+    :alarmed => "One. One enormous animal. I’m not hungry after all."
+  }
+}
+
+fn hiders(verdict: Verdict) -> List<Text> {
+  var found = List<Text>()
+  for zebra, is_flagged in verdict.flagged {
+    if is_flagged { found.push(name(zebra)) }
+  }
+
+  found
+}
+
+table appetite(size: Int) -> Str {
+  2    => "One for lunch, and one for later."
+  3    => "Breakfast, lunch and dinner."
+  4    => "I do like a square meal."
+  5    => "That’s the working week sorted."
+  6    => "They’re cheaper by the half dozen."
+  7    => "One for each day of the week."
+  else => "I may have people over."
+}
+
+fn doubt(count: Int, size: Int) -> Text {
+  if count == size - 1 {
+    return "I could have sworn there were {numbers[size].lower_ascii()}."
+  }
+
+  if count == 2 {
+    "And I don’t like the look of the big one."
+  } else {
+    "That’s a great many legs between them."
+  }
 }
