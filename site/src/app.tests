@@ -110,3 +110,16 @@ test "the lion's face and words follow his count" {
   player.arrange(player.puzzle.solution)
   expect player.tab.name_of(css(".lion svg")) == "The lion looks alarmed"
 }
+
+test "a zebra that's dropped near a match shuffles into it, and one undo takes back both" {
+  player = first_herd()
+  (start, [still, home]) = (player.puzzle.start[1], player.puzzle.solution) else panic("not a pair")
+  ready = Pose { ..home, x: start.x, y: start.y }
+  player.arrange([still, ready])
+  player.hold(ready.center(), home.center() + point(8.0, 5.0))
+  expect player.count() == "2"
+  player.tab.pointer_up()
+  expect player.count() == "1"
+  player.tab.click("Undo")
+  expect player.count() == "2" and player.shows(1, ready)
+}

@@ -3,6 +3,7 @@ import ../picture/hide { Hide }
 import ../picture/scene { Scene, knob_place }
 import ../point { Point }
 import ../puzzle/puzzle { Puzzle, Recipe, deal }
+import ../puzzle/settle { Drop, settle }
 import ../rules/board { Board }
 import ../rules/survey
 import ../rules/verdict { judge }
@@ -47,8 +48,11 @@ pub fn is_on_knob(place: Point, scale: F64) -> Bool {
 // The zebras that slide when the chosen one does.
 fn movers() -> List<Bool> {
   (leaders, chosen) = (@verdict.leaders, @session.chosen)
-  if @slides_groups { return leaders.map(leader => leader == leaders[chosen]) }
-  List.filled_by(leaders.size, zebra => zebra == chosen)
+  if @slides_groups {
+    leaders.map(leader => leader == leaders[chosen])
+  } else {
+    @session.only_chosen()
+  }
 }
 
 pub fn grab(pointer: Int, place: Point, scale: F64) {
@@ -65,7 +69,13 @@ pub fn drag(pointer: Int, place: Point) {
 }
 
 pub fn release(pointer: Int) {
-  if @session.is_held_by(pointer) { @session.release() }
+  if not @session.is_held_by(pointer) { return }
+  @session.release(resting_place())
+}
+
+fn resting_place() -> Board {
+  dragged = @session.dragged() else return @session.board
+  settle(@puzzle, Drop { board: @session.board, zebra: @session.chosen, movers: dragged })
 }
 
 pub fn lose_grip(pointer: Int) {

@@ -86,8 +86,21 @@ pub fn Session.drag_to(edit self, place: Point) {
   }
 }
 
-pub fn Session.release(edit self) {
+pub fn Session.only_chosen(self) -> List<Bool> {
+  List.filled_by(@board.poses.size, zebra => zebra == @chosen)
+}
+
+// Marks the zebras that are being dragged. It's none if nothing has moved, as in a mere click.
+pub fn Session.dragged(self) -> List<Bool>? {
+  grip = try @grip
+  if grip.before == @board { return none }
+  if grip.hold is :body(_, movers) { movers } else { @only_chosen() }
+}
+
+// Ends a drag, with the herd where it has come to rest.
+pub fn Session.release(edit self, take at_rest: Board) {
   grip = @grip.take() else return
+  @board = at_rest
   if @board != grip.before { @history.record(grip.before) }
 }
 

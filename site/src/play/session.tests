@@ -20,7 +20,7 @@ fn mid_drag() -> Session {
 test "a drag is one step, along with a tilt that's made during it" {
   var session = mid_drag()
   session.tilt_to(10)
-  session.release()
+  session.release(session.board)
   expect session.pose() == Pose { x: 250, y: 230, tilt: 10 }
   session.undo()
   expect session.board == start() and not session.can_undo()
@@ -32,7 +32,7 @@ test "a drag that's canceled or undone leaves nothing behind" {
   var session = mid_drag()
   if each(true, false) { session.cancel() } else { session.undo() }
   session.drag_to(point(400.0, 400.0))
-  session.release()
+  session.release(session.board)
   expect session.board == start() and not session.can_undo() and not session.can_redo()
 }
 
@@ -97,7 +97,7 @@ test "whatever is done, undoing it all goes back to the start" (steps: List<Step
       :flip => session.place(session.pose().flipped())
       :grab => session.grab(1, :body(point(0.0, 0.0), movers))
       :drag(x, y) => session.drag_to(point(F64(x), F64(y)))
-      :release => session.release()
+      :release => session.release(session.board)
       :cancel => session.cancel()
       :undo => session.undo()
       :redo => session.redo()
