@@ -2,6 +2,7 @@ import test_tabs { css }
 import ./helpers { first_herd }
 import ./picture/scene { knob_place }
 import ./point { point }
+import ./puzzle/hint { find }
 import ./rules/pose { Pose }
 
 with test_tabs
@@ -122,4 +123,32 @@ test "a zebra that's dropped near a match shuffles into it, and one undo takes b
   expect player.count() == "1"
   player.tab.click("Undo")
   expect player.count() == "2" and player.shows(1, ready)
+}
+
+test "a hint shows an outline, and a second press walks the zebra there" {
+  player = first_herd()
+  hint = find(player.puzzle, player.puzzle.start) else panic("no hint")
+  head = hint.pose.frame().to_plain(player.puzzle.bodies[hint.zebra].skeleton.muzzle())
+  expect player.color_at(head).b < player.color_at(head).r
+  player.tab.click("Hint")
+  expect player.color_at(head).b > player.color_at(head).r and player.count() == "2"
+  player.tab.click("Walk there")
+  expect player.count() == "1" and player.tab.is_disabled("Hint")
+}
+
+test "a zebra that's dropped on its outline turns to fit it" {
+  player = first_herd()
+  hint = find(player.puzzle, player.puzzle.start) else panic("no hint")
+  player.tab.click("Hint")
+  player.tab.click("Flip")
+  player.drag(player.puzzle.start[hint.zebra].center(), hint.pose.center() + point(-15.0, 20.0))
+  expect player.count() == "1" and player.tab.value("Tilt") == "{hint.pose.tilt}"
+}
+
+test "a hint goes away once another zebra has moved" {
+  player = first_herd()
+  for key in ["h", "up"] { player.tab.press(key) }
+  expect player.tab.is_visible("Walk there")
+  for key in ["n", "up"] { player.tab.press(key) }
+  expect not player.tab.is_visible("Walk there")
 }

@@ -60,3 +60,12 @@ pub fn draw_flag(pen: Pen, hide: Hide, pose: Pose) {
   draw_dashed(pen, hide, pose, break_color)
   draw_tag(pen, pose.center() + point(0.0, -10.0), "⚑ Hidden", "#c62f14", "white")
 }
+
+pub fn draw_ghost(pen: Pen, hide: Hide, pose: Pose) {
+  posed(pen, pose, () => {
+    pen.fill_style = "#38bdf866"
+    pen.fill(hide.shape, :evenodd)
+  })
+
+  draw_dashed(pen, hide, pose, "#e0f6ff")
+}

@@ -19,6 +19,7 @@ pub fn draw(pen: Pen, scene: Scene, hides: [Hide]) {
     })
   }
 
+  if scene.hint is some(hint) { marks.draw_ghost(pen, hides[hint.zebra], hint.pose) }
   seams = scene.seams.filter(seam => seam.involves(scene.chosen))
   for seam in seams { draw_seam(pen, seam) }
   for zebra, pose in scene.poses {

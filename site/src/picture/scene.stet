@@ -1,4 +1,5 @@
 import ../point { Point, point }
+import ../puzzle/hint { Hint }
 import ../rules/pose { Plain, Pose }
 import ../rules/seam { Seam, Strictness }
 import ../rules/verdict { Verdict }
@@ -11,6 +12,7 @@ pub data Scene {
   strictness: Strictness,
   verdict: Verdict,
   chosen: Size,
+  hint: Hint?,
 }
 
 // The knob that tilts the chosen zebra is on a stalk above its back.

@@ -2,9 +2,11 @@
 import ../picture/hide { Hide }
 import ../picture/scene { Scene, knob_place }
 import ../point { Point }
+import ../puzzle/hint { Hint, find, followed }
 import ../puzzle/puzzle { Puzzle, Recipe, deal }
 import ../puzzle/settle { Drop, settle }
 import ../rules/board { Board }
+import ../rules/pose { Pose }
 import ../rules/survey
 import ../rules/verdict { judge }
 import ./session { Session }
@@ -13,10 +15,17 @@ import ./session { Session }
 const press_slack = 14.0
 const knob_pixels = 20.0
 
+// A zebra that's dropped this near to its hint steps into it.
+const hint_pull = 30.0
+
 pub var puzzle = deal(Recipe { size: 2, strictness: 55, seed: 1 })
 pub var hides = @puzzle.bodies.map(body => Hide(body))
 pub var session = Session(start_of(@puzzle))
 pub var slides_groups = false
+
+// A hint is only good while the other zebras stay where they were when it was asked for.
+var asked: (Hint, List<Pose>)? = none
+pub live hint = standing_hint()
 
 pub live poses = @session.board.poses
 pub live sighting = survey.look(@puzzle.bodies, @poses)
@@ -29,6 +38,7 @@ pub live scene = Scene {
   strictness: @puzzle.strictness,
   verdict: @verdict,
   chosen: @session.chosen,
+  hint: @hint,
 }
 
 fn start_of(dealt: Puzzle) -> Board {
@@ -75,6 +85,14 @@ pub fn release(pointer: Int) {
 
 fn resting_place() -> Board {
   dragged = @session.dragged() else return @session.board
+  if @hint is some(hint)
+      and hint.zebra == @session.chosen
+      and (hint.pose.center() - @session.pose().center()).length() <= hint_pull {
+    var board = @session.board
+    board.place(hint.zebra, hint.pose)
+    return board
+  }
+
   settle(@puzzle, Drop { board: @session.board, zebra: @session.chosen, movers: dragged })
 }
 
@@ -93,3 +111,20 @@ pub fn undo() { @session.undo() }
 pub fn redo() { @session.redo() }
 pub fn start_over() { @session.start_over(start_of(@puzzle)) }
 pub fn toggle_groups() { @slides_groups = not @slides_groups }
+
+fn standing_hint() -> Hint? {
+  (found, goal) = try @asked
+  if @verdict.is_win or @poses == goal or followed(@poses, found) != goal { none } else { found }
+}
+
+// The first call shows where a zebra could go, and the second walks it there.
+pub fn take_hint() {
+  if @session.is_dragging() { return }
+  if @hint is some(shown) {
+    @session.choose(shown.zebra)
+    @session.place(shown.pose)
+  } else if find(@puzzle, @poses) is some(found) {
+    @session.choose(found.zebra)
+    @asked = (found, followed(@poses, found))
+  }
+}

@@ -8,6 +8,7 @@ pub type Order =
   | tilt(Int)
   | flip
   | toggle_groups
+  | hint
   | undo
   | redo
   | cancel_drag
@@ -25,6 +26,7 @@ pub const main_commands: List<Command<Order>> = [
   command("e", "Tilt right", :tilt(1)),
   command("f", "Flip", :flip),
   command("g", "Slide groups, or single zebras", :toggle_groups),
+  command("h", "Show a hint, and then follow it", :hint),
   command("mod+z", "Undo", :undo),
   command("mod+shift+z", "Redo", :redo),
   command("escape", "Cancel a drag", :cancel_drag),
@@ -49,6 +51,7 @@ pub fn press(event: KeyEvent) {
     :tilt(degrees) => game.tilt_by(degrees)
     :flip => game.flip()
     :toggle_groups => game.toggle_groups()
+    :hint => game.take_hint()
     :undo => game.undo()
     :redo => game.redo()
     :cancel_drag => game.cancel_drag()

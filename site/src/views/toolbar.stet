@@ -32,6 +32,19 @@ pub view Toolbar() {
     >
       <Icon name={icons.link}/>"Slide groups"
     </button>
+    <button
+      class="hint"
+      data-tip="Drop the zebra on its outline, or press again"
+      data-tip-keys="H"
+      disabled={game.verdict.is_win}
+      on.click={game.take_hint()}
+    >
+      if game.hint is none {
+        <Icon name={icons.lightbulb}/>"Hint"
+      } else {
+        <Icon name={icons.footprints}/>"Walk there"
+      }
+    </button>
     <div class="history">
       <Tool label="Undo" disabled={not game.session.can_undo()} on.click={game.undo()}>
         <Icon name={icons.undo_2}/>
