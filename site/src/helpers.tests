@@ -3,7 +3,7 @@ import test_tabs { BrowserTab, TestColor, css }
 import ./point { Point, point }
 import ./puzzle/puzzle { Puzzle, Recipe, deal }
 import ./rules/pose { Pose }
-import ./rules/seam { Stitch }
+import ./rules/survey
 
 // A page that's open, and a puzzle that has been dealt as that page's was.
 pub data Player { tab: BrowserTab, puzzle: Puzzle }
@@ -68,13 +68,19 @@ pub fn Player.arrange(self, poses: [Pose]) {
   for zebra, pose in poses { @steer(zebra, @puzzle.start[zebra], pose) }
 }
 
-// Whether most of these stitches are painted in a color such as "#5eead4". A tag may cover a few.
-pub fn Player.most_show(self, stitches: [Stitch], color: Str, canvas: Str = "#plain") -> Bool {
+// The middles of the stitches between a pair of zebras that match, or else of those that don't.
+pub fn Player.stitches(self, poses: [Pose], is_match: Bool = true) -> List<Point> {
+  seam = survey.look(@puzzle.bodies, poses).seams[0]
+  seam.stitches.filter(it => it.is_match() == is_match).map(it => it.start.mix(it.end, 0.5))
+}
+
+// Whether most of these places are painted in a color such as "#5eead4". A tag may cover a few.
+pub fn Player.most_show(self, places: [Point], color: Str, canvas: Str = "#plain") -> Bool {
   [red, green, blue] =
     [1, 3, 5].map(at => color[at..at + 2].parse_digits(16) else 0) else return false
-  tried = List.filled_by(10, i => stitches[i * stitches.size / 10])
-  painted = tried.count(stitch => {
-    seen = @color_at(stitch.start.mix(stitch.end, 0.5), canvas: canvas)
+  tried = List.filled_by(10, i => places[i * places.size / 10])
+  painted = tried.count(place => {
+    seen = @color_at(place, canvas: canvas)
     (seen.r - Int(red)).abs() + (seen.g - Int(green)).abs() + (seen.b - Int(blue)).abs() < 90
   })
 

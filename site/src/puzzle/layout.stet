@@ -12,6 +12,10 @@ import ../zebra/skeleton { between }
 const shortest_seam = 2 * seam.fewest_matches
 const most_hidden_percent = 38
 
+// On average each zebra overlaps by this much, so that they join at their flanks, where a person
+// would think to try, and not just at their legs.
+const least_overlap_percent = 20
+
 const row_gap = 210
 const tries_for_each_zebra = 200
 
@@ -64,5 +68,6 @@ fn is_snug(bodies: [Body], poses: [Pose]) -> Bool {
   long_seams = sighting.seams.filter(it => it.stitches.size >= shortest_seam)
   links = long_seams.map(it => groups.Link { a: it.front, b: it.behind })
   groups.find_leaders(poses.size, links).all(leader => leader == 0)
-    and sighting.covers.all(cover => 100 * cover.hidden <= most_hidden_percent * cover.total)
+    and sighting.covers.all(cover => cover.percent() <= most_hidden_percent)
+    and sighting.covers.sum(cover => cover.percent()) >= least_overlap_percent * (poses.size - 1)
 }

@@ -16,14 +16,11 @@ test "a seam's row and its stitches go from broken to merged as the stripes line
   seam = survey.look(player.puzzle.bodies, [solution[0], off]).seams[0]
   percent = 100 * seam.stitches.count(it => it.is_match()) / seam.stitches.size
   expect tab.texts(css(".seams li")) == ["Zara {percent}% stripes break"] and player.count() == "2"
-  expect player.most_show(seam.stitches.filter(it => not it.is_match()), break_color)
+  expect player.most_show(player.stitches([solution[0], off], is_match: false), break_color)
 
   player.steer(1, off, solution[1])
   expect tab.texts(css(".seams li")) == ["Zara 100% merged"] and player.count() == "1"
-  expect player.most_show(
-    survey.look(player.puzzle.bodies, solution).seams[0].stitches,
-    match_color,
-  )
+  expect player.most_show(player.stitches(solution), match_color)
 }
 
 test "a zebra that's behind another is flagged, until it comes out" {
