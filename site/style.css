@@ -13,8 +13,6 @@
 html, body { background: #1c1511 }
 
 .game { max-width: 1500px; margin: auto; padding: 12px 20px 20px; background: none }
-.game > header { display: flex; flex-wrap: wrap; align-items: center; gap: 8px 20px; margin-bottom: 12px }
-h1 { margin: 0; font-size: 1.6rem }
 
 main { display: grid; grid-template-columns: minmax(0, 2fr) minmax(0, 1fr); gap: 14px 18px }
 
@@ -31,8 +29,9 @@ canvas { display: block; width: 100%; aspect-ratio: 3 / 2; border-radius: var(--
 .panel h2 small { font: 0.8rem var(--font-sans); color: var(--muted-foreground) }
 
 .watch { display: grid; gap: 12px; align-content: start }
-.sight { position: relative; margin: 0 }
-.sight figcaption {
+
+.stage { position: relative; margin: 0 }
+.caption {
   position: absolute; top: 8px; left: 8px; margin: 0; padding: 2px 10px; border-radius: 99px;
-  background: #11152bb3; color: #d5deee; font-size: 0.8rem;
+  background: #1c1511b3; color: white; font: 0.85rem / 1.6 var(--font-sans); pointer-events: none;
 }

@@ -1,5 +1,7 @@
 import widgets/tooltips { Tooltips }
+import ./play/game
 import ./play/keys
+import ./views/header { Header }
 import ./views/herd { HerdList, SeamList }
 import ./views/lion { Lion }
 import ./views/lion_view { LionView }
@@ -8,13 +10,21 @@ import ./views/toolbar { Toolbar }
 
 view Page() {
   <div class="game dark" on.keydown={keys.press(event)}>
-    <header><h1>"How Many Zebras"</h1></header>
+    <Header/>
     <main>
-      <section class="field" aria-label="The plain"><PlainView/><Toolbar/><HerdList/></section>
+      <div class="field">
+        <figure class="stage">
+          <PlainView/>
+          <figcaption id="title" class="caption">{game.herd.title()}</figcaption>
+        </figure>
+        <Toolbar/>
+        <HerdList/>
+      </div>
       <div class="watch">
         <Lion/>
-        <figure class="sight">
-          <LionView id="sight"/><figcaption>"What the lion sees"</figcaption>
+        <figure class="stage sight">
+          <LionView id="sight"/>
+          <figcaption class="caption">"What the lion sees"</figcaption>
         </figure>
         <SeamList/>
       </div>

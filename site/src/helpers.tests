@@ -1,16 +1,19 @@
 // Steps that the page tests share. They work in the plain's own units.
 import test_tabs { BrowserTab, TestColor, css }
+import ./play/herds { Herd }
 import ./point { Point, point }
-import ./puzzle/puzzle { Puzzle, Recipe, deal }
+import ./puzzle/puzzle { Puzzle, deal }
 import ./rules/pose { Pose }
 import ./rules/survey
 
 // A page that's open, and a puzzle that has been dealt as that page's was.
 pub data Player { tab: BrowserTab, puzzle: Puzzle }
 
-pub fn first_herd() -> Player {
-  Player { tab: test_tabs.open_tab("/"), puzzle: deal(Recipe { size: 2, strictness: 55, seed: 1 }) }
+pub fn play(herd: Herd) -> Player {
+  Player { tab: test_tabs.open_tab("/?herd={herd.code()}"), puzzle: deal(herd.recipe()) }
 }
+
+pub fn first_herd() -> Player { play(:chapter(:pair)) }
 
 pub fn Player.pixel(self, place: Point, canvas: Str = "#plain") -> Point {
   place * (@tab.bounding_box(css(canvas)).width / F64(@puzzle.plain.width))

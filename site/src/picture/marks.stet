@@ -68,4 +68,5 @@ pub fn draw_ghost(pen: Pen, hide: Hide, pose: Pose) {
   })
 
   draw_dashed(pen, hide, pose, "#e0f6ff")
+  draw_tag(pen, pose.center(), "Stand here", "#e0f6ff", tag_color)
 }

@@ -1,14 +1,16 @@
 // The page's state, and all that the player can do to it.
+import router
 import ../picture/hide { Hide }
 import ../picture/scene { Scene, knob_place }
 import ../point { Point }
 import ../puzzle/hint { Hint, find, followed }
-import ../puzzle/puzzle { Puzzle, Recipe, deal }
+import ../puzzle/puzzle { Puzzle, deal }
 import ../puzzle/settle { Drop, settle }
 import ../rules/board { Board }
 import ../rules/pose { Pose }
 import ../rules/survey
 import ../rules/verdict { judge }
+import ./herds { Herd }
 import ./session { Session }
 
 // How far outside a zebra a press still picks it up, since legs are thin and fingers aren't.
@@ -18,7 +20,8 @@ const knob_pixels = 20.0
 // A zebra that's dropped this near to its hint steps into it.
 const hint_pull = 30.0
 
-pub var puzzle = deal(Recipe { size: 2, strictness: 55, seed: 1 })
+pub var herd = wanted_herd()
+pub var puzzle = deal(@herd.recipe())
 pub var hides = @puzzle.bodies.map(body => Hide(body))
 pub var session = Session(start_of(@puzzle))
 pub var slides_groups = false
@@ -39,6 +42,25 @@ pub live scene = Scene {
   verdict: @verdict,
   chosen: @session.chosen,
   hint: @hint,
+}
+
+// An address that names no herd, or one that doesn't exist, gets the first.
+fn wanted_herd() -> Herd {
+  Herd.from_code(router.query("herd") else "") else :chapter(:pair)
+}
+
+task follow_address {
+  restart on router.url
+
+  if wanted_herd() != @herd { open(wanted_herd()) }
+}
+
+fn open(wanted: Herd) {
+  @herd = wanted
+  @puzzle = deal(wanted.recipe())
+  @hides = @puzzle.bodies.map(body => Hide(body))
+  @session = Session(start_of(@puzzle))
+  @asked = none
 }
 
 fn start_of(dealt: Puzzle) -> Board {
@@ -81,6 +103,7 @@ pub fn drag(pointer: Int, place: Point) {
 pub fn release(pointer: Int) {
   if not @session.is_held_by(pointer) { return }
   @session.release(resting_place())
+  if @hint is none { @asked = none }
 }
 
 fn resting_place() -> Board {
@@ -123,6 +146,7 @@ pub fn take_hint() {
   if @hint is some(shown) {
     @session.choose(shown.zebra)
     @session.place(shown.pose)
+    @asked = none
   } else if find(@puzzle, @poses) is some(found) {
     @session.choose(found.zebra)
     @asked = (found, followed(@poses, found))

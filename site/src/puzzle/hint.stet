@@ -14,12 +14,12 @@ pub fn find(puzzle: Puzzle, poses: [Pose]) -> Hint? {
     return hint
   }
 
-  huddle = nearest_huddle(puzzle, poses)
-  for zebra, pose in huddle {
-    if pose != poses[zebra] { return Hint { zebra, pose } }
+  var moves = List<Hint>()
+  for zebra, pose in nearest_huddle(puzzle, poses) {
+    if pose != poses[zebra] { moves.push(Hint { zebra, pose }) }
   }
 
-  none
+  moves.min_by(move => puzzle.judge(followed(poses, move)).count)
 }
 
 pub fn followed(poses: [Pose], hint: Hint) -> List<Pose> {

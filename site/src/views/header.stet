@@ -1,0 +1,49 @@
+// The page's name, and the choice of a herd.
+import icons { Icon }
+import router
+import widgets/menus
+import ../play/game
+import ../play/herds { Chapter, Herd }
+import ../puzzle/puzzle { HerdSize }
+
+pub fn go_to(herd: Herd) { router.push("?herd={herd.code()}") }
+pub fn go_wild(size: HerdSize) { go_to(:wild(size, u32(Random.below(1_000_000)))) }
+
+pub view Header() {
+  <header>
+    <hgroup>
+      <h1>"How Many Zebras"</h1>
+      <p>"Line up their stripes until the lion counts just one."</p>
+    </hgroup>
+    <nav aria-label="Herds">
+      for chapter in Chapter.all { <ChapterLink herd={:chapter(chapter)}/> }
+      <WildMenu/>
+    </nav>
+  </header>
+}
+
+view ChapterLink(herd: Herd) {
+  <a
+    class="chapter"
+    href="?herd={herd.code()}"
+    aria-label="Herd {herd.code()}"
+    aria-current={if game.herd == herd { "page" }}
+    data-tip="{herd.title()}: {herd.recipe().size} zebras"
+  >
+    {herd.code()}
+  </a>
+}
+
+view WildMenu() {
+  <menus.Menu
+    class={if game.herd is :wild(_, _) { "primary" } else { "ghost" }}
+    aria-label="Wild herd"
+  >
+    view label() {
+      <Icon name={icons.dices}/><span class="wide-only">"Wild herd"</span>
+    }
+    for size in 2..=8 {
+      <menus.MenuItem on.click={go_wild(size)}>"{size} zebras"</menus.MenuItem>
+    }
+  </menus.Menu>
+}
