@@ -3,7 +3,7 @@ import ./helpers { first_herd }
 import ./picture/scene { knob_place }
 import ./point { point }
 import ./puzzle/hint { find }
-import ./rules/pose { Pose }
+import ./rules/pose { Pose, back_to_front }
 
 with test_tabs
 
@@ -151,4 +151,18 @@ test "a hint goes away once another zebra has moved" {
   expect player.tab.is_visible("Walk there")
   for key in ["n", "up"] { player.tab.press(key) }
   expect not player.tab.is_visible("Walk there")
+}
+
+test "with Slide groups on, merged zebras move together" {
+  player = first_herd()
+  solution = player.puzzle.solution
+  player.arrange(solution)
+  player.tab.click("Slide groups")
+  front = back_to_front(solution)[1]
+  player.drag(solution[front].center(), solution[front].center() + point(30.0, -20.0))
+  moved = Pose { ..solution[front], x: solution[front].x + 30, y: solution[front].y - 20 }
+  expect player.count() == "1" and player.shows(front, moved)
+
+  for key in ["g", "shift+left"] { player.tab.press(key) }
+  expect player.count() == "2"
 }

@@ -1,17 +1,21 @@
 // Steps that the page tests share. They work in the plain's own units.
+import json
 import test_tabs { BrowserTab, TestColor, css }
 import ./play/herds { Herd }
+import ./play/progress { Progress }
 import ./point { Point, point }
 import ./puzzle/puzzle { Puzzle, deal }
 import ./rules/pose { Pose }
 import ./rules/survey
 
 // A page that's open, and a puzzle that has been dealt as that page's was.
-pub data Player { tab: BrowserTab, puzzle: Puzzle }
+pub data Player { tab: BrowserTab, herd: Herd, puzzle: Puzzle }
 
-pub fn play(herd: Herd) -> Player {
-  Player { tab: test_tabs.open_tab("/?herd={herd.code()}"), puzzle: deal(herd.recipe()) }
+pub fn Player.new(tab: BrowserTab, herd: Herd) -> Player {
+  Player { tab, herd, puzzle: deal(herd.recipe()) }
 }
+
+pub fn play(herd: Herd) -> Player { Player(test_tabs.open_tab("/?herd={herd.code()}"), herd) }
 
 pub fn first_herd() -> Player { play(:chapter(:pair)) }
 
@@ -66,9 +70,14 @@ pub fn Player.steer(self, zebra: Size, from: Pose, to: Pose) {
   @tab.focus("Flip")
 }
 
-// Takes the whole herd from where it starts to these poses.
+// Has the page open with the herd in these poses, as if it had been left that way, and its last
+// zebra chosen.
 pub fn Player.arrange(self, poses: [Pose]) {
-  for zebra, pose in poses { @steer(zebra, @puzzle.start[zebra], pose) }
+  var left = Progress {}
+  left.note(@herd, poses, false)
+  @tab.store(:local, "progress", json.encode(left))
+  @tab.reload()
+  @tab.click(css(".herd button:last-child"))
 }
 
 // The middles of the stitches between a pair of zebras that match, or else of those that don't.

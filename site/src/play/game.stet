@@ -11,6 +11,7 @@ import ../rules/pose { Pose }
 import ../rules/survey
 import ../rules/verdict { judge }
 import ./herds { Herd }
+import ./saved
 import ./session { Session }
 
 // How far outside a zebra a press still picks it up, since legs are thin and fingers aren't.
@@ -23,7 +24,7 @@ const hint_pull = 30.0
 pub var herd = wanted_herd()
 pub var puzzle = deal(@herd.recipe())
 pub var hides = @puzzle.bodies.map(body => Hide(body))
-pub var session = Session(start_of(@puzzle))
+pub var session = Session(as_left(@herd, @puzzle))
 pub var slides_groups = false
 
 // A hint is only good while the other zebras stay where they were when it was asked for.
@@ -44,9 +45,9 @@ pub live scene = Scene {
   hint: @hint,
 }
 
-// An address that names no herd, or one that doesn't exist, gets the first.
+// An address that names no herd, or one that doesn't exist, gets the first that's unsolved.
 fn wanted_herd() -> Herd {
-  Herd.from_code(router.query("herd") else "") else :chapter(:pair)
+  Herd.from_code(router.query("herd") else "") else :chapter(saved.progress.first_unsolved())
 }
 
 task follow_address {
@@ -59,8 +60,23 @@ fn open(wanted: Herd) {
   @herd = wanted
   @puzzle = deal(wanted.recipe())
   @hides = @puzzle.bodies.map(body => Hide(body))
-  @session = Session(start_of(@puzzle))
+  @session = Session(as_left(@herd, @puzzle))
   @asked = none
+}
+
+// What was saved may have been edited by hand, and then the herd starts afresh.
+fn as_left(which: Herd, dealt: Puzzle) -> Board {
+  left = saved.progress.of(which).poses
+  if left.size != dealt.start.size { return start_of(dealt) }
+  Board.of(dealt.plain, left) else start_of(dealt)
+}
+
+// A drag isn't saved until it ends, since it may yet be canceled.
+task save {
+  run while not @session.is_dragging()
+  restart on @poses
+
+  if @poses != as_left(@herd, @puzzle).poses { saved.note(@herd, @poses, @verdict.is_win) }
 }
 
 fn start_of(dealt: Puzzle) -> Board {
@@ -150,5 +166,6 @@ pub fn take_hint() {
   } else if find(@puzzle, @poses) is some(found) {
     @session.choose(found.zebra)
     @asked = (found, followed(@poses, found))
+    saved.note_hint(@herd)
   }
 }

@@ -1,6 +1,7 @@
 // The names and sentences that the page shows.
 import ../rules/seam { Fit }
 import ../rules/verdict { Verdict }
+import ./progress { Award }
 
 const names: List<Text> = ["Zara", "Zeke", "Ziggy", "Zola", "Zuri", "Zed", "Zinnia", "Zorro"]
 
@@ -10,6 +11,12 @@ pub table fit(of: Fit) -> Str {
   :merged     => "merged"
   :too_short  => "too short"
   :mismatched => "stripes break"
+}
+
+pub table award(of: Award) -> Str {
+  :unsolved => ""
+  :solved   => ", solved"
+  :star     => ", solved without a hint"
 }
 
 const numbers: List<Text> = ["No", "One", "Two", "Three", "Four", "Five", "Six", "Seven", "Eight"]

@@ -4,6 +4,8 @@ import router
 import widgets/menus
 import ../play/game
 import ../play/herds { Chapter, Herd }
+import ../play/saved
+import ../play/words
 import ../puzzle/puzzle { HerdSize }
 
 pub fn go_to(herd: Herd) { router.push("?herd={herd.code()}") }
@@ -23,14 +25,21 @@ pub view Header() {
 }
 
 view ChapterLink(herd: Herd) {
+  live award = saved.progress.of(herd).award
+
   <a
     class="chapter"
     href="?herd={herd.code()}"
-    aria-label="Herd {herd.code()}"
+    aria-label="Herd {herd.code()}{words.award(@award)}"
     aria-current={if game.herd == herd { "page" }}
-    data-tip="{herd.title()}: {herd.recipe().size} zebras"
+    data-tip="{herd.title()}: {herd.recipe().size} zebras{words.award(@award)}"
   >
     {herd.code()}
+    if @award != :unsolved {
+      <span class="award {@award.name}">
+        if @award == :star { "★" } else { "✓" }
+      </span>
+    }
   </a>
 }
 

@@ -1,6 +1,7 @@
 import test_tabs { css, open_tab }
-import ../helpers { Player, first_herd }
-import ../puzzle/puzzle { deal }
+import ../helpers { Player, first_herd, play }
+import ../point { point }
+import ../rules/pose { Pose }
 
 with test_tabs
 
@@ -9,7 +10,7 @@ test "a herd's link brings its zebras and its lion, and Back returns" {
   tab.press("n")
   tab.click("Flip")
   tab.click("Herd 3")
-  player = Player { tab, puzzle: deal(Herd.chapter(:square).recipe()) }
+  player = Player(tab, :chapter(:square))
   expect player.count() == "4" and tab.texts(css("#title")) == ["A Square Meal"]
   expect tab.texts(css("#needed")) == ["60% fools this lion"] and tab.is_disabled("Undo")
   for zebra, pose in player.puzzle.start { expect player.shows(zebra, pose) }
@@ -23,10 +24,51 @@ test "a wild herd's address gives a friend the same zebras" {
   tab.click("Wild herd")
   tab.click("3 zebras")
   herd = Herd.from_code(tab.address().strip_prefix("/?herd=") else "") else panic("no code")
-  friend = Player { tab: open_tab(tab.address(), browser: "friend"), puzzle: deal(herd.recipe()) }
+  friend = Player(open_tab(tab.address(), browser: "friend"), herd)
   expect friend.count() == "3" and friend.shows(2, friend.puzzle.start[2])
 }
 
 test "an address that names no herd gets the first" {
   expect open_tab("/?herd=wild-99-x").texts(css("#title")) == ["Two by Two"]
+}
+
+test "a herd is found as it was left, but without a drag that hadn't ended" {
+  player = first_herd()
+  start = player.puzzle.start
+  player.tab.click("Flip")
+  player.hold(start[1].center(), start[1].center() - point(0.0, 60.0))
+  player.tab.reload()
+  expect player.shows(0, start[0].flipped()) and player.shows(1, start[1])
+}
+
+test "saved poses that don't fit the herd are ignored" {
+  player = first_herd()
+  on_plain = Pose { x: 300, y: 200 }
+  for poses in [[on_plain].map(it => it), [on_plain, Pose { x: 9000, y: 200 }].map(it => it)] {
+    player.arrange(poses)
+    for zebra, pose in player.puzzle.start { expect player.shows(zebra, pose) }
+  }
+}
+
+test "a win earns a star, or a tick after a hint, and the next visit goes on from there" {
+  player = first_herd()
+  (tab, [still, home]) = (player.tab, player.puzzle.solution) else panic("not a pair")
+  player.arrange([still, Pose { ..home, x: home.x + 10 }])
+  expect tab.count(css(".award")) == 0
+  tab.press("shift+left")
+  expect tab.is_visible("Herd 1, solved without a hint")
+
+  tab.visit("/")
+  expect tab.texts(css("#title")) == ["Three’s a Crowd"]
+  while player.count() != "1" { tab.press("h") }
+  expect tab.is_visible("Herd 2, solved") and tab.texts(css(".award")) == ["★", "✓"]
+}
+
+test "two tabs keep each other's herds" {
+  (first, second) = (first_herd(), play(:chapter(:crowd)))
+  first.tab.click("Flip")
+  second.tab.click("Flip")
+  first.tab.reload()
+  second.tab.reload()
+  for player in [first, second] { expect player.shows(0, player.puzzle.start[0].flipped()) }
 }

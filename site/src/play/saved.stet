@@ -1,0 +1,18 @@
+// Keeps the player's progress in the browser.
+import storage
+import ../rules/pose { Pose }
+import ./herds { Herd }
+import ./progress { Progress }
+
+live slot = storage.slot("progress", Progress {})
+pub live progress = @slot.value
+
+pub fn note(herd: Herd, poses: [Pose], is_win: Bool) {
+  (which, where_now) = (copy herd, poses.map(pose => pose))
+  @slot.change(it => it.note(which, where_now, is_win))
+}
+
+pub fn note_hint(herd: Herd) {
+  which = copy herd
+  @slot.change(it => it.note_hint(which))
+}
