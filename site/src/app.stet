@@ -1,4 +1,6 @@
+import widgets/toasts { ToastList }
 import widgets/tooltips { Tooltips }
+import ./views/victory { Victory }
 import ./play/game
 import ./play/keys
 import ./views/header { Header }
@@ -16,6 +18,7 @@ view Page() {
         <figure class="stage">
           <PlainView/>
           <figcaption id="title" class="caption">{game.herd.title()}</figcaption>
+          <Victory/>
         </figure>
         <Toolbar/>
         <HerdList/>
@@ -30,5 +33,6 @@ view Page() {
       </div>
     </main>
     <Tooltips/>
+    <ToastList/>
   </div>
 }

@@ -3,6 +3,7 @@
 import browser
 import ../point { Point, point }
 import ../rules/pose { Plain, Pose, back_to_front }
+import ./beast
 import ./hide { Hide }
 import ./marks { break_color, draw_stitches, draw_tag, group_colors, tag_color }
 import ./pen { Pen, posed, stroke_path }
@@ -47,7 +48,7 @@ pub fn draw(pen: Pen, scene: Scene, hides: [Hide]) {
     if scene.verdict.flagged[zebra] { marks.draw_dashed(pen, hides[zebra], pose, break_color) }
   }
 
-  draw_numbers(pen, scene)
+  if scene.verdict.is_win { beast.draw_face(pen, scene.poses) } else { draw_numbers(pen, scene) }
 }
 
 // All the rims go under all the coats, so a rim shows only where a zebra meets the grass.

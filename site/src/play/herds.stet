@@ -2,17 +2,18 @@
 import ../puzzle/puzzle { HerdSize, Recipe }
 import ../rules/seam { Strictness }
 
+// These seeds were picked for having many ways to merge besides the one that was dealt.
 pub table Chapter | title: Str             | size: HerdSize | strictness: Strictness | seed: u32 {
-  pair            | "Two by Two"           | 2              | 55                     | 1
-  crowd           | "Three’s a Crowd"      | 3              | 55                     | 1
-  square          | "A Square Meal"        | 4              | 60                     | 1
-  five            | "The Watering Hole"    | 5              | 60                     | 1
-  six             | "Six of One"           | 6              | 65                     | 1
-  seven           | "An Older, Wiser Lion" | 7              | 70                     | 1
-  dazzle          | "The Full Dazzle"      | 8              | 75                     | 1
+  pair            | "Two by Two"           | 2              | 55                     | 19
+  crowd           | "Three’s a Crowd"      | 3              | 55                     | 8
+  square          | "A Square Meal"        | 4              | 58                     | 2
+  five            | "The Watering Hole"    | 5              | 60                     | 5
+  six             | "Six of One"           | 6              | 62                     | 5
+  seven           | "An Older, Wiser Lion" | 7              | 65                     | 9
+  dazzle          | "The Full Dazzle"      | 8              | 68                     | 3
 }
 
-const wild_strictness = 65
+const wild_strictness = 60
 
 pub type Herd = chapter(Chapter) | wild(size: HerdSize, seed: u32)
 

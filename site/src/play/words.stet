@@ -1,7 +1,9 @@
 // The names and sentences that the page shows.
+import ../rules/pose { Pose }
 import ../rules/seam { Fit }
 import ../rules/verdict { Verdict }
-import ./progress { Award }
+import ../zebra/body { Body }
+import ./progress { Award, Entry }
 
 const names: List<Text> = ["Zara", "Zeke", "Ziggy", "Zola", "Zuri", "Zed", "Zinnia", "Zorro"]
 
@@ -69,4 +71,23 @@ fn doubt(count: Int, size: Int) -> Text {
   } else {
     "That’s a great many legs between them."
   }
+}
+
+const units_in_a_meter = 100.0
+
+// Describes a whole herd as one animal.
+pub fn beast(bodies: [Body], poses: [Pose]) -> Text {
+  var across = List<F64>()
+  for zebra, pose in poses {
+    frame = pose.frame()
+    for points in bodies[zebra].outline { across.append(points.map(it => frame.to_plain(it).x)) }
+  }
+
+  meters = ((across.max() else 0.0) - (across.min() else 0.0)) / units_in_a_meter
+  "It has {poses.size} heads and {4 * poses.size} legs, and is {meters.to_fixed(1)} meters long."
+}
+
+pub fn help_taken(entry: Entry) -> Text {
+  if entry.award == :star { return "★ Solved without a hint" }
+  "Solved with {entry.hints.with_noun("hint", "hints")}"
 }

@@ -1,4 +1,4 @@
-import ../rules/samples { seam_of }
+import ../rules/samples { disc, seam_of }
 import ../rules/verdict { Cover, Sighting, judge }
 
 // What he says of a herd of five, where the first few are merged in a chain.
@@ -15,3 +15,8 @@ expect said(3) == "Three? That’s a great many legs between them."
 expect said(4) == "Two? And I don’t like the look of the big one."
 expect said(5) == "One. One enormous animal. I’m not hungry after all."
 expect said(5, hidden: [1, 3]) == "One, but I can smell Zeke and Zola hiding back there."
+
+test "a beast is measured from end to end" {
+  poses = [Pose { x: 450, y: 200 }, Pose { x: 300, y: 260 }]
+  expect beast([disc(), disc()], poses) == "It has 2 heads and 8 legs, and is 3.5 meters long."
+}

@@ -1,21 +1,6 @@
-import math { tau }
-import random
 import ../point { point }
-import ../zebra/field { Field }
-import ../zebra/skeleton { Skeleton }
+import ./samples { disc }
 import ./verdict { judge }
-
-// A round zebra of radius 100, whose figures can be worked out by hand. Its stripes are 20 apart,
-// and lean by `slant` units across for each unit down.
-fn disc(slant: F64 = 0.0) -> Body {
-  var rng = random.new(0)
-  depth = Field.of(place => 100.0 - place.length())
-  Body.of(
-    Skeleton(edit rng),
-    depth,
-    Field.of(place => (tau * (place.x + slant * place.y) / 20.0).cos()),
-  )
-}
 
 fn at(x: i32, y: i32) -> Pose { Pose { x, y } }
 

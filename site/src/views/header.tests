@@ -12,7 +12,7 @@ test "a herd's link brings its zebras and its lion, and Back returns" {
   tab.click("Herd 3")
   player = Player(tab, :chapter(:square))
   expect player.count() == "4" and tab.texts(css("#title")) == ["A Square Meal"]
-  expect tab.texts(css("#needed")) == ["60% fools this lion"] and tab.is_disabled("Undo")
+  expect tab.texts(css("#needed")) == ["58% fools this lion"] and tab.is_disabled("Undo")
   for zebra, pose in player.puzzle.start { expect player.shows(zebra, pose) }
 
   tab.back()

@@ -1,0 +1,14 @@
+.banner { position: absolute; top: 8px; right: 8px; display: flex; gap: 8px }
+.banner button:not(.primary) { background: var(--panel) }
+
+.victory { width: min(640px, 100vw - 24px, 88dvh); max-width: none; text-align: center }
+h2 { margin: 14px 0 4px; font: bold 1.7rem var(--font-heading) }
+p { margin: 4px 0 }
+footer { display: flex; flex-wrap: wrap; justify-content: center; gap: 8px; margin-top: 14px }
+
+/* The lion gapes, and then sinks into the grass until only his eyes show. */
+.picture { position: relative; overflow: hidden; border-radius: var(--radius) }
+.retreat { position: absolute; right: 12px; bottom: 0; translate: 0 38%; animation: retreat 2.6s ease-in-out }
+
+@keyframes retreat { from, 45% { translate: 0 -6% } }
+@media (prefers-reduced-motion: reduce) { .retreat { animation: none } }

@@ -1,0 +1,83 @@
+import test_tabs { css, role, wait }
+import ../helpers { Player, first_herd, play }
+import ../play/words
+import ../point { point }
+import ../rules/pose { Pose }
+
+with test_tabs
+
+// The first herd, with its second zebra ten units to the right of a win.
+fn nearly_won() -> Player {
+  player = first_herd()
+  [still, home] = player.puzzle.solution else panic("not a pair")
+  player.arrange([still, Pose { ..home, x: home.x + 10 }])
+  player
+}
+
+fn is_celebrating(player: Player) -> Bool {
+  wait(1100ms)
+  player.tab.count(role(:dialog)) == 1
+}
+
+test "a win shows the beast, which can be shared, and leads on to the next herd" {
+  player = nearly_won()
+  tab = player.tab
+  expect not is_celebrating(player)
+  tab.press("shift+left")
+  expect is_celebrating(player)
+  expect tab.has_text(css("#beast"), words.beast(player.puzzle.bodies, player.puzzle.solution))
+  expect tab.texts(css("#help-taken")) == ["★ Solved without a hint"]
+
+  tab.click("Copy a link")
+  expect (tab.copied() else "").ends_with("/?herd=1")
+  tab.click(css("dialog button", text: "Next herd"))
+  expect not is_celebrating(player) and player.count() == "3"
+}
+
+test "the beast comes once for each try, and counts the hints" {
+  player = first_herd()
+  tab = player.tab
+  for key in ["h", "h"] { tab.press(key) }
+  expect is_celebrating(player) and tab.texts(css("#help-taken")) == ["Solved with 1 hint"]
+  tab.click("Keep looking")
+  for button in ["Flip", "Undo"] { tab.click(button) }
+  expect not is_celebrating(player)
+  tab.reload()
+  expect not is_celebrating(player)
+  tab.click("See the beast")
+  expect is_celebrating(player)
+
+  tab.press("escape")
+  tab.click("Start over")
+  for key in ["h", "h"] { tab.press(key) }
+  expect is_celebrating(player) and tab.texts(css("#help-taken")) == ["Solved with 2 hints"]
+}
+
+test "dragging through a win and out again wins nothing" {
+  player = nearly_won()
+  grip = player.puzzle.solution[1].frame().to_plain(point(60.0, -38.0))
+  player.hold(grip + point(10.0, 0.0), grip)
+  expect player.count() == "1" and not is_celebrating(player)
+  player.point_at(grip + point(0.0, -150.0))
+  player.tab.pointer_up()
+  expect not is_celebrating(player) and player.tab.count(css(".award")) == 0
+}
+
+test "a count of one with a hidden zebra is no win" {
+  player = first_herd()
+
+  // A search found that these two merge with the second at 338, almost on top of the first.
+  player.arrange([Pose { x: 330, y: 240 }, Pose { x: 348, y: 261, tilt: -3 }])
+  player.tab.press("shift+left")
+  expect player.count() == "1" and player.tab.count(css(".flag")) == 1
+  expect player.tab.name_of(css(".lion svg")) == "The lion looks suspicious"
+  expect not is_celebrating(player) and player.tab.count(css(".award")) == 0
+}
+
+test "after the last herd comes a wild one of the same size" {
+  set_time_limit(120s)
+  player = play(:chapter(:dazzle))
+  player.arrange(player.puzzle.solution)
+  player.tab.click("New wild herd")
+  expect player.tab.texts(css("#title")) == ["A Wild Herd of 8"] and player.count() == "8"
+}
