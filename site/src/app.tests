@@ -1,5 +1,5 @@
 import test_tabs { css }
-import ./helpers { first_herd }
+import ./helpers { first_herd, play }
 import ./picture/scene { knob_place }
 import ./point { point }
 import ./puzzle/hint { find }
@@ -165,4 +165,16 @@ test "with Slide groups on, merged zebras move together" {
 
   for key in ["g", "shift+left"] { player.tab.press(key) }
   expect player.count() == "2"
+}
+
+test "the largest herd can be dragged about and solved by hints" {
+  set_time_limit(120s)
+  player = play(:chapter(:dazzle))
+  while player.count() != "2" { player.tab.press("h") }
+  player.point_at(point(540.0, 380.0))
+  player.tab.pointer_down()
+  for step in 1..=10 { player.point_at(point(540.0 + 3.0 * F64(step), 380.0)) }
+  expect player.count() != "1"
+  player.tab.pointer_up()
+  while player.count() != "1" { player.tab.press("h") }
 }

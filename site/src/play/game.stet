@@ -105,7 +105,7 @@ fn movers() -> List<Bool> {
 
 pub fn grab(pointer: Int, place: Point, scale: F64) {
   if is_on_knob(place, scale) {
-    @session.grab(pointer, :knob)
+    @session.grab(pointer, :knob(knob_place(@session.pose()) - place))
   } else if zebra_at(place) is some(zebra) {
     @session.choose(zebra)
     @session.grab(pointer, :body(@session.pose().center() - place, movers()))

@@ -8,7 +8,8 @@ import ../rules/pose { Pose }
 pub type Hold =
   // `offset` goes from the pointer to the zebra's middle, and `movers` marks those that go along.
   | body(offset: Point, movers: List<Bool>)
-  | knob
+  // `offset` goes from the pointer to the middle of the knob.
+  | knob(offset: Point)
 
 data Grip { pointer: Int, hold: Hold, before: Board }
 
@@ -82,7 +83,10 @@ pub fn Session.drag_to(edit self, place: Point) {
       way = from_center + offset
       @board.slide(movers, way.x.round().to_int_clamped(), way.y.round().to_int_clamped())
     }
-    :knob => @tilt_to(from_center.x.atan2(-from_center.y).to_degrees().round().to_int_clamped())
+    :knob(offset) => {
+      stalk = from_center + offset
+      @tilt_to(stalk.x.atan2(-stalk.y).to_degrees().round().to_int_clamped())
+    }
   }
 }
 

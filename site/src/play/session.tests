@@ -39,7 +39,7 @@ test "a drag that's canceled or undone leaves nothing behind" {
 test "a drag keeps its zebra and its pointer" {
   var session = mid_drag()
   session.choose(1)
-  session.grab(2, :knob)
+  session.grab(2, :knob(point(0.0, 0.0)))
   expect session.chosen == 0 and session.is_held_by(1) and not session.is_held_by(2)
 }
 
@@ -53,8 +53,10 @@ test "a zebra that's dragged off the plain is under the pointer again when that 
 
 test "the knob leans the zebra toward the pointer, as far as it can go" {
   var session = Session(start())
-  session.grab(1, :knob)
-  session.drag_to(point(236.0, 100.0))
+  session.grab(1, :knob(point(-15.0, 0.0)))
+  session.drag_to(point(215.0, 100.0))
+  expect session.pose().tilt == 0
+  session.drag_to(point(251.0, 100.0))
   expect session.pose().tilt == 20
   session.drag_to(point(0.0, 200.0))
   expect session.pose().tilt == -40
