@@ -5,33 +5,50 @@
 :root {
   --font-heading: "Iowan Old Style", "Palatino Linotype", Palatino, Georgia, "DejaVu Serif", serif;
   --radius: 12px;
+  --night: #1c1511;
   --panel: #2b211b;
   --match: #5eead4;
   --break: #ff6b4a;
 }
 
-html, body { background: #1c1511 }
+html, body { background: var(--night) }
 
-.game { max-width: 1500px; margin: auto; padding: 12px 20px 20px; background: none }
+/* The page is as wide as it can be while the plain and its controls still fit the window's height. */
+.game {
+  max-width: clamp(900px, (100dvh - 180px) * 2.25 + 58px, 1800px);
+  margin: auto;
+  padding: 12px 20px;
+  background: none;
+}
 
-main { display: grid; grid-template-columns: minmax(0, 2fr) minmax(0, 1fr); gap: 14px 18px }
+main { display: grid; grid-template-columns: minmax(0, 2fr) minmax(0, 1fr); gap: 12px 18px }
+.field, .watch { display: grid; gap: 12px; align-content: start }
 
 canvas { display: block; width: 100%; aspect-ratio: 3 / 2; border-radius: var(--radius) }
-
 #plain { touch-action: none; user-select: none }
 #plain.can-grab { cursor: grab }
 #plain.grabbing { cursor: grabbing }
 
-.field { display: grid; gap: 12px; align-content: start }
-
-.panel { padding: 12px 16px; border-radius: var(--radius); background: var(--panel) }
-.panel h2 { display: flex; justify-content: space-between; align-items: baseline; gap: 8px; margin: 0; font-size: 1.05rem }
-.panel h2 small { font: 0.8rem var(--font-sans); color: var(--muted-foreground) }
-
-.watch { display: grid; gap: 12px; align-content: start }
-
 .stage { position: relative; margin: 0 }
 .caption {
-  position: absolute; top: 8px; left: 8px; margin: 0; padding: 2px 10px; border-radius: 99px;
-  background: #1c1511b3; color: white; font: 0.85rem / 1.6 var(--font-sans); pointer-events: none;
+  position: absolute;
+  top: 8px;
+  left: 8px;
+  margin: 0;
+  padding: 2px 10px;
+  border-radius: 99px;
+  background: #1c1511b3;
+  color: white;
+  font: 0.85rem / 1.6 var(--font-sans);
+  pointer-events: none;
+}
+
+.panel { padding: 12px 16px; border-radius: var(--radius); background: var(--panel) }
+
+/* In one column, the lion goes above the plain, where his count shows while a zebra is dragged. */
+@media (max-width: 860px) and (orientation: portrait), (max-width: 600px) {
+  .game { padding: 8px }
+  main { grid-template-columns: minmax(0, 1fr); gap: 10px }
+  .watch { display: contents }
+  .lion { order: -1 }
 }

@@ -178,3 +178,17 @@ test "the largest herd can be dragged about and solved by hints" {
   player.tab.pointer_up()
   while player.count() != "1" { player.tab.press("h") }
 }
+
+test "the page fits a phone, and a laptop shows the plain with all its controls" {
+  tab = play(:chapter(:dazzle)).tab
+  tab.resize(360, 740)
+  expect not tab.overflows_horizontally(css("html"))
+  tab.resize(1366, 650)
+  herd = tab.bounding_box(css(".herd"))
+  expect herd.y + herd.height <= 650.0
+}
+
+test "random clicks and keys break nothing" {
+  set_time_limit(120s)
+  first_herd().tab.run_random_steps(60)
+}

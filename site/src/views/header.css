@@ -11,7 +11,12 @@ nav { display: flex; align-items: center; gap: 6px }
 .chapter[aria-current] { background: var(--primary); color: var(--primary-foreground) }
 
 .award {
-  position: absolute; top: -5px; right: -5px; width: 17px; border: 2px solid #1c1511; border-radius: 50%;
+  position: absolute; top: -5px; right: -5px; width: 17px; border: 2px solid var(--night); border-radius: 50%;
   box-sizing: content-box; background: var(--match); color: #10302b; font-size: 11px; line-height: 17px; text-align: center;
 }
 .award.star { background: #ffe08a }
+
+@media (max-width: 560px) {
+  h1 { font-size: 1.35rem }
+  nav { flex: 1; justify-content: space-between; gap: 0 }
+}

@@ -2,6 +2,7 @@
 import icons { Icon }
 import router
 import widgets/menus
+import ./help { Help }
 import ../play/game
 import ../play/herds { Chapter, Herd }
 import ../play/saved
@@ -20,6 +21,7 @@ pub view Header() {
     <nav aria-label="Herds">
       for chapter in Chapter.all { <ChapterLink herd={:chapter(chapter)}/> }
       <WildMenu/>
+      <Help/>
     </nav>
   </header>
 }

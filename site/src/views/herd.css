@@ -3,6 +3,8 @@
 .dot { width: 11px; height: 11px; border-radius: 50% }
 .flag { display: inline-flex; align-items: center; gap: 3px; color: var(--break) }
 
+.seams h2 { display: flex; flex-wrap: wrap; justify-content: space-between; align-items: baseline; gap: 0 8px; margin: 0; font-size: 1.05rem }
+.seams h2 small { font: 0.8rem var(--font-sans); color: var(--muted-foreground) }
 .seams p { margin: 8px 0 0 }
 .seams ul { margin: 6px 0 0; padding: 0; list-style: none }
 .seams li { display: grid; grid-template-columns: 3.3em 1fr 2.8em 6em; align-items: center; gap: 8px; margin: 0; padding: 2px 0 }

@@ -4,3 +4,11 @@
 .tilt span { width: 2.6em }
 .history { display: flex; margin-left: auto }
 button[aria-pressed="true"] { background: var(--match); color: #10302b }
+
+/* The hint's button has two labels, and shouldn't move its neighbors when it changes. */
+.hint { min-width: 8em }
+
+@media (max-width: 560px) {
+  .tilt { max-width: none }
+  .toolbar > button { flex: 1 1 28%; order: 1 }
+}
