@@ -9,6 +9,7 @@
   --panel: #2b211b;
   --match: #5eead4;
   --break: #ff6b4a;
+  --flag: #f0abfc;
 }
 
 html, body { background: var(--night) }

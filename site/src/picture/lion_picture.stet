@@ -10,8 +10,8 @@ import ./pen { Pen, posed, stroke_path }
 import ./scene { Scene }
 import ./scenery
 
-pub const pale = "#d5deee"
-pub const dark = "#161b30"
+const pale = "#d5deee"
+const dark = "#161b30"
 
 // The part of the plain that he's looking at, by its top left corner and its magnification.
 pub data Gaze { corner: Point, zoom: F64 }
@@ -45,7 +45,7 @@ pub fn draw(pen: Pen, scene: Scene, hides: [Hide]) {
   }
 
   for zebra, pose in scene.poses {
-    if scene.verdict.flagged[zebra] { marks.draw_dashed(pen, hides[zebra], pose, break_color) }
+    if scene.verdict.flagged[zebra] { marks.draw_dashed(pen, hides[zebra], pose, marks.flag_color) }
   }
 
   if scene.verdict.is_win { beast.draw_face(pen, scene.poses) } else { draw_numbers(pen, scene) }

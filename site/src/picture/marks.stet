@@ -8,6 +8,7 @@ import ./pen { Pen, mark_scale, posed, stroke_path }
 
 pub const match_color = "#5eead4"
 pub const break_color = "#ff6b4a"
+pub const flag_color = "#f0abfc"
 pub const tag_color = "#2b211b"
 
 // Each group has the color of its leader, on the canvas and in the list of the herd.
@@ -57,8 +58,8 @@ pub fn draw_dashed(pen: Pen, hide: Hide, pose: Pose, color: Str) {
 }
 
 pub fn draw_flag(pen: Pen, hide: Hide, pose: Pose) {
-  draw_dashed(pen, hide, pose, break_color)
-  draw_tag(pen, pose.center() + point(0.0, -10.0), "⚑ Hidden", "#c62f14", "white")
+  draw_dashed(pen, hide, pose, flag_color)
+  draw_tag(pen, pose.center() + point(0.0, -10.0), "⚑ Hidden", flag_color, tag_color)
 }
 
 pub fn draw_ghost(pen: Pen, hide: Hide, pose: Pose) {
@@ -68,5 +69,5 @@ pub fn draw_ghost(pen: Pen, hide: Hide, pose: Pose) {
   })
 
   draw_dashed(pen, hide, pose, "#e0f6ff")
-  draw_tag(pen, pose.center(), "Stand here", "#e0f6ff", tag_color)
+  draw_tag(pen, pose.center(), "Here", "#e0f6ff", tag_color)
 }

@@ -37,18 +37,14 @@ pub fn remark(verdict: Verdict) -> Text {
   match mood(verdict) {
     :hungry => "{count} zebras. {appetite(size)}"
     :puzzled => "{count}? {doubt(verdict.count, size)}"
-    :suspicious => "{count}, but I can smell {hiders(verdict).join(" and ")} hiding back there."
+    :suspicious => "{count}, but I can smell {hider(verdict)} hiding back there."
     :alarmed => "One. One enormous animal. I’m not hungry after all."
   }
 }
 
-fn hiders(verdict: Verdict) -> List<Text> {
-  var found = List<Text>()
-  for zebra, is_flagged in verdict.flagged {
-    if is_flagged { found.push(name(zebra)) }
-  }
-
-  found
+// He names just one, since a longer remark would push the plain down on a phone.
+fn hider(verdict: Verdict) -> Text {
+  name(verdict.flagged.find(true) else panic("he's only suspicious if a zebra is flagged"))
 }
 
 table appetite(size: Int) -> Str {

@@ -14,7 +14,7 @@ expect said(2) == "Four? I could have sworn there were five."
 expect said(3) == "Three? That’s a great many legs between them."
 expect said(4) == "Two? And I don’t like the look of the big one."
 expect said(5) == "One. One enormous animal. I’m not hungry after all."
-expect said(5, hidden: [1, 3]) == "One, but I can smell Zeke and Zola hiding back there."
+expect said(5, hidden: [1, 3]) == "One, but I can smell Zeke hiding back there."
 
 test "a beast is measured from end to end" {
   poses = [Pose { x: 450, y: 200 }, Pose { x: 300, y: 260 }]

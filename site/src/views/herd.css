@@ -1,7 +1,7 @@
 .herd { display: flex; flex-wrap: wrap; gap: 4px }
 .herd button[aria-pressed="true"] { background: var(--panel); box-shadow: inset 0 0 0 1.5px var(--primary) }
 .dot { width: 11px; height: 11px; border-radius: 50% }
-.flag { display: inline-flex; align-items: center; gap: 3px; color: var(--break) }
+.flag { display: inline-flex; align-items: center; gap: 3px; color: var(--flag) }
 
 .seams h2 { display: flex; flex-wrap: wrap; justify-content: space-between; align-items: baseline; gap: 0 8px; margin: 0; font-size: 1.05rem }
 .seams h2 small { font: 0.8rem var(--font-sans); color: var(--muted-foreground) }

@@ -1,6 +1,7 @@
 import test_tabs { css }
 import ../helpers { first_herd }
-import ../picture/marks { break_color, match_color }
+import ../picture/marks { break_color, flag_color, match_color }
+import ../point { point }
 import ../rules/pose { Pose }
 import ../rules/survey
 
@@ -31,7 +32,10 @@ test "a zebra that's behind another is flagged, until it comes out" {
   cover = survey.look(player.puzzle.bodies, [start[0], over]).covers[0]
   expect cover.percent() > 70
   expect tab.texts(css(".herd button")) == ["Zara {cover.percent()}% hidden", "Zeke"]
+  tag_edge = start[0].center() + point(0.0, -17.0)
+  expect player.most_show([tag_edge], flag_color)
 
   tab.click("Start over")
+  expect not player.most_show([tag_edge], flag_color)
   expect tab.texts(css(".herd button")) == ["Zara", "Zeke"]
 }

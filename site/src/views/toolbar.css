@@ -1,5 +1,5 @@
 .toolbar { display: flex; flex-wrap: wrap; align-items: center; gap: 8px }
-.tilt { display: flex; flex: 1 1 190px; align-items: center; gap: 10px; max-width: 300px; margin: 0 }
+.tilt { display: flex; flex: 1 1 130px; align-items: center; gap: 10px; max-width: 300px; margin: 0 }
 .tilt input { flex: 1; min-width: 0 }
 .tilt span { width: 2.6em }
 .history { display: flex; margin-left: auto }
@@ -9,6 +9,6 @@ button[aria-pressed="true"] { background: var(--match); color: #10302b }
 .hint { min-width: 8em }
 
 @media (max-width: 560px) {
-  .tilt { max-width: none }
+  .tilt { flex-basis: 55%; max-width: none }
   .toolbar > button { flex: 1 1 28%; order: 1 }
 }

@@ -2,7 +2,7 @@
 .banner button:not(.primary) { background: var(--panel) }
 
 .victory { width: min(640px, 100vw - 24px, 88dvh); max-width: none; text-align: center }
-h2 { margin: 14px 0 4px; font: bold 1.7rem var(--font-heading) }
+h2 { margin: 14px 0 4px; font: bold clamp(1.25rem, 5vw, 1.7rem) var(--font-heading) }
 p { margin: 4px 0 }
 footer { display: flex; flex-wrap: wrap; justify-content: center; gap: 8px; margin-top: 14px }
 

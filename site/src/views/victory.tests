@@ -81,3 +81,12 @@ test "after the last herd comes a wild one of the same size" {
   player.tab.click("New wild herd")
   expect player.tab.texts(css("#title")) == ["A Wild Herd of 8"] and player.count() == "8"
 }
+
+test "the game can be won in a browser that can't save" {
+  player = first_herd()
+  player.tab.set_storage_full(true)
+  for key in ["h", "h"] { player.tab.press(key) }
+  expect is_celebrating(player)
+  expect player.tab.texts(css("#help-taken")) == ["Solved with 1 hint"]
+  expect player.tab.has_text(css("body"), "Your changes couldn't be saved on this device.")
+}
