@@ -23,15 +23,19 @@ pub fn Board.place(edit self, zebra: Size, pose: Pose) {
   @poses[zebra] = @plain.slide(pose, pose.x, pose.y)
 }
 
+spec fn fits(plain: Plain, x: Int, y: Int) -> Bool {
+  reach <= x <= plain.width - reach and reach <= y <= plain.height - reach
+}
+
 // How far the chosen zebras can all go of this way, before one of them meets an edge.
 fn Board.room(self, is_chosen: [Bool], dx: Int, dy: Int) -> (Int, Int) {
   require is_chosen.size == @poses.size
   claim every i, pose in @poses {
-    if is_chosen[i] {
-      reach <= pose.x + result.0 <= @plain.width - reach
-        and reach <= pose.y + result.1 <= @plain.height - reach
-    }
+    if is_chosen[i] { fits(@plain, pose.x + result.0, pose.y + result.1) }
   }
+
+  claim result == (dx, dy)
+    or any i, pose in @poses { is_chosen[i] and not fits(@plain, pose.x + dx, pose.y + dy) }
 
   var across = dx, down = dy
   for i, pose in @poses {
@@ -62,6 +66,15 @@ pub fn Board.slide(edit self, is_chosen: [Bool], dx: Int, dy: Int) {
         a.x - b.x == before[i].x - before[j].x and a.y - b.y == before[i].y - before[j].y
       }
     }
+  }
+
+  // They go the whole way if there's room for them all.
+  spec has_room = every i, pose in before {
+    if is_chosen[i] { fits(old @plain, pose.x + dx, pose.y + dy) }
+  }
+
+  claim every i, pose in @poses {
+    if has_room and is_chosen[i] { pose.x == before[i].x + dx and pose.y == before[i].y + dy }
   }
 
   (across, down) = @room(is_chosen, dx, dy)

@@ -29,6 +29,16 @@ pub type Verdict {
 }
 
 fn merged_pairs(seams: [Seam], strictness: Strictness) -> List<Link> {
+  claim every seam in seams {
+    if seam.fit(strictness) == :merged { result.has(Link { a: seam.front, b: seam.behind }) }
+  }
+
+  claim every link in result {
+    any seam in seams {
+      seam.fit(strictness) == :merged and link == Link { a: seam.front, b: seam.behind }
+    }
+  }
+
   seams
     .filter(seam => seam.is_merged(strictness))
     .map(seam => Link { a: seam.front, b: seam.behind })
