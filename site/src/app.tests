@@ -21,6 +21,17 @@ test "a zebra follows the pointer from where it was picked up" {
   expect not player.shows(0, start) and player.shows(1, player.puzzle.start[1])
 }
 
+test "the lower zebra is drawn in front" {
+  player = first_herd()
+  for (lower, dy) in [(1, 2), (0, -2)] {
+    poses = [Pose { x: 330, y: 240 }, Pose { x: 341, y: i32(240 + dy) }]
+    player.arrange(poses)
+
+    // The barrel at this height is clear of the flag and of the hidden zebra's dashed outline.
+    expect player.shows(lower, poses[lower], height: 10.0)
+  }
+}
+
 test "a drag on the grass moves nothing" {
   player = first_herd()
   player.drag(point(330.0, 420.0), point(330.0, 300.0))
@@ -170,13 +181,13 @@ test "with Slide groups on, merged zebras move together" {
 test "the largest herd can be dragged about and solved by hints" {
   set_time_limit(120s)
   player = play(:chapter(:dazzle))
-  while player.count() != "2" { player.tab.press("h") }
+  player.follow_hints_to("2")
   player.point_at(point(540.0, 380.0))
   player.tab.pointer_down()
   for step in 1..=10 { player.point_at(point(540.0 + 3.0 * F64(step), 380.0)) }
   expect player.count() != "1"
   player.tab.pointer_up()
-  while player.count() != "1" { player.tab.press("h") }
+  player.follow_hints_to("1")
 }
 
 test "the page fits a phone, and a laptop shows the plain with all its controls" {

@@ -45,9 +45,9 @@ pub fn Player.color_at(self, place: Point, canvas: Str = "#plain") -> TestColor 
 }
 
 // Whether a zebra is drawn in this pose, going by the middles of the stripes on its barrel.
-pub fn Player.shows(self, zebra: Size, pose: Pose) -> Bool {
+pub fn Player.shows(self, zebra: Size, pose: Pose, height: F64 = -14.0) -> Bool {
   stripes = @puzzle.bodies[zebra].stripes
-  barrel = List.filled_by(16, i => point(5.0 * F64(i) - 45.0, -14.0))
+  barrel = List.filled_by(16, i => point(5.0 * F64(i) - 45.0, height))
   barrel.filter(place => stripes.at(place).abs() > 0.6).all(place => {
     color = @color_at(pose.frame().to_plain(place))
     if stripes.at(place) > 0.0 { color.r < 70 } else { color.b > 200 }
@@ -55,6 +55,15 @@ pub fn Player.shows(self, zebra: Size, pose: Pose) -> Bool {
 }
 
 pub fn Player.count(self) -> Text { @tab.texts(css("#count")).join("") }
+
+pub fn Player.follow_hints_to(self, count: Str) {
+  for _ in 0..32 {
+    if @count() == count { break }
+    @tab.press("h")
+  }
+
+  expect @count() == count
+}
 
 // Takes a zebra from one pose to another by the keyboard, which is exact.
 pub fn Player.steer(self, zebra: Size, from: Pose, to: Pose) {

@@ -60,7 +60,7 @@ test "a win earns a star, or a tick after a hint, and the next visit goes on fro
 
   tab.visit("/")
   expect tab.texts(css("#title")) == ["Three’s a Crowd"]
-  while player.count() != "1" { tab.press("h") }
+  player.follow_hints_to("1")
   expect tab.is_visible("Herd 2, solved") and tab.texts(css(".award")) == ["★", "✓"]
 }
 

@@ -1,4 +1,4 @@
-import test_tabs { css }
+import test_tabs { BrowserTab, css }
 import ../helpers { first_herd }
 import ../picture/marks { break_color, flag_color, match_color }
 import ../point { point }
@@ -6,6 +6,11 @@ import ../rules/pose { Pose }
 import ../rules/survey
 
 with test_tabs
+
+fn dots_match(tab: BrowserTab) -> Bool {
+  first = tab.attribute(css(".herd button:first-child .dot"), "style")
+  first == tab.attribute(css(".herd button:last-child .dot"), "style")
+}
 
 test "a seam's row and its stitches go from broken to merged as the stripes line up" {
   player = first_herd()
@@ -19,7 +24,13 @@ test "a seam's row and its stitches go from broken to merged as the stripes line
   expect tab.texts(css(".seams li")) == ["Zara {percent}% stripes break"] and player.count() == "2"
   expect player.most_show(player.stitches([solution[0], off], is_match: false), break_color)
 
+  bar = tab.bounding_box(css(".bar"))
+  expect (100.0 * tab.bounding_box(css(".filled")).width / bar.width - F64(percent)).abs() < 0.5
+  expect (100.0 * (tab.bounding_box(css(".goal")).x - bar.x) / bar.width - 55.0).abs() < 0.5
+  expect not dots_match(tab)
+
   player.steer(1, off, solution[1])
+  expect dots_match(tab)
   expect tab.texts(css(".seams li")) == ["Zara 100% merged"] and player.count() == "1"
   expect player.most_show(player.stitches(solution), match_color)
 }

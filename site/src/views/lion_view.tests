@@ -1,5 +1,5 @@
 import test_tabs { css }
-import ../helpers { Player, first_herd }
+import ../helpers { Player, first_herd, play }
 import ../picture/lion_picture { Gaze }
 import ../picture/marks { break_color, group_colors }
 import ../point { Point, point }
@@ -41,4 +41,33 @@ test "the lion sees where stripes break off, until the seam merges and the two a
   expect not sees(player, near, player.stitches(near, is_match: false), break_color)
   expect has_rim(player, near, 1, group_colors[0])
   expect player.tab.name_of(css("#sight")) == "The lion sees 1 animal"
+}
+
+test "each animal that he counts has a tag in its own color" {
+  player = play(:chapter(:square))
+  start = player.puzzle.start
+  for zebra, pose in start {
+    beside_digit = pose.frame().to_plain(point(-14.0, 0.0)) + point(13.0, 0.0)
+    expect sees(player, start, [beside_digit], group_colors[zebra])
+  }
+}
+
+// Whether the red of the beast's mouth shows on a line down the middle of a pair.
+fn sees_mouth(player: Player, poses: [Pose]) -> Bool {
+  gaze = Gaze.on(poses, player.puzzle.plain)
+  middle = poses[0].center().mix(poses[1].center(), 0.5)
+  List.filled_by(24, i => middle + point(0.0, 3.0 * F64(i))).any(place => {
+    color = player.color_at((place - gaze.corner) * gaze.zoom, canvas: "#sight")
+    (color.r, color.g, color.b) == (0x7a, 0x10, 0x24)
+  })
+}
+
+test "he imagines a face on a winning herd, but not on one where a zebra is hiding" {
+  player = first_herd()
+  player.arrange(player.puzzle.solution)
+  expect sees_mouth(player, player.puzzle.solution)
+
+  stack = [Pose { x: 330, y: 240 }, Pose { x: 338, y: 261, tilt: -3 }]
+  player.arrange(stack)
+  expect player.count() == "1" and not sees_mouth(player, stack)
 }
