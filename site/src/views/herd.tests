@@ -24,9 +24,6 @@ test "a seam's row and its stitches go from broken to merged as the stripes line
   expect tab.texts(css(".seams li")) == ["Zara {percent}% stripes break"] and player.count() == "2"
   expect player.most_show(player.stitches([solution[0], off], is_match: false), break_color)
 
-  bar = tab.bounding_box(css(".bar"))
-  expect (100.0 * tab.bounding_box(css(".filled")).width / bar.width - F64(percent)).abs() < 0.5
-  expect (100.0 * (tab.bounding_box(css(".goal")).x - bar.x) / bar.width - 55.0).abs() < 0.5
   expect not dots_match(tab)
 
   player.steer(1, off, solution[1])
@@ -49,4 +46,14 @@ test "a zebra that's behind another is flagged, until it comes out" {
   tab.click("Start over")
   expect not player.most_show([tag_edge], flag_color)
   expect tab.texts(css(".herd button")) == ["Zara", "Zeke"]
+}
+
+test "a seam's bar is filled to its percentage, with a mark at the lion's" {
+  player = first_herd()
+  tab = player.tab
+  player.arrange([Pose { x: 330, y: 240 }, Pose { x: 338, y: 261, tilt: -3 }])
+  expect tab.texts(css(".seams li")) == ["Zara 56% merged"]
+  bar = tab.bounding_box(css(".bar"))
+  expect (100.0 * tab.bounding_box(css(".filled")).width / bar.width - 56.0).abs() < 0.3
+  expect (100.0 * (tab.bounding_box(css(".goal")).x - bar.x) / bar.width - 55.0).abs() < 0.3
 }
