@@ -1,4 +1,83 @@
 # How Many Zebras
 
-Overlap zebras until their stripes run together and a watching lion can no longer count the herd.
-SPEC.md has the brief.
+A puzzle in a web page. A lion picks out animals by the places where their stripes break off. Slide,
+tilt and flip the zebras until their stripes run into one another, and he counts one enormous animal
+and thinks better of it. A second view shows what he sees.
+
+It's written in Stet, whose pages are experimental, and it has only been tried in Chromium.
+
+    stet run --watch    # serves it at http://127.0.0.1:8080
+    stet test           # needs Node 22.15 or later, and Chromium
+    stet prove
+    stet release        # writes the site to site/dist
+
+## Playing
+
+- **Drag** a zebra to slide it. Tilt it by its knob, the wheel or the slider, and double-click to
+  flip it. The zebra whose middle is lower stands in front. The help lists keys for all of these.
+- The chosen zebra's **seams** are green where the stripes match and red where they break. One
+  that's dropped close to a match shuffles into it.
+- **Slide groups** moves merged zebras together. **Hint** outlines a place for one zebra, and a
+  second press walks it there.
+- There are seven herds, of two to eight zebras, and any number of wild ones, which a link shares.
+  A herd that's won before any hint has been taken for it earns a star.
+- The browser remembers how each of the seven was left, and 20 wild ones.
+
+## The rules
+
+The brief, SPEC.md, leaves the figures open. These are the ones that were chosen.
+
+1. A *seam* is all the visible boundary between two zebras, cut into *stitches* of about 3 cm on a
+   zebra that's some 2.2 m long. A stitch matches if the stripes on its two sides have the same
+   color, and run within 35° of each other. Eyes, muzzles, hoofs and tail tufts are decoration, and
+   it's the stripes under them that count.
+2. Two zebras merge when at least 20 stitches of their seam match, and those are enough of it for
+   this lion. That's 55% in the first herd, and 68% in the last.
+3. The lion's count is the number of groups that merges join. A flagged zebra is still counted.
+4. A zebra that's more than half hidden is flagged. A win is a count of one with none flagged.
+
+## What's proved
+
+`stet prove` shows these for every input, in calls that return.
+
+- Given the stripes along a seam, it merges exactly when rules 1 and 2 say. It never does if half of
+  it or more is broken.
+- Given the seams, two zebras are in one group exactly when a chain of merged seams joins them, and
+  the count is the number of groups.
+- Given how much of each zebra is hidden, the flags and the win are exactly as rule 4 says.
+- No move takes a zebra's middle within 1.4 m of the plain's edge. A group that slides keeps its
+  shape, moves nobody else, and goes the whole way if there's room.
+- Noting how a herd stands never changes an award that it has, and gives one only for a win.
+
+Two more hold because the code checks its own answer on every call. A herd is only dealt with an
+arrangement that wins, and a shuffle is only made if it lowers the count without raising the number
+of flags.
+
+## What's only tested
+
+- The measuring that feeds those rules: which boundaries show, the color and direction of the
+  stripes there, and how much of a zebra is hidden, which is sampled every 5 cm. It's compared with
+  round zebras whose figures were worked out by hand.
+- That a zebra's body is within 1.4 m of its middle, and so stays in the picture.
+- That dealing finds a herd for a seed. It would give up after 100 tries, but never has in a test.
+- That following the hints ends in a win, and that a shuffle finds a match that's near.
+- Dragging, undo, saving, and what the page shows. Page tests read back the figures, and pixels from
+  both canvases. The words and digits that are painted on a canvas have only been looked at.
+
+## The code
+
+| In site/src | |
+|-|-|
+| rules/ | Seams, groups, the verdict and the board, with their claims, and the measuring |
+| zebra/ | Grows a body and a coat from a skeleton |
+| puzzle/ | Deals a herd by huddling it and growing the stripes together, and finds shuffles and hints |
+| play/ | The page's state, the herds, what's saved and what the lion says |
+| picture/ | Paints the canvases |
+| views/ | The markup and its styles |
+
+A herd is dealt again from its seed on each visit, so a change to zebra/ or to the dealing changes
+the coats in saved games and shared links.
+
+The page uses Stet's look, icons, dialog, menus, toasts, tooltips, shortcuts and extra/undo. It
+leaves extra/gestures and extra/zoomable, which pan and zoom a whole picture, where a drag here
+moves or turns one zebra. It leaves extra/panes too, since both pictures keep a fixed shape.
