@@ -38,7 +38,8 @@ view Rules() {
       "Where two overlap, the seam is "
       <b class="match">"green"</b>
       " if their stripes have the same color and direction, and "
-      <b class="break">"red"</b>" if they don’t. With enough green, the two merge."
+      <b class="break">"red"</b>
+      " if they don’t. With enough green, the two merge, unless the seam is too short."
     </li>
     <li>"Near enough will do. A zebra that’s put down close to a match shuffles into it."</li>
     <li>
