@@ -21,7 +21,7 @@ It's written in Stet, whose pages are experimental, and it has only been tried i
   second press walks it there.
 - There are seven herds, of two to eight zebras, and any number of wild ones, which a link shares.
   A herd that's won before any hint has been taken for it earns a star.
-- The browser remembers how each of the seven was left, and 20 wild ones.
+- The browser remembers how each of the seven was left, and the 20 wild ones that were begun last.
 
 ## The rules
 

@@ -29,16 +29,30 @@ pub fn Entry.note(edit self, poses: [Pose], is_win: Bool) {
 }
 
 pub fn Progress.note(edit self, herd: Herd, poses: [Pose], is_win: Bool) {
-  @entries.get_or_insert(herd.code(), Entry {}).note(poses, is_win)
-
-  // There's no end to the wild herds, so the oldest are forgotten.
-  others = @entries.keys()
-    .filter(code => code != herd.code() and Herd.from_code(code) is not some(:chapter(_)))
-  if others.size >= wild_herds_kept { @entries.retain((code, _) => code != others[0]) }
+  var entry = @of(herd)
+  entry.note(poses, is_win)
+  @keep(herd.code(), entry)
 }
 
 pub fn Progress.note_hint(edit self, herd: Herd) {
-  @entries.get_or_insert(herd.code(), Entry {}).hints += 1
+  entry = @of(herd)
+  @keep(herd.code(), Entry { ..entry, hints: entry.hints + 1 })
+}
+
+// Anything that isn't one of the seven takes a wild herd's place, even a code that names no herd.
+fn is_wild(code: Str) -> Bool { not Chapter.all.any(it => Herd.chapter(it).code() == code) }
+
+fn Progress.wild_count(self) -> Size { @entries.keys().count(code => is_wild(code)) }
+
+// There's no end to the wild herds, so those that were begun first are forgotten. An older version
+// of the page may have saved too many.
+fn Progress.keep(edit self, code: Str, entry: Entry) {
+  @entries[code] = entry
+  while @wild_count() > wild_herds_kept {
+    oldest = @entries.keys().first_where(other => other != code and is_wild(other))
+      else panic("only one of the wild herds can be this one")
+    @entries.retain((other, _) => other != oldest)
+  }
 }
 
 pub fn Progress.first_unsolved(self) -> Chapter {

@@ -22,3 +22,32 @@ test "only the latest wild herds are kept, and every chapter is" {
   expect progress.entries.size == 21 and progress.of(pair).award == :star
   expect progress.of(:wild(3, 4)).award == :unsolved and progress.of(:wild(3, 5)).award == :star
 }
+
+// The seeds of the wild herds that are remembered, from the first that was begun to the last.
+fn wild_seeds(progress: Progress) -> List<Int> {
+  progress.entries.keys().filter_map(code => code.strip_prefix("wild-3-")?.to_int())
+}
+
+fn seeds(from: Int, to: Int) -> List<Int> { List.filled_by(to - from, i => from + i) }
+
+test "hints alone can't keep more than 20 wild herds" {
+  var progress = Progress {}
+  for seed in 0..30 { progress.note_hint(:wild(3, u32(seed))) }
+  expect wild_seeds(progress) == seeds(10, 30)
+}
+
+test "playing one of the seven, or a wild herd that's remembered, forgets nothing" {
+  var progress = Progress {}
+  for seed in 0..20 { progress.note(:wild(3, u32(seed)), [], false) }
+  herd = each(pair, Herd.wild(3, 0), Herd.wild(3, 19))
+  if each(true, false) { progress.note(herd, [], true) } else { progress.note_hint(herd) }
+  expect wild_seeds(progress) == seeds(0, 20)
+}
+
+test "a save with too many wild herds is cut to 20, and keeps the one that's being played" {
+  var progress = Progress {}
+  for seed in 0..30 { progress.entries["wild-3-{seed}"] = Entry { hints: 1 } }
+  progress.note(:wild(3, 2), [], true)
+  expect wild_seeds(progress) == [2] + seeds(11, 30)
+  expect progress.of(:wild(3, 2)).award == :solved
+}
