@@ -3,12 +3,16 @@ import widgets/tooltips { Tooltips }
 import ./views/victory { Victory }
 import ./play/game
 import ./play/keys
+import ./play/saved
 import ./views/header { Header }
 import ./views/herd { HerdList, SeamList }
 import ./views/lion { Lion }
 import ./views/lion_view { LionView }
 import ./views/plain_view { PlainView }
 import ./views/toolbar { Toolbar }
+
+// Nothing is saved but by way of the rules in play/progress.stet.
+claim never uses Storage.set except [saved.note, saved.note_hint]
 
 view Page() {
   <div class="game dark" on.keydown={keys.press(event)}>

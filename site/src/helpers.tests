@@ -82,7 +82,7 @@ pub fn Player.steer(self, zebra: Size, from: Pose, to: Pose) {
 // Has the page open with the herd in these poses, as if it had been left that way, and its last
 // zebra chosen.
 pub fn Player.arrange(self, poses: [Pose]) {
-  var left = Progress {}
+  var left = Progress()
   left.note(@herd, poses, false)
   @tab.store(:local, "progress", json.encode(left))
   @tab.reload()

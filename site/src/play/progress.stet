@@ -13,12 +13,26 @@ pub data Entry { poses: List<Pose> = [], hints: Int = 0, award: Award = :unsolve
 pub Entry is Json
 
 // The keys are the herds' codes.
-pub data Progress { entries: Map<Text, Entry> = Map() }
+pub type Progress { entries: Map<Text, Entry> = Map() }
+  // Nothing that's done takes back an award or a hint, from a herd that's still remembered. The
+  // seven always are.
+  claim every method {
+    every code, was in (old self).entries {
+      if @entries.get(code) is some(now) {
+        now.hints >= was.hints and (was.award == :unsolved or now.award == was.award)
+      } else {
+        is_wild(code)
+      }
+    }
+  }
+
 pub Progress is Json
+
+pub fn Progress.new() -> Progress { Progress {} }
 
 pub fn Progress.of(self, herd: Herd) -> Entry { @entries.get(herd.code()) else Entry {} }
 
-pub fn Entry.note(edit self, poses: [Pose], is_win: Bool) {
+fn Entry.note(edit self, poses: [Pose], is_win: Bool) {
   // An award is never taken back, and a new one needs a win.
   claim @award == old @award or (is_win and old @award == :unsolved)
 
@@ -29,30 +43,85 @@ pub fn Entry.note(edit self, poses: [Pose], is_win: Bool) {
 }
 
 pub fn Progress.note(edit self, herd: Herd, poses: [Pose], is_win: Bool) {
+  spec was = old @of(herd)
+  claim @of(herd).poses == poses and @of(herd).hints == was.hints
+
+  // A herd's first win earns an award, and nothing else does. It's a star just if no hint came
+  // first.
+  spec is_first_win = is_win and was.award == :unsolved
+  claim if is_first_win { @of(herd).award != :unsolved } else { @of(herd).award == was.award }
+  claim if is_first_win { (@of(herd).award == :star) == (was.hints == 0) }
+  claim spares_others(old @entries, @entries, herd.code())
+
   var entry = @of(herd)
   entry.note(poses, is_win)
-  @keep(herd.code(), entry)
+  keep(edit @entries, herd.code(), entry)
 }
 
 pub fn Progress.note_hint(edit self, herd: Herd) {
+  spec was = old @of(herd)
+  claim @of(herd).hints == was.hints + 1
+  claim @of(herd).award == was.award and @of(herd).poses == was.poses
+  claim spares_others(old @entries, @entries, herd.code())
+
   entry = @of(herd)
-  @keep(herd.code(), Entry { ..entry, hints: entry.hints + 1 })
+  keep(edit @entries, herd.code(), Entry { ..entry, hints: entry.hints + 1 })
+}
+
+// Whether every herd but this one is as it was, apart from any wild ones beyond the 20 that are
+// kept.
+spec fn spares_others(was: Map<Text, Entry>, now: Map<Text, Entry>, code: Str) -> Bool {
+  are_unchanged = every other, entry in now { other == code or was.get(other) == entry }
+
+  has_the_seven = every other, _ in was { is_wild(other) or now.has(other) }
+  added = if is_wild(code) and not was.has(code) { 1 } else { 0 }
+  are_unchanged and has_the_seven and wild_count(now) == min(wild_count(was) + added, 20)
 }
 
 // Anything that isn't one of the seven takes a wild herd's place, even a code that names no herd.
 fn is_wild(code: Str) -> Bool { not Chapter.all.any(it => Herd.chapter(it).code() == code) }
 
-fn Progress.wild_count(self) -> Size { @entries.keys().count(code => is_wild(code)) }
+fn wild_count(entries: Map<Text, Entry>) -> Size { entries.keys().count(code => is_wild(code)) }
+
+// No two herds share an entry, and only a wild herd's can be forgotten.
+pub proof fn codes_tell_herds_apart(herd: Herd, other: Herd) {
+  claim (herd.code() == other.code()) == (herd == other)
+  claim is_wild(herd.code()) == (herd is :wild(_, _))
+}
 
 // There's no end to the wild herds, so those that were begun first are forgotten. An older version
 // of the page may have saved too many.
-fn Progress.keep(edit self, code: Str, entry: Entry) {
-  @entries[code] = entry
-  while @wild_count() > wild_herds_kept {
-    oldest = @entries.keys().first_where(other => other != code and is_wild(other))
+fn keep(edit entries: Map<Text, Entry>, code: Str, entry: Entry) {
+  claim entries.get(code) == entry and spares_others(old entries, entries, code)
+
+  entries[code] = entry
+  spec at_most = wild_count(entries)
+  while wild_count(entries) > wild_herds_kept {
+    invariant min(at_most, wild_herds_kept) <= wild_count(entries) <= at_most
+    invariant every other, kept in entries { other == code or (old entries).get(other) == kept }
+    invariant every other, _ in old entries { is_wild(other) or entries.has(other) }
+
+    oldest = entries.keys().first_where(other => other != code and is_wild(other))
       else panic("only one of the wild herds can be this one")
-    @entries.retain((other, _) => other != oldest)
+    forget(edit entries, oldest)
   }
+}
+
+fn forget(edit entries: Map<Text, Entry>, code: Str) {
+  proved require entries.has(code) and is_wild(code)
+  claim wild_count(entries) == wild_count(old entries) - 1
+  claim every other: Text {
+    entries.get(other) == if other == code { none } else { (old entries).get(other) }
+  }
+
+  spec codes = entries.keys()
+  entries.retain((other, _) => other != code)
+  proof count_differs_at(
+    codes,
+    codes.find(code) else 0,
+    it => is_wild(it),
+    it => it != code and is_wild(it),
+  )
 }
 
 pub fn Progress.first_unsolved(self) -> Chapter {

@@ -72,3 +72,30 @@ test "two tabs keep each other's herds" {
   second.tab.reload()
   for player in [first, second] { expect player.shows(0, player.puzzle.start[0].flipped()) }
 }
+
+test "a hint costs the star, even if it was taken in another tab or before a reload" {
+  set_time_limit(120s)
+  player = first_herd()
+  [still, home] = player.puzzle.solution else panic("not a pair")
+  player.arrange([still, Pose { ..home, x: home.x + 10 }])
+  if each(true, false) {
+    first_herd().tab.click("Hint")
+  } else {
+    player.tab.click("Hint")
+    player.tab.reload()
+  }
+
+  player.steer(1, Pose { ..home, x: home.x + 10 }, home)
+  expect player.count() == "1" and player.tab.is_visible("Herd 1, solved")
+}
+
+test "a hint for one herd doesn't cost another its star" {
+  set_time_limit(120s)
+  play(:chapter(:crowd)).tab.click("Hint")
+  player = first_herd()
+  for zebra, pose in player.puzzle.solution {
+    player.steer(zebra, player.puzzle.start[zebra], pose)
+  }
+
+  expect player.tab.is_visible("Herd 1, solved without a hint") and player.tab.is_visible("Herd 2")
+}
