@@ -1,5 +1,5 @@
 // Where the herd stands now. Every move that the player makes goes through here.
-import ./pose { Plain, Pose, reach }
+import ./pose { Plain, Pose, is_nearest, reach }
 
 pub type Board { pub readonly plain: Plain, pub readonly poses: List<Pose> }
   // No zebra can be pushed out of sight.
@@ -18,6 +18,9 @@ pub fn Board.place(edit self, zebra: Size, pose: Pose) {
   require zebra < @poses.size
   claim @plain == old @plain and @poses.size == old @poses.size
   claim if @plain.holds(pose) { @poses[zebra] == pose }
+  claim @poses[zebra].tilt == pose.tilt and @poses[zebra].is_flipped == pose.is_flipped
+  claim is_nearest(@poses[zebra].x, pose.x, @plain.width)
+  claim is_nearest(@poses[zebra].y, pose.y, @plain.height)
   claim every other in 0..@poses.size { other == zebra or @poses[other] == old @poses[other] }
 
   @poses[zebra] = @plain.slide(pose, pose.x, pose.y)
@@ -25,6 +28,15 @@ pub fn Board.place(edit self, zebra: Size, pose: Pose) {
 
 spec fn fits(plain: Plain, x: Int, y: Int) -> Bool {
   reach <= x <= plain.width - reach and reach <= y <= plain.height - reach
+}
+
+// Whether a move of `went` is all or part of the one that was `wanted`, and not past it or
+// backward.
+spec fn is_part_of(went: Int, wanted: Int) -> Bool { min(wanted, 0) <= went <= max(wanted, 0) }
+
+// Whether a middle that's here can go no further this way, on a side that's `span` long.
+spec fn is_at_edge(at: Int, way: Int, span: Int) -> Bool {
+  (way < 0 and at == reach) or (way > 0 and at == span - reach)
 }
 
 // How far the chosen zebras can all go of this way, before one of them meets an edge.
@@ -36,6 +48,15 @@ fn Board.room(self, is_chosen: [Bool], dx: Int, dy: Int) -> (Int, Int) {
 
   claim result == (dx, dy)
     or any i, pose in @poses { is_chosen[i] and not fits(@plain, pose.x + dx, pose.y + dy) }
+
+  claim is_part_of(result.0, dx) and is_part_of(result.1, dy)
+  claim result.0 == dx or any i, pose in @poses {
+    is_chosen[i] and is_at_edge(pose.x + result.0, dx, @plain.width)
+  }
+
+  claim result.1 == dy or any i, pose in @poses {
+    is_chosen[i] and is_at_edge(pose.y + result.1, dy, @plain.height)
+  }
 
   var across = dx, down = dy
   for i, pose in @poses {
@@ -76,6 +97,19 @@ pub fn Board.slide(edit self, is_chosen: [Bool], dx: Int, dy: Int) {
   claim every i, pose in @poses {
     if has_room and is_chosen[i] { pose.x == before[i].x + dx and pose.y == before[i].y + dy }
   }
+
+  // Across and down alike, they stop short only when one of them is at the edge that lies ahead.
+  claim every i, pose in @poses {
+    is_part_of(pose.x - before[i].x, dx) and is_part_of(pose.y - before[i].y, dy)
+  }
+
+  claim (every i, pose in @poses {
+    if is_chosen[i] { pose.x == before[i].x + dx }
+  }) or any i, pose in @poses { is_chosen[i] and is_at_edge(pose.x, dx, @plain.width) }
+
+  claim (every i, pose in @poses {
+    if is_chosen[i] { pose.y == before[i].y + dy }
+  }) or any i, pose in @poses { is_chosen[i] and is_at_edge(pose.y, dy, @plain.height) }
 
   (across, down) = @room(is_chosen, dx, dy)
   for i, edit pose in @poses {

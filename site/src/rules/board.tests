@@ -24,3 +24,15 @@ test "a group slides together, and all of it stops when one meets the edge" {
   board.slide([true, true, false], -500, 500)
   expect places(board) == [(140, 310), (240, 360), (600, 300)]
 }
+
+test "a group that meets one edge goes on along it" {
+  var board = three()
+  board.slide([false, true, true], 500, -20)
+  expect places(board) == [(200, 200), (360, 230), (660, 280)]
+}
+
+test "a zebra that's placed beyond a corner stops in it, and keeps its tilt" {
+  var board = three()
+  board.place(0, Pose { x: -5, y: 9000, tilt: -12 })
+  expect board.poses[0] == Pose { x: 140, y: 360, tilt: -12 }
+}

@@ -20,6 +20,8 @@ pub fn Pose.center(self) -> Point { point(F64(@x), F64(@y)) }
 pub fn Pose.flipped(self) -> Pose { Pose { ..self, tilt: -@tilt, is_flipped: not @is_flipped } }
 
 pub fn Pose.tilted_to(self, degrees: Int) -> Pose {
+  claim result == Pose { ..self, tilt: max(-40, min(degrees, 40)) }
+
   Pose { ..self, tilt: degrees.clamp(-steepest_tilt, steepest_tilt) }
 }
 
@@ -66,7 +68,21 @@ pub data Plain { width: Span, height: Span }
 
 // Whether all of the zebra is sure to be in the picture.
 pub fn Plain.holds(self, pose: Pose) -> Bool {
+  // Its middle is at least 1.4 m from each of the four edges.
+  claim result == [pose.x, pose.y, @width - pose.x, @height - pose.y].all(gap => gap >= 140)
+
   reach <= pose.x <= @width - reach and reach <= pose.y <= @height - reach
+}
+
+// Whether `stop` is the nearest to `wanted` of the places along one side where a middle may be.
+pub spec fn is_nearest(stop: Int, wanted: Int, span: Int) -> Bool {
+  if wanted < 140 {
+    stop == 140
+  } else if wanted > span - 140 {
+    stop == span - 140
+  } else {
+    stop == wanted
+  }
 }
 
 // Slides a zebra as near to a place as the plain's edges let it go.
@@ -75,8 +91,13 @@ pub fn Plain.slide(self, pose: Pose, x: Int, y: Int) -> Pose {
   claim result.tilt == pose.tilt and result.is_flipped == pose.is_flipped
   claim if reach <= x <= @width - reach { result.x == x }
   claim if reach <= y <= @height - reach { result.y == y }
+  claim is_nearest(result.x, x, @width) and is_nearest(result.y, y, @height)
 
   Pose { ..pose, x: i32(x.clamp(reach, @width - reach)), y: i32(y.clamp(reach, @height - reach)) }
 }
 
-pub fn Plain.holds_all(self, poses: [Pose]) -> Bool { poses.all(pose => @holds(pose)) }
+pub fn Plain.holds_all(self, poses: [Pose]) -> Bool {
+  claim result == every pose in poses { @holds(pose) }
+
+  poses.all(pose => @holds(pose))
+}
