@@ -32,7 +32,7 @@ The brief, SPEC.md, leaves the figures open. These are the ones that were chosen
    color, and run within 35° of each other. Eyes, muzzles, hoofs and tail tufts are decoration, and
    it's the stripes under them that count.
 2. Two zebras merge when at least 20 stitches of their seam match, and those are enough of it for
-   this lion. That's 55% in the first herd, and 68% in the last.
+   this lion. That's 55%, 55%, 58%, 60%, 62%, 65% and 68% in the seven herds, and 60% in a wild one.
 3. The lion's count is the number of groups that merges join. A flagged zebra is still counted.
 4. A zebra that's more than half hidden is flagged. A win is a count of one with none flagged.
 

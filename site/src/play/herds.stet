@@ -18,6 +18,13 @@ const wild_strictness = 60
 pub type Herd = chapter(Chapter) | wild(size: HerdSize, seed: u32)
 
 pub fn Herd.recipe(self) -> Recipe {
+  // These are the sizes and the lions' figures that README.md gives.
+  claim if self is :chapter(it) {
+    result.size == 2 + Int(it) and result.strictness == [55, 55, 58, 60, 62, 65, 68][Int(it)]
+  }
+
+  claim if self is :wild(size, seed) { result == Recipe { size, strictness: 60, seed } }
+
   match self {
     :chapter(it) => Recipe { size: it.size, strictness: it.strictness, seed: it.seed }
     :wild(size, seed) => Recipe { size, strictness: wild_strictness, seed }
@@ -47,6 +54,9 @@ pub fn Herd.from_code(code: Str) -> Herd? {
 
   :chapter(try Chapter.all.first_where(it => Herd.chapter(it).code() == code))
 }
+
+// A link that's shared leads to the herd that it was made for.
+pub proof fn code_reads_back(herd: Herd) { claim Herd.from_code(herd.code()) == herd }
 
 pub fn Herd.next_chapter(self) -> Chapter? {
   :chapter(it) = self else return none

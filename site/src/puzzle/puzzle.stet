@@ -41,6 +41,8 @@ table plain_for(size: HerdSize) -> Plain {
 }
 
 pub fn deal(recipe: Recipe) -> Puzzle {
+  claim result.bodies.size == recipe.size and result.strictness == recipe.strictness
+
   var rng = random.new(recipe.seed)
   (plain, strictness) = (plain_for(recipe.size), recipe.strictness)
   plain_bodies = List.filled_by(recipe.size, _ => Body(edit rng))

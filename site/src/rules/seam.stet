@@ -22,9 +22,10 @@ pub data Stitch { start: Point, end: Point, front: Stripe, behind: Stripe }
 // All the visible boundary between two zebras, which are given by their places in the herd.
 pub data Seam { front: Size, behind: Size, stitches: List<Stitch> }
 
-// Whether turning one heading by no more than `widest_bend`, either way, gives the other.
+// Whether turning one heading by no more than 35 degrees, either way, gives the other. The claims
+// here spell out README.md's figures, so that a change to a constant can't take them along.
 spec fn are_aligned(a: Heading, b: Heading) -> Bool {
-  (a - b).floor_mod(180) <= widest_bend or (b - a).floor_mod(180) <= widest_bend
+  (a - b).floor_mod(180) <= 35 or (b - a).floor_mod(180) <= 35
 }
 
 pub fn Stitch.is_match(self) -> Bool {
@@ -39,6 +40,13 @@ pub fn Seam.matches(self) -> Size { @stitches.count(stitch => stitch.is_match())
 
 // This rounds down, so that a seam never shows the lion's figure without having reached it.
 pub fn Seam.percent(self) -> Int {
+  spec matching = @stitches.count(stitch => stitch.is_match())
+  claim if @stitches.is_empty() {
+    result == 0
+  } else {
+    result * @stitches.size <= 100 * matching < (result + 1) * @stitches.size
+  }
+
   if @stitches.is_empty() { 0 } else { 100 * @matches() / @stitches.size }
 }
 
@@ -47,7 +55,7 @@ pub type Fit = merged | too_short | mismatched
 pub fn Seam.fit(self, strictness: Strictness) -> Fit {
   spec matching = @stitches.count(stitch => stitch.is_match())
   spec is_close = matching > 0 and 100 * matching >= strictness * @stitches.size
-  claim (result == :merged) == (is_close and matching >= fewest_matches)
+  claim (result == :merged) == (is_close and matching >= 20)
   claim (result == :mismatched) == (not is_close)
 
   // The lion is never fooled by a boundary where most of the stripes break off.

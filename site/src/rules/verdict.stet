@@ -13,6 +13,9 @@ pub fn Cover.is_mostly_hidden(self) -> Bool {
 
 // This rounds up, so that a zebra that's flagged never shows as just half hidden.
 pub fn Cover.percent(self) -> Int {
+  claim if @total > 0 { (result - 1) * @total < 100 * @hidden <= result * @total }
+  claim if @total > 0 { (result > 50) == @is_mostly_hidden() }
+
   if @total == 0 { 0 } else { (100 * @hidden).ceil_div(@total) }
 }
 
