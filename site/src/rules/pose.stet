@@ -57,8 +57,21 @@ pub fn Frame.to_body(self, on_plain: Point) -> Point {
   point(offset.dot(@forward), offset.dot(@down))
 }
 
-// The zebras from the furthest to the nearest. As on any plain, the lower one is in front.
+// As on any plain, the lower zebra is in front. Of two that are level, it's the later in the herd.
+pub spec fn is_in_front(poses: [Pose], zebra: Size, other: Size) -> Bool {
+  zebra < poses.size
+    and other < poses.size
+    and (poses[zebra].y > poses[other].y or (poses[zebra].y == poses[other].y and zebra > other))
+}
+
+// The zebras from the furthest to the nearest.
 pub fn back_to_front(poses: [Pose]) -> List<Size> {
+  claim result.size == poses.size and every zebra in result { zebra < poses.size }
+  claim every zebra in 0..poses.size { result.has(zebra) }
+  claim every later in 0..result.size {
+    every earlier in 0..later { is_in_front(poses, result[later], result[earlier]) }
+  }
+
   List<Size>.filled_by(poses.size, zebra => zebra).sorted_by(zebra => poses[zebra].y)
 }
 

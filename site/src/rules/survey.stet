@@ -1,7 +1,7 @@
 // Measures a herd: which boundaries can be seen, what meets along them, and what's hidden.
 import ../point { Point }
 import ../zebra/body { Body }
-import ./pose { Frame, Pose, back_to_front, reach }
+import ./pose { Frame, Pose, back_to_front, is_in_front, reach }
 import ./seam { Seam, Stitch, Stripe }
 import ./verdict { Cover, Sighting }
 
@@ -11,9 +11,30 @@ data Standing { zebra: Size, frame: Frame }
 pub fn look(bodies: [Body], poses: [Pose]) -> Sighting {
   require poses.size <= bodies.size
 
+  // Each zebra has its own cover, which is a share of the whole of its own body.
+  claim result.covers.size == poses.size
+  claim every zebra, cover in result.covers { is_share_of(cover, bodies[zebra]) }
+
+  // A seam belongs to two zebras, the lower of them in front, and no pair has a second one. So a
+  // good part of a boundary can't merge them by being judged apart from the rest.
+  claim every seam in result.seams {
+    is_in_front(poses, seam.front, seam.behind) and not seam.stitches.is_empty()
+  }
+
+  claim has_each_pair_once(result.seams)
+
   herd = nearest_first(poses)
   var covers = List.filled(poses.size, Cover { hidden: 0, total: 0 }), seams = List<Seam>()
   for rank, one in herd {
+    invariant covers.size == poses.size
+    invariant every done in herd[..rank] { is_share_of(covers[done.zebra], bodies[done.zebra]) }
+    invariant has_each_pair_once(seams)
+    invariant every seam in seams {
+      is_in_front(poses, seam.front, seam.behind)
+        and not seam.stitches.is_empty()
+        and every waiting in herd[rank..] { waiting.zebra != seam.front }
+    }
+
     nearer = within_reach(herd[..rank], one)
     further = within_reach(herd[rank + 1..], one)
     covers[one.zebra] = cover_of(one, nearer, bodies)
@@ -23,16 +44,51 @@ pub fn look(bodies: [Body], poses: [Pose]) -> Sighting {
   Sighting { covers, seams }
 }
 
+spec fn is_share_of(cover: Cover, body: Body) -> Bool {
+  cover.hidden <= cover.total and cover.total == body.samples.size
+}
+
+spec fn has_each_pair_once(seams: [Seam]) -> Bool {
+  every later in 0..seams.size {
+    every earlier in 0..later {
+      seams[earlier].front != seams[later].front or seams[earlier].behind != seams[later].behind
+    }
+  }
+}
+
+spec fn has_each_zebra_once(herd: [Standing]) -> Bool {
+  every later in 0..herd.size {
+    every earlier in 0..later { herd[earlier].zebra != herd[later].zebra }
+  }
+}
+
 // The zebra that shows at a place, if any does.
 pub fn zebra_at(place: Point, bodies: [Body], poses: [Pose], slack: F64 = 0.0) -> Size? {
   nearest_first(poses).first_where(one => one.depth_at(place, bodies) > -slack)?.zebra
 }
 
 fn nearest_first(poses: [Pose]) -> List<Standing> {
+  claim every one in result { one.zebra < poses.size }
+  claim every zebra in 0..poses.size {
+    any one in result { one.zebra == zebra }
+  }
+
+  claim every later in 0..result.size {
+    every earlier in 0..later {
+      is_in_front(poses, result[earlier].zebra, result[later].zebra)
+    }
+  }
+
   back_to_front(poses).reversed().map(zebra => Standing { zebra, frame: poses[zebra].frame() })
 }
 
 fn within_reach(others: [Standing], one: Standing) -> List<Standing> {
+  claim every near in result {
+    any other in others { other.zebra == near.zebra }
+  }
+
+  claim if has_each_zebra_once(others) { has_each_zebra_once(result) }
+
   others.filter(other => (other.frame.origin - one.frame.origin).length() < F64(2 * reach))
 }
 
@@ -52,6 +108,8 @@ fn Standing.stripe_at(self, place: Point, bodies: [Body]) -> Stripe {
 }
 
 fn cover_of(one: Standing, nearer: [Standing], bodies: [Body]) -> Cover {
+  claim is_share_of(result, bodies[one.zebra])
+
   samples = bodies[one.zebra].samples
   hidden =
     samples.count(sample => first_covering(one.frame.to_plain(sample), nearer, bodies) is not none)
@@ -61,6 +119,14 @@ fn cover_of(one: Standing, nearer: [Standing], bodies: [Body]) -> Cover {
 // Walks round a zebra's outline. Wherever that isn't hidden, it's a boundary with the nearest of
 // the zebras behind it.
 fn seams_of(one: Standing, nearer: [Standing], further: [Standing], bodies: [Body]) -> List<Seam> {
+  claim every seam in result {
+    seam.front == one.zebra
+      and not seam.stitches.is_empty()
+      and any other in further { other.zebra == seam.behind }
+  }
+
+  claim if has_each_zebra_once(further) { has_each_pair_once(result) }
+
   var seams = further.map(other => Seam { front: one.zebra, behind: other.zebra, stitches: [] })
   for points in bodies[one.zebra].outline {
     for i, corner in points {
