@@ -18,11 +18,11 @@ pub fn seam_of(matching: Size, broken: Size, front: Size = 0, behind: Size = 1) 
   Seam { front, behind, stitches }
 }
 
-// A round zebra of radius 100, whose figures can be worked out by hand. Its stripes are 20 apart,
+// A round zebra, whose figures can be worked out by hand. Its stripes are 20 apart,
 // and lean by `slant` units across for each unit down.
-pub fn disc(slant: F64 = 0.0) -> Body {
+pub fn disc(slant: F64 = 0.0, radius: F64 = 100.0) -> Body {
   var rng = random.new(0)
-  depth = Field.of(place => 100.0 - place.length())
+  depth = Field.of(place => radius - place.length())
   Body.of(
     Skeleton(edit rng),
     depth,

@@ -1,5 +1,9 @@
+import random { Rng }
+import ../play/herds { Chapter, Herd }
 import ../point { point }
+import ../puzzle/puzzle { deal }
 import ./samples { disc }
+import ./slow_survey { Border, look_everywhere, read_picture }
 import ./verdict { judge }
 
 fn at(x: i32, y: i32) -> Pose { Pose { x, y } }
@@ -75,4 +79,68 @@ test "the zebra at a place is the one that shows there" {
   expect zebra_at(point(0.0, -50.0), bodies, poses) == 1
   expect zebra_at(point(0.0, -105.0), bodies, poses) is none
   expect zebra_at(point(0.0, -105.0), bodies, poses, slack: 10.0) == 1
+}
+
+test "the largest zebras that there could be have a seam as soon as they touch" {
+  giant = disc(radius: 139.5)
+  expect look([giant, giant], [at(0, 0), at(278, 0)]).seams.size == 1
+  expect look([giant, giant], [at(0, 0), at(280, 0)]).seams.is_empty()
+}
+
+test "the first herd's zebras have a seam where only their heads meet" {
+  bodies = deal(Herd.chapter(:pair).recipe()).bodies
+  seam = only_seam(bodies, [at(220, 240), at(426, 243).flipped()])
+  expect (seam.front, seam.behind, seam.stitches.size) == (1, 0, 6)
+}
+
+// Poses at any tilt, within `spread` of (440, 290). A third of them are level with one another.
+fn jumble(size: Size, spread: Int, edit rng: Rng) -> List<Pose> {
+  List.filled_by(size, _ => Pose {
+    x: i32(440 + rng.between(-spread, spread)),
+    y: if rng.below(3) == 0 { 290 } else { i32(290 + rng.between(-spread, spread) / 2) },
+    tilt: rng.between(-40, 40).clamp(-40, 40),
+    is_flipped: rng.chance(0.5),
+  })
+}
+
+test "dealt herds measure just as they do when nothing is skipped" {
+  set_time_limit(120s)
+  chapter = Chapter.all[each(0..7)]
+  puzzle = deal(Herd.chapter(chapter).recipe())
+  var rng = random.new(Int(chapter))
+  var trials: List<List<Pose>> = [puzzle.start, puzzle.solution]
+  for spread in 0..300 by 10 { trials.push(jumble(chapter.size, spread, edit rng)) }
+  for poses in trials {
+    (fast, slow) = (look(puzzle.bodies, poses), look_everywhere(puzzle.bodies, poses))
+    expect fast.covers == slow.covers
+    expect fast.seams.sorted_by(seam => (seam.front, seam.behind)) == slow.seams
+  }
+}
+
+// A picture is rough at a seam's ends and along its slopes, so it may be out by five stitches and a
+// twentieth of the seam.
+fn agrees(seam: Seam?, border: Border) -> Bool {
+  (stitches, matches) = (F64(seam?.stitches.size else 0), F64(seam?.matches() else 0))
+  slack = 5.0 + stitches / 20.0
+  (border.length / 3.0 - stitches).abs() < slack and (border.matching / 3.0 - matches).abs() < slack
+}
+
+test "dealt herds measure as they do in a picture, with stitches of 3 cm" {
+  set_time_limit(120s)
+  chapter = Chapter.all[each(0..7)]
+  puzzle = deal(Herd.chapter(chapter).recipe())
+  var rng = random.new(Int(chapter))
+  (heap, straggle) = (jumble(chapter.size, 80, edit rng), jumble(chapter.size, 200, edit rng))
+  for poses in [puzzle.solution, heap, straggle] {
+    sighting = look(puzzle.bodies, poses)
+    reading = read_picture(puzzle.bodies, poses, 1080, 720)
+    for front, cover in sighting.covers {
+      percent = 100.0 * F64(cover.hidden) / F64(cover.total)
+      expect (percent - reading.hidden_percents[front]).abs() < 2.0
+      for behind in 0..poses.size {
+        seam = sighting.seams.first_where(it => it.front == front and it.behind == behind)
+        expect agrees(seam, reading.borders.get((front, behind)) else Border {})
+      }
+    }
+  }
 }
