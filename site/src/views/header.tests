@@ -99,3 +99,26 @@ test "a hint for one herd doesn't cost another its star" {
 
   expect player.tab.is_visible("Herd 1, solved without a hint") and player.tab.is_visible("Herd 2")
 }
+
+// What the first version of the page saved, with lines broken to be read.
+const first_save = """
+  \{"entries":\{
+    "1":\{"hints":0,"award":"star","poses":[
+      \{"x":330,"y":240,"tilt":0,"is_flipped":false},
+      \{"x":372,"y":180,"tilt":-7,"is_flipped":false}]},
+    "wild-3-77":\{"hints":1,"award":"solved","poses":[
+      \{"x":420,"y":300,"tilt":0,"is_flipped":false},
+      \{"x":314,"y":259,"tilt":17,"is_flipped":true},
+      \{"x":443,"y":354,"tilt":22,"is_flipped":true}]}}}
+  """
+
+test "herds that were won in the first version are still won" {
+  set_time_limit(120s)
+  tab = open_tab("/")
+  tab.store(:local, "progress", first_save)
+  for (code, help) in [("1", "★ Solved without a hint"), ("wild-3-77", "Solved with 1 hint")] {
+    tab.visit("/?herd={code}")
+    tab.click("See the beast")
+    expect tab.texts(css("#count")) == ["1"] and tab.texts(css("#help-taken")) == [help]
+  }
+}
