@@ -30,7 +30,12 @@ fn rule_on(bodies: [Body], poses: [Pose], strictness: Strictness) -> Verdict {
   verdict.judge(survey.look(bodies, poses), strictness)
 }
 
-pub fn Puzzle.judge(self, poses: [Pose]) -> Verdict { rule_on(@bodies, poses, @strictness) }
+pub fn Puzzle.judge(self, poses: [Pose]) -> Verdict {
+  // Deals, shuffles and hints all answer to this herd's own lion.
+  claim result == verdict.judge(survey.look(@bodies, poses), @strictness)
+
+  rule_on(@bodies, poses, @strictness)
+}
 
 // A small herd has a small plain, so its zebras are drawn larger.
 table plain_for(size: HerdSize) -> Plain {

@@ -8,6 +8,7 @@ import ./puzzle { Puzzle }
 
 // `movers` marks the chosen zebra, and any that slide with it.
 pub data Drop { board: Board, zebra: Size, movers: List<Bool> }
+  where movers.size == board.poses.size and zebra < movers.size and movers[zebra]
 
 data Shuffle { dx: Int = 0, dy: Int = 0, tilt: Int = 0 }
 
@@ -15,8 +16,12 @@ fn Shuffle.plus(self, other: Shuffle) -> Shuffle {
   Shuffle { dx: @dx + other.dx, dy: @dy + other.dy, tilt: @tilt + other.tilt }
 }
 
+spec fn flags(verdict: Verdict) -> Int { verdict.flagged.count(is_flagged => is_flagged) }
+
 // Whether the lion counts fewer animals, and no zebra has been hidden to bring that about.
 pub fn is_progress(before: Verdict, after: Verdict) -> Bool {
+  claim result == (after.count < before.count and flags(after) <= flags(before))
+
   after.count < before.count and after.flagged.count(it => it) <= before.flagged.count(it => it)
 }
 
@@ -25,12 +30,41 @@ pub fn settle(puzzle: Puzzle, drop: Drop) -> Board {
   claim result == drop.board
     or is_progress(puzzle.judge(drop.board.poses), puzzle.judge(result.poses))
 
+  // It's only a shuffle: it moves just what was dropped, and not far.
+  claim is_shuffle_of(drop, result, 11, 8)
+
   before = puzzle.judge(drop.board.poses)
   best = shuffled(drop, best_shuffle(puzzle, drop, before))
   if is_progress(before, puzzle.judge(best.poses)) { best } else { drop.board }
 }
 
+// Whether the movers have slid as one by no more than `far` each way, and the rest haven't stirred.
+// Nobody is flipped, and only a zebra that's alone is tilted.
+spec fn is_shuffle_of(drop: Drop, after: Board, far: Int, steep: Int) -> Bool {
+  if after.plain != drop.board.plain or after.poses.size != drop.board.poses.size { return false }
+  dx = after.poses[drop.zebra].x - drop.board.poses[drop.zebra].x
+  dy = after.poses[drop.zebra].y - drop.board.poses[drop.zebra].y
+  most_tilt = if drop.movers.count(it => it) == 1 { steep } else { 0 }
+  dx.abs() <= far and dy.abs() <= far and every zebra, was in drop.board.poses {
+    now = after.poses[zebra]
+    if drop.movers[zebra] {
+      now.x == was.x + dx
+        and now.y == was.y + dy
+        and (now.tilt - was.tilt).abs() <= most_tilt
+        and now.is_flipped == was.is_flipped
+    } else {
+      now == was
+    }
+  }
+}
+
+spec fn Shuffle.is_within(self, far: Int, steep: Int) -> Bool {
+  @dx.abs() <= far and @dy.abs() <= far and @tilt.abs() <= steep
+}
+
 fn shuffled(drop: Drop, shuffle: Shuffle) -> Board {
+  claim if shuffle.is_within(11, 8) { is_shuffle_of(drop, result, 11, 8) }
+
   var board = drop.board
   board.slide(drop.movers, shuffle.dx, shuffle.dy)
   pose = board.poses[drop.zebra]
@@ -45,6 +79,8 @@ fn shuffled(drop: Drop, shuffle: Shuffle) -> Board {
 
 // Tries a coarse grid of shuffles, and then finer ones around the best of those.
 fn best_shuffle(puzzle: Puzzle, drop: Drop, before: Verdict) -> Shuffle {
+  claim result.is_within(11, 8)
+
   var best = Shuffle {}
   for choices in [coarse_shuffles(), fine_shuffles(2), fine_shuffles(1)] {
     tried = choices.map(choice => best.plus(choice))
@@ -55,6 +91,8 @@ fn best_shuffle(puzzle: Puzzle, drop: Drop, before: Verdict) -> Shuffle {
 }
 
 fn coarse_shuffles() -> List<Shuffle> {
+  claim every shuffle in result { shuffle.is_within(8, 5) }
+
   var all = List<Shuffle>()
   for dx in -8..=8 by 4 {
     for dy in -8..=8 by 4 {
@@ -65,7 +103,9 @@ fn coarse_shuffles() -> List<Shuffle> {
   all
 }
 
-fn fine_shuffles(size: Int) -> List<Shuffle> {
+fn fine_shuffles(size: Size) -> List<Shuffle> {
+  claim every shuffle in result { shuffle.is_within(size, size) }
+
   var all: List<Shuffle> = [Shuffle {}]
   for step in [-size, size] {
     all.extend([Shuffle { dx: step }, Shuffle { dy: step }, Shuffle { tilt: step }])

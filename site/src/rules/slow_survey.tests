@@ -116,7 +116,8 @@ pub fn read_picture(bodies: [Body], poses: [Pose], width: Size, height: Size) ->
     }
   }
 
-  // By Crofton's formula, a line's length follows from how many rows, columns and diagonals cross it.
+  // By Crofton's formula, a line's length follows from how many rows, columns and diagonals cross
+  // it.
   var borders = Map<(Size, Size), Border>()
   for (dx, dy) in [(1, 0), (0, 1), (1, 1), (-1, 1)] {
     share = pi / 8.0 / point(F64(dx), F64(dy)).length()
