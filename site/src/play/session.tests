@@ -88,25 +88,66 @@ type Step =
   | redo
   | start_over
 
+fn take_step(edit session: Session, step: Step) {
+  movers = [session.chosen == 0, session.chosen == 1]
+  match step {
+    :choose(is_second) => session.choose(if is_second { 1 } else { 0 })
+    :nudge(dx, dy) => session.nudge(movers, dx, dy)
+    :tilt(degrees) => session.tilt_to(degrees)
+    :flip => session.place(session.pose().flipped())
+    :grab => session.grab(1, :body(point(0.0, 0.0), movers))
+    :drag(x, y) => session.drag_to(point(F64(x), F64(y)))
+    :release => session.release(session.board)
+    :cancel => session.cancel()
+    :undo => session.undo()
+    :redo => session.redo()
+    :start_over => session.start_over(start())
+  }
+}
+
 test "whatever is done, undoing it all goes back to the start" (steps: List<Step>) {
   var session = Session(start())
-  for step in steps {
-    movers = [session.chosen == 0, session.chosen == 1]
-    match step {
-      :choose(is_second) => session.choose(if is_second { 1 } else { 0 })
-      :nudge(dx, dy) => session.nudge(movers, dx, dy)
-      :tilt(degrees) => session.tilt_to(degrees)
-      :flip => session.place(session.pose().flipped())
-      :grab => session.grab(1, :body(point(0.0, 0.0), movers))
-      :drag(x, y) => session.drag_to(point(F64(x), F64(y)))
-      :release => session.release(session.board)
-      :cancel => session.cancel()
-      :undo => session.undo()
-      :redo => session.redo()
-      :start_over => session.start_over(start())
-    }
-  }
+  for step in steps { take_step(edit session, step) }
 
   while session.is_dragging() or session.can_undo() { session.undo() }
   expect session.board == start()
+}
+
+// Undo as a person would put it: a list of boards, and a place in that list.
+data Timeline { boards: List<Board>, at: Size = 0, run: Text = "" }
+
+// A step that's of the same `run` as the last one, such as another nudge, takes its place.
+fn Timeline.step_to(edit self, board: Board, run: Str = "") {
+  if board == @boards[@at] { return }
+  if run == "" or run != @run { @at += 1 }
+  @boards.truncate(@at)
+  @boards.push(board)
+  @run = run
+}
+
+test "undo and redo go through just the boards that a plain list has" (steps: List<Step>) {
+  var session = Session(start()), line = Timeline { boards: [start()] }, is_held = false
+  for step in steps {
+    chosen = session.chosen
+    take_step(edit session, step)
+    match step {
+      :nudge(_, _) if not is_held => line.step_to(session.board, run: "nudges")
+      :tilt(_) if not is_held => line.step_to(session.board, run: "tilts")
+      :flip if not is_held => line.step_to(session.board)
+      :release if is_held => line.step_to(session.board)
+      :start_over => line.step_to(start())
+      :undo if not is_held => line.at = max(line.at - 1, 0)
+      :redo if not is_held => line.at = min(line.at + 1, line.boards.size - 1)
+      else => {}
+    }
+
+    if step is :grab | :undo | :redo or session.chosen != chosen { line.run = "" }
+    if step is :grab { is_held = true }
+    if step is :release | :cancel | :undo | :start_over { is_held = false }
+
+    expect session.is_dragging() == is_held
+    expect is_held or session.board == line.boards[line.at]
+    expect session.can_undo() == (line.at > 0)
+    expect session.can_redo() == (line.at < line.boards.size - 1)
+  }
 }

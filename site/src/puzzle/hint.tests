@@ -1,4 +1,5 @@
 import random { Rng }
+import ../play/herds { Chapter, Herd }
 import ./puzzle { Recipe, deal }
 
 // Returns how many hints it took.
@@ -31,6 +32,13 @@ test "hints lead to a win from the start, from a stack and from any jumble" {
     _ = follow_to_win(puzzle, puzzle.start)
     for spread in [0, 100, 600] { _ = follow_to_win(puzzle, jumble(puzzle, spread, edit rng)) }
   }
+}
+
+test "hints solve each of the seven herds, for its own lion" {
+  set_time_limit(120s)
+  puzzle = deal(Herd.chapter(Chapter.all[each(0..7)]).recipe())
+  expect puzzle.judge(puzzle.start).count == puzzle.start.size
+  expect follow_to_win(puzzle, puzzle.start) <= puzzle.start.size
 }
 
 test "a hint builds on a huddle that the player has made somewhere else" {
