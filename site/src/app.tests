@@ -203,3 +203,54 @@ test "random clicks and keys break nothing" {
   set_time_limit(120s)
   first_herd().tab.run_random_steps(60)
 }
+
+fn shifted(pose: Pose, dx: i32, dy: i32) -> Pose { Pose { ..pose, x: pose.x + dx, y: pose.y + dy } }
+
+test "a group slides without the zebras that it hasn't merged with" {
+  player = play(:chapter(:crowd))
+  huddle = player.puzzle.solution
+  loner = Pose { x: 140, y: 420 }
+  player.arrange([huddle[0], huddle[1], loner])
+  for key in ["n", "g", "shift+right", "shift+right"] { player.tab.press(key) }
+  expect player.count() == "2" and player.shows(0, shifted(huddle[0], 20, 0))
+  expect player.shows(2, loner)
+}
+
+test "a group that's dropped near a match shuffles into it as one" {
+  player = play(:chapter(:crowd))
+  huddle = player.puzzle.solution
+  player.arrange([shifted(huddle[0], -200, 0), shifted(huddle[1], -200, 0), huddle[2]])
+  player.tab.click("Slide groups")
+  player.hold(shifted(huddle[0], -200, 0).center(), shifted(huddle[0], 8, 4).center())
+  expect player.count() == "2"
+  player.tab.pointer_up()
+  expect player.count() == "1"
+  player.tab.click("Zeke")
+  expect player.tab.texts(css(".seams li")).has("Zara 100% merged")
+}
+
+test "a zebra that's only clicked doesn't shuffle" {
+  player = first_herd()
+  [still, home] = player.puzzle.solution else panic("not a pair")
+  player.arrange([still, shifted(home, 8, 5)])
+  grip = shifted(home, 8, 5).frame().to_plain(point(60.0, -38.0))
+  player.drag(grip, grip)
+  expect player.count() == "2" and player.tab.is_disabled("Undo")
+}
+
+test "there's no hint in the middle of a drag" {
+  player = first_herd()
+  start = player.puzzle.start[0].center()
+  player.hold(start, start - point(0.0, 30.0))
+  player.tab.press("h")
+  expect player.tab.is_visible("Hint") and not player.tab.is_visible("Walk there")
+}
+
+// These two herds have the same zebras in the same places, so the hint would fit, and cost no star.
+test "a hint doesn't follow the player to another herd" {
+  tab = play(:wild(2, 19)).tab
+  for control in ["Herd 1", "Hint"] { tab.click(control) }
+  expect tab.is_visible("Walk there")
+  tab.back()
+  expect tab.texts(css("#title")) == ["A Wild Herd of 2"] and not tab.is_visible("Walk there")
+}

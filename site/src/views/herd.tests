@@ -66,3 +66,11 @@ test "a seam that fools the first lion doesn't fool a wild herd's" {
   expect player.tab.texts(css("#needed")) == ["60% fools this lion"]
   expect player.tab.texts(css(".seams li")) == ["Zara 56% stripes break"] and player.count() == "2"
 }
+
+test "the list has the chosen zebra's seams, and nobody else's" {
+  player = play(:chapter(:crowd))
+  player.arrange(player.puzzle.solution)
+  expect player.tab.texts(css(".seams li")) == ["Zara 97% merged", "Zeke 97% merged"]
+  player.tab.click("Zara")
+  expect player.tab.texts(css(".seams li")) == ["Ziggy 97% merged", "Zeke 100% merged"]
+}

@@ -2,6 +2,7 @@ import test_tabs { css }
 import ../helpers { Player, first_herd, play }
 import ../picture/lion_picture { Gaze }
 import ../picture/marks { break_color, group_colors }
+import ../play/herds { Herd }
 import ../point { Point, point }
 import ../rules/pose { Pose }
 
@@ -41,6 +42,27 @@ test "the lion sees where stripes break off, until the seam merges and the two a
   expect not sees(player, near, player.stitches(near, is_match: false), break_color)
   expect has_rim(player, near, 1, group_colors[0])
   expect player.tab.name_of(css("#sight")) == "The lion sees 1 animal"
+}
+
+// The wild herd has the first herd's zebras, and this seam of 56% is between their lions' figures.
+test "a seam melts only for a lion that it fools" {
+  set_time_limit(120s)
+  (herd, is_fooled) = each((Herd.chapter(:pair), true), (Herd.wild(2, 19), false))
+  player = play(herd)
+  player.tab.resize(1500, 900, pixel_ratio: 2.0)
+  poses = [Pose { x: 330, y: 240 }, Pose { x: 338, y: 261, tilt: -3 }]
+  player.arrange(poses)
+  expect sees(player, poses, player.stitches(poses, is_match: false), break_color) != is_fooled
+}
+
+test "zebras that have merged share one tag, on the nearest of them" {
+  player = play(:chapter(:crowd))
+  poses = [player.puzzle.solution[0], player.puzzle.solution[1], Pose { x: 140, y: 420 }]
+  player.arrange(poses)
+  tags = poses.map(pose => pose.frame().to_plain(point(-14.0, 0.0)) + point(11.0, 0.0))
+  expect sees(player, poses, [tags[0]], group_colors[0])
+  expect sees(player, poses, [tags[2]], group_colors[2])
+  expect group_colors[..3].all(color => not sees(player, poses, [tags[1]], color[..]))
 }
 
 test "each animal that he counts has a tag in its own color" {

@@ -90,3 +90,10 @@ test "the game can be won in a browser that can't save" {
   expect player.tab.texts(css("#help-taken")) == ["Solved with 1 hint"]
   expect player.tab.has_text(css("body"), "Your changes couldn't be saved on this device.")
 }
+
+test "a wild herd's link names its size and its seed" {
+  player = play(:wild(3, 77))
+  player.arrange(player.puzzle.solution)
+  for button in ["See the beast", "Copy a link"] { player.tab.click(button) }
+  expect (player.tab.copied() else "").ends_with("/?herd=wild-3-77")
+}
