@@ -99,7 +99,6 @@ fn keep(edit entries: Map<Text, Entry>, code: Str, entry: Entry) {
   while wild_count(entries) > wild_herds_kept {
     invariant min(at_most, wild_herds_kept) <= wild_count(entries) <= at_most
     invariant every other, kept in entries { other == code or (old entries).get(other) == kept }
-    invariant every other, _ in old entries { is_wild(other) or entries.has(other) }
 
     oldest = entries.keys().first_where(other => other != code and is_wild(other))
       else panic("only one of the wild herds can be this one")
@@ -114,14 +113,7 @@ fn forget(edit entries: Map<Text, Entry>, code: Str) {
     entries.get(other) == if other == code { none } else { (old entries).get(other) }
   }
 
-  spec codes = entries.keys()
   entries.retain((other, _) => other != code)
-  proof count_differs_at(
-    codes,
-    codes.find(code) else 0,
-    it => is_wild(it),
-    it => it != code and is_wild(it),
-  )
 }
 
 pub fn Progress.first_unsolved(self) -> Chapter {

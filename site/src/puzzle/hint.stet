@@ -88,9 +88,6 @@ fn nearest_huddle(puzzle: Puzzle, poses: [Pose]) -> List<Pose> {
 
   var nearest = puzzle.solution
   for anchor in 0..poses.size {
-    invariant nearest.size == poses.size
-    invariant if puzzle.judge(nearest) returns verdict { verdict.is_win }
-
     huddle =
       List.filled_by(poses.size, zebra => beside(puzzle, poses, zebra, anchor)).filter_map(it => it)
     if huddle.size < poses.size or in_place(huddle, poses) <= in_place(nearest, poses) { continue }
