@@ -22,6 +22,7 @@ It's written in Stet, whose pages are experimental, and it has only been tried i
 - There are seven herds, of two to eight zebras, and any number of wild ones, which a link shares.
   A herd that's won before any hint has been taken for it earns a star.
 - The browser remembers how each of the seven was left, and the 20 wild ones that were begun last.
+  A wild herd that's forgotten loses its award and its count of hints too.
 
 ## The rules
 
@@ -35,19 +36,34 @@ The brief, SPEC.md, leaves the figures open. These are the ones that were chosen
    this lion. That's 55%, 55%, 58%, 60%, 62%, 65% and 68% in the seven herds, and 60% in a wild one.
 3. The lion's count is the number of groups that merges join. A flagged zebra is still counted.
 4. A zebra that's more than half hidden is flagged. A win is a count of one with none flagged.
+5. A herd's code, such as `3` or `wild-5-1234`, always gives the same zebras.
 
 ## What's proved
 
 `stet prove` shows these for every input, in calls that return.
 
 - Given the stripes along a seam, it merges exactly when rules 1 and 2 say. It never does if half of
-  it or more is broken.
+  it or more is broken. Each herd is dealt with its own number of zebras, and the lion of rule 2.
+- Measuring a herd gives each zebra one figure for how much of it is hidden, and each pair one seam
+  at most, with the lower zebra in front. That it finds the right ones is only tested.
 - Given the seams, two zebras are in one group exactly when a chain of merged seams joins them, and
   the count is the number of groups.
 - Given how much of each zebra is hidden, the flags and the win are exactly as rule 4 says.
-- No move takes a zebra's middle within 1.4 m of the plain's edge. A group that slides keeps its
-  shape, moves nobody else, and goes the whole way if there's room.
-- Noting how a herd stands never changes an award that it has, and gives one only for a win.
+- A seam's percentage is rounded down, so it never shows the lion's figure without reaching it. A
+  hidden zebra's is rounded up, so it's over 50 exactly when the zebra is flagged.
+- No move takes a zebra's middle within 1.4 m of the plain's edge. One that's put beyond that stops
+  at the nearest place, with the tilt and flip that were asked for. A group that slides keeps its
+  shape and moves nobody else. Across and down alike, it goes the whole way, or until one of its
+  zebras meets the edge.
+- A shuffle moves only what was dropped, as one piece, by at most 11 cm across and 11 cm down. It
+  flips nobody, and tilts only a zebra that's alone, by at most 8°.
+- There's a hint for every position but a win, and it's a real move to a place on the plain.
+- Told whether a position is a win, the saved progress gives an award for a herd's first win and for
+  nothing else, and it's a star exactly when no hint has been noted. While a herd is remembered, its
+  award stays, and so do its hints.
+- Noting a move or a hint changes no other herd, except to forget wild ones beyond 20. It never
+  forgets one of the seven, or the herd that's being played. The page saves in no other way.
+- A herd's code reads back as that herd, and no two herds share one.
 
 Two more hold because the code checks its own answer on every call. A herd is only dealt with an
 arrangement that wins, and a shuffle is only made if it lowers the count without raising the number
@@ -57,12 +73,19 @@ of flags.
 
 - The measuring that feeds those rules: which boundaries show, the color and direction of the
   stripes there, and how much of a zebra is hidden, which is sampled every 5 cm. It's compared with
-  round zebras whose figures were worked out by hand.
+  round zebras whose figures were worked out by hand. On the seven herds, solved and jumbled, it
+  also has to equal a slow version that skips nothing, and come near to what's measured from a
+  picture: within 2 points for what's hidden, and within 5 stitches and 5% for a seam.
 - That a zebra's body is within 1.4 m of its middle, and so stays in the picture.
 - That dealing finds a herd for a seed. It would give up after 100 tries, but never has in a test.
+- That a code deals the same herd from one version to the next. The seven herds, and a wild one of
+  each size, are held to fingerprints, and a save from the first version has to load as won.
 - That following the hints ends in a win, and that a shuffle finds a match that's near.
-- Dragging, undo, saving, and what the page shows. Page tests read back the figures, and pixels from
-  both canvases. The words and digits that are painted on a canvas have only been looked at.
+- That the page tells the saved progress of each hint and each win, and that the wild herds that are
+  forgotten are those that were begun first.
+- Dragging, undo, saving, and what the page shows. Undo is compared with a plain list of boards.
+  Page tests read back the figures, and pixels from both canvases. The words and digits that are
+  painted on a canvas have only been looked at.
 
 ## The code
 
@@ -75,8 +98,8 @@ of flags.
 | picture/ | Paints the canvases |
 | views/ | The markup and its styles |
 
-A herd is dealt again from its seed on each visit, so a change to zebra/ or to the dealing changes
-the coats in saved games and shared links.
+A herd is dealt again from its seed on each visit, so a change to zebra/ or to the dealing would
+change the coats in saved games and shared links. play/herds.tests is there to catch that.
 
 The page uses Stet's look, icons, dialog, menus, toasts, tooltips, shortcuts and extra/undo. It
 leaves extra/gestures and extra/zoomable, which pan and zoom a whole picture, where a drag here
