@@ -1,5 +1,9 @@
-import test_tabs
-import ../helpers { first_herd, play }
+import json
+import random
+import test_tabs { css }
+import ../helpers { Player, first_herd, play }
+import ../point { point }
+import ./progress { Progress }
 
 with test_tabs
 
@@ -10,4 +14,51 @@ test "a click in a tab that was left open doesn't throw away another tab's work"
   left_open.drag(middle, middle)
   playing.tab.reload()
   expect playing.count() == "1"
+}
+
+type Deed = flip | tilt | nudge | click | cancel_a_drag | reload
+
+// Does something to a zebra that stands in this pose, and returns the pose that it should end in.
+fn act(player: Player, zebra: Size, pose: Pose, deed: Deed) -> Pose {
+  tab = player.tab
+  tab.click(css(".herd button:nth-child({zebra + 1})"))
+  match deed {
+    :flip => tab.press("f")
+    :tilt => tab.press("e")
+    :nudge => tab.press("up")
+    :click => player.drag(pose.center(), pose.center())
+    :cancel_a_drag => {
+      player.hold(pose.center(), pose.center() + point(0.0, 20.0))
+      tab.press("escape")
+      tab.pointer_up()
+    }
+    :reload => tab.reload()
+  }
+
+  match deed {
+    :flip => pose.flipped()
+    :tilt => pose.tilted_to(pose.tilt + 1)
+    :nudge => Pose { ..pose, y: pose.y - 1 }
+    else => pose
+  }
+}
+
+fn saved_poses(player: Player) -> List<Pose> {
+  progress =
+    json.try_decode<Progress>(player.tab.stored(:local, "progress") else "") else Progress()
+  left = progress.of(player.herd).poses
+  if left.is_empty() { player.puzzle.start } else { left }
+}
+
+test "a herd is saved with every move that was made in it, in whichever tab" {
+  set_time_limit(120s)
+  var rng = random.new(each(0..3))
+  players = [first_herd(), first_herd(), play(:wild(2, 1))]
+  var boards = Map.of(players, player => (player.herd.code(), player.puzzle.start))
+  for _ in 0..20 {
+    (player, zebra) = (players[rng.below(3)], rng.below(2))
+    edit pose = boards[player.herd.code()][zebra]
+    pose = act(player, zebra, pose, Deed.all[rng.below(Deed.all.size)])
+    for other in players { expect saved_poses(other) == boards[other.herd.code()] }
+  }
 }
