@@ -64,11 +64,21 @@ fn open(wanted: Herd) {
   @asked = none
 }
 
-// What was saved may have been edited by hand, and then the herd starts afresh.
-fn as_left(which: Herd, dealt: Puzzle) -> Board {
+// It's none for a herd that has no moves saved, or whose save was edited by hand and doesn't fit.
+fn as_saved(which: Herd, dealt: Puzzle) -> Board? {
   left = saved.progress.of(which).poses
-  if left.size != dealt.start.size { return start_of(dealt) }
-  Board.of(dealt.plain, left) else start_of(dealt)
+  if left.size == dealt.start.size { Board.of(dealt.plain, left) } else { none }
+}
+
+fn as_left(which: Herd, dealt: Puzzle) -> Board { as_saved(which, dealt) else start_of(dealt) }
+
+// Another tab may be playing this herd too. Its moves replace the board here, along with any drag
+// and all that could be undone, since each of those would be saved over them.
+task follow_other_tabs {
+  restart on saved.progress.of(@herd).poses
+
+  board = as_saved(@herd, @puzzle) else return
+  if board.poses != @poses { @session = Session(board) }
 }
 
 // A drag isn't saved until it ends, since it may yet be canceled.

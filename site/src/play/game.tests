@@ -1,6 +1,6 @@
 import json
 import random
-import test_tabs { css }
+import test_tabs { css, wait }
 import ../helpers { Player, first_herd, play }
 import ../point { point }
 import ./progress { Progress }
@@ -61,4 +61,41 @@ test "a herd is saved with every move that was made in it, in whichever tab" {
     pose = act(player, zebra, pose, Deed.all[rng.below(Deed.all.size)])
     for other in players { expect saved_poses(other) == boards[other.herd.code()] }
   }
+}
+
+test "another tab's move ends a drag and Undo here, but only if it's in the same herd" {
+  player = first_herd()
+  start = player.puzzle.start
+  player.tab.click("Flip")
+  player.hold(start[0].center(), start[0].center() - point(0.0, 50.0))
+  play(:wild(2, 1)).tab.click("Flip")
+  other = first_herd()
+  other.tab.click("Hint")
+  expect player.tab.count(css(".grabbing")) == 1 and player.tab.is_enabled("Undo")
+
+  _ = act(other, 1, start[1], :flip)
+  player.tab.pointer_up()
+  expect player.tab.is_disabled("Undo")
+  for zebra, pose in start { expect player.shows(zebra, pose.flipped()) }
+}
+
+test "the board stays as it is when its save is cleared, or can't be written" {
+  player = first_herd()
+  player.tab.click("Flip")
+  is_full = each(true, false)
+  player.tab.set_storage_full(is_full)
+  _ = act(player, 1, player.puzzle.start[1], :flip)
+  if not is_full { player.tab.store(:local, "progress", none) }
+  player.tab.hide()
+  player.tab.show()
+  for zebra, pose in player.puzzle.start { expect player.shows(zebra, pose.flipped()) }
+}
+
+test "the beast goes when another tab breaks up the herd" {
+  player = first_herd()
+  player.follow_hints_to("1")
+  wait(1100ms)
+  expect player.tab.count(css("#beast")) == 1
+  first_herd().tab.click("Start over")
+  expect player.count() == "2" and player.tab.count(css("#beast")) == 0
 }

@@ -32,6 +32,13 @@ task notice_new_try {
   @has_opened = false
 }
 
+// Another tab can break up the herd while the dialog is open.
+task notice_break_up {
+  run while not @is_won
+
+  @is_open = false
+}
+
 // The pause lets the player see the last outline melt.
 task celebrate {
   run while @is_won and not @has_opened
