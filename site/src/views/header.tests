@@ -19,6 +19,14 @@ test "a herd's link brings its zebras and its lion, and Back returns" {
   expect player.count() == "2" and tab.texts(css("[aria-current]")) == ["1"]
 }
 
+test "Back returns to the herd that a visit began with, after that has been won" {
+  player = Player(open_tab("/"), :chapter(:pair))
+  player.follow_hints_to("1")
+  player.tab.click("Herd 2")
+  player.tab.back()
+  expect player.tab.texts(css("#title")) == ["Two by Two"] and player.count() == "1"
+}
+
 test "a wild herd's address gives a friend the same zebras" {
   tab = first_herd().tab
   tab.click("Wild herd")
