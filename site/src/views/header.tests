@@ -27,6 +27,28 @@ test "Back returns to the herd that a visit began with, after that has been won"
   expect player.tab.texts(css("#title")) == ["Two by Two"] and player.count() == "1"
 }
 
+test "Back and Forward show the herd that was there before, whatever has been won since" {
+  set_time_limit(120s)
+  player = Player(open_tab(each("/", "/?herd=0", "/?herd=1")), :chapter(:pair))
+  (tab, wins) = (player.tab, each([true, false], [false, true], [true, true]))
+  var titles = tab.texts(css("#title"))
+  for i, is_won in wins {
+    if is_won { player.follow_hints_to("1") }
+    tab.click("Herd {i + 2}")
+    titles.append(tab.texts(css("#title")))
+  }
+
+  for title in reverse titles[..2] {
+    tab.back()
+    expect tab.texts(css("#title")) == [title]
+  }
+
+  for title in titles[1..] {
+    tab.forward()
+    expect tab.texts(css("#title")) == [title]
+  }
+}
+
 test "a wild herd's address gives a friend the same zebras" {
   tab = first_herd().tab
   tab.click("Wild herd")
