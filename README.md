@@ -21,6 +21,7 @@ It's written in Stet, whose pages are experimental, and it has only been tried i
   second press walks it there.
 - There are seven herds, of two to eight zebras, and any number of wild ones, which a link shares.
   A herd that's won before any hint has been taken for it earns a star.
+- An address that names no herd leads to the first that was unsolved when the page was loaded.
 - The browser remembers how each of the seven was left, and the 20 wild ones that were begun last.
   A wild herd that's forgotten loses its award and its count of hints too.
 - Tabs that have the same herd open show the same moves. A move in one clears Undo in the others.

@@ -21,6 +21,9 @@ const knob_pixels = 20.0
 // A zebra that's dropped this near to its hint steps into it.
 const hint_pull = 30.0
 
+// This is kept for the whole visit, so that a win doesn't change where Back leads.
+var default_herd = Herd.chapter(saved.progress.first_unsolved())
+
 pub var herd = wanted_herd()
 pub var puzzle = deal(@herd.recipe())
 pub var hides = @puzzle.bodies.map(body => Hide(body))
@@ -45,10 +48,8 @@ pub live scene = Scene {
   hint: @hint,
 }
 
-// An address that names no herd, or one that doesn't exist, gets the first that's unsolved.
-fn wanted_herd() -> Herd {
-  Herd.from_code(router.query("herd") else "") else :chapter(saved.progress.first_unsolved())
-}
+// An address may name no herd, or one that doesn't exist.
+fn wanted_herd() -> Herd { Herd.from_code(router.query("herd") else "") else @default_herd }
 
 task follow_address {
   restart on router.url
