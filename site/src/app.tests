@@ -1,7 +1,7 @@
 import test_tabs { css }
-import ./helpers { first_herd, play }
+import ./helpers { Player, first_herd, play }
 import ./picture/scene { knob_place }
-import ./point { point }
+import ./point { Point, point }
 import ./puzzle/hint { find }
 import ./rules/pose { Pose, back_to_front }
 
@@ -253,4 +253,29 @@ test "a hint doesn't follow the player to another herd" {
   expect tab.is_visible("Walk there")
   tab.back()
   expect tab.texts(css("#title")) == ["A Wild Herd of 2"] and not tab.is_visible("Walk there")
+}
+
+// A test turns the wheel over the middle of the canvas, so this puts a part of a zebra there.
+fn under_wheel(part: Point) -> Pose {
+  Pose { x: i32(330 - part.x.to_int_clamped()), y: i32(220 - part.y.to_int_clamped()) }
+}
+
+fn turn_wheel(player: Player, notches: Int) {
+  for _ in 0..notches.abs() {
+    player.tab.scroll_by(css("#plain"), 0.0, if notches < 0 { -100.0 } else { 100.0 })
+  }
+}
+
+fn tilts(player: Player) -> List<Text> {
+  List.filled_by(2, zebra => {
+    player.tab.click(css(".herd button:nth-child({zebra + 1})"))
+    player.tab.value("Tilt")
+  })
+}
+
+test "the wheel goes on tilting a zebra whose nose has swung out from under the pointer" {
+  player = first_herd()
+  player.arrange([under_wheel(player.puzzle.bodies[0].skeleton.muzzle()), Pose { x: 330, y: 215 }])
+  turn_wheel(player, 15)
+  expect tilts(player) == ["30", "0"]
 }
