@@ -279,3 +279,16 @@ test "the wheel goes on tilting a zebra whose nose has swung out from under the 
   turn_wheel(player, 15)
   expect tilts(player) == ["30", "0"]
 }
+
+test "a spin of the wheel all goes to the zebra that it began on, wherever that was" {
+  set_time_limit(120s)
+  player = first_herd()
+  skeleton = player.puzzle.bodies[0].skeleton
+  knees = skeleton.other_legs.map(leg => leg[2].place)
+  first = under_wheel(each(skeleton.muzzle(), skeleton.tuft().0, knees[0], knees[2]))
+  for (second, notches) in [(shifted(first, 20, -10), 18), (Pose { x: 520, y: 140 }, -18)] {
+    player.arrange([first, second])
+    turn_wheel(player, notches)
+    expect tilts(player) == ["{2 * notches}", "0"]
+  }
+}
