@@ -292,3 +292,19 @@ test "a spin of the wheel all goes to the zebra that it began on, wherever that 
     expect tilts(player) == ["{2 * notches}", "0"]
   }
 }
+
+test "the wheel lets go of a zebra that has been slid away, or once the pointer has moved" {
+  player = first_herd()
+  player.arrange([Pose { x: 330, y: 230 }, Pose { x: 520, y: 140 }])
+  turn_wheel(player, 1)
+  for _ in 0..16 { player.tab.press("shift+left") }
+  turn_wheel(player, 1)
+  expect tilts(player) == ["2", "0"]
+
+  // In a narrower window, the canvas's middle is at another pixel.
+  player.arrange([under_wheel(player.puzzle.bodies[0].skeleton.muzzle()), Pose { x: 520, y: 140 }])
+  turn_wheel(player, -15)
+  player.tab.resize(900, 800)
+  turn_wheel(player, -1)
+  expect tilts(player) == ["-30", "0"]
+}

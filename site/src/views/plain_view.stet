@@ -4,9 +4,21 @@ import ../picture/pen { fresh_pen }
 import ../picture/plain_picture
 import ../play/game
 import ../point { Point, point }
+import ../rules/pose { Pose }
 
 // How far the wheel turns for each degree. A mouse's notch is about 100, and a trackpad's far less.
 const wheel_per_degree = 50.0
+
+// A hand that turns the wheel shakes the pointer by up to this many pixels.
+const wheel_shake = 4.0
+
+// Where the pointer was at the wheel's last turn, and how that left the chosen zebra.
+data Spin { pixel: Point, pose: Pose }
+
+// A zebra can swing out from under the pointer, so it keeps the wheel until something else moves.
+fn Spin.goes_on(self, event: PointerEvent) -> Bool {
+  (point(event.x, event.y) - @pixel).length() <= wheel_shake and @pose == game.session.pose()
+}
 
 fn scale_of(event: PointerEvent) -> F64 { F64(game.puzzle.plain.width) / event.width }
 fn place_of(event: PointerEvent) -> Point { point(event.x, event.y) * scale_of(event) }
@@ -22,6 +34,7 @@ pub view PlainView() {
   var width = 0
   var can_grab = false
   var wheel_left_over = 0.0
+  var spin: Spin? = none
 
   task paint {
     restart on game.scene, @width
@@ -40,13 +53,15 @@ pub view PlainView() {
 
   // Over the grass, the wheel is left to scroll the page.
   fn turn_wheel(event: PointerEvent) {
-    if event.ctrl or not (game.session.is_dragging() or choose_at(event)) { return }
+    has_zebra = game.session.is_dragging() or (@spin?.goes_on(event) else false)
+    if event.ctrl or not (has_zebra or choose_at(event)) { return }
     event.prevent_default()
     turn = @wheel_left_over + event.dy
     degrees = (turn / wheel_per_degree).to_int_clamped(-10, 10)
     @wheel_left_over =
       (turn - F64(degrees) * wheel_per_degree).clamp(-wheel_per_degree, wheel_per_degree)
     game.tilt_by(degrees)
+    @spin = Spin { pixel: point(event.x, event.y), pose: game.session.pose() }
   }
 
   <canvas
