@@ -34,3 +34,12 @@ test "a group shuffles as one, and isn't tilted" {
   settled = settle(puzzle, Drop { board, zebra: 0, movers })
   expect settled.poses == puzzle.solution
 }
+
+test "a zebra that's put down behind another doesn't shuffle in front and hide it" {
+  puzzle = deal(Recipe { size: 2, strictness: 55, seed: 19 })
+  board = board_of(puzzle, [Pose { x: 330, y: 240 }, Pose { x: 332, y: 239, tilt: -10 }])
+  expect puzzle.judge(board.poses).flagged == [false, true]
+
+  settled = settle(puzzle, Drop { board, zebra: 1, movers: [false, true] })
+  expect not puzzle.judge(settled.poses).flagged[0]
+}
