@@ -30,6 +30,11 @@ pub fn settle(puzzle: Puzzle, drop: Drop) -> Board {
   claim result == drop.board
     or is_progress(puzzle.judge(drop.board.poses), puzzle.judge(result.poses))
 
+  // It never gets a zebra flagged that wasn't.
+  claim every zebra, is_flagged in puzzle.judge(result.poses).flagged {
+    if is_flagged { puzzle.judge(drop.board.poses).flagged.get(zebra) == true }
+  }
+
   // It's only a shuffle: it moves just what was dropped, and not far.
   claim is_shuffle_of(drop, result, 11, 8)
 
