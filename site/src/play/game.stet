@@ -49,7 +49,9 @@ pub live scene = Scene {
 }
 
 // An address may name no herd, or one that doesn't exist.
-fn wanted_herd() -> Herd { Herd.from_code(router.query("herd") else "") else @default_herd }
+fn wanted_herd() -> Herd {
+  Herd.from_code(router.query("herd") else "") else @default_herd
+}
 
 task follow_address {
   restart on router.url
