@@ -68,8 +68,8 @@ The brief, SPEC.md, leaves the figures open. These are the ones that were chosen
 - A herd's code reads back as that herd, and no two herds share one.
 
 Two more hold because the code checks its own answer on every call. A herd is only dealt with an
-arrangement that wins, and a shuffle is only made if it lowers the count without raising the number
-of flags.
+arrangement that wins, and a shuffle is only made if it lowers the count and gets no zebra flagged
+that wasn't.
 
 ## What's only tested
 

@@ -16,13 +16,18 @@ fn Shuffle.plus(self, other: Shuffle) -> Shuffle {
   Shuffle { dx: @dx + other.dx, dy: @dy + other.dy, tilt: @tilt + other.tilt }
 }
 
-spec fn flags(verdict: Verdict) -> Int { verdict.flagged.count(is_flagged => is_flagged) }
-
 // Whether the lion counts fewer animals, and no zebra has been hidden to bring that about.
 pub fn is_progress(before: Verdict, after: Verdict) -> Bool {
-  claim result == (after.count < before.count and flags(after) <= flags(before))
+  claim result
+    == (after.count < before.count and every zebra, is_flagged in after.flagged {
+      if is_flagged { before.flagged.get(zebra) == true }
+    })
 
-  after.count < before.count and after.flagged.count(it => it) <= before.flagged.count(it => it)
+  for zebra, is_flagged in after.flagged {
+    if is_flagged and before.flagged.get(zebra) != true { return false }
+  }
+
+  after.count < before.count
 }
 
 pub fn settle(puzzle: Puzzle, drop: Drop) -> Board {
