@@ -51,3 +51,11 @@ test "a save with too many wild herds is cut to 20, and keeps the one that's bei
   expect wild_seeds(progress) == [2] + seeds(11, 30)
   expect progress.of(:wild(3, 2)).award == :solved
 }
+
+test "a wild herd that was played a moment ago isn't the one that's forgotten" {
+  var progress = Progress {}
+  for seed in 0..20 { progress.note_hint(:wild(3, u32(seed))) }
+  progress.note(:wild(3, 0), [Pose { x: 200, y: 200 }], false)
+  progress.note_hint(:wild(3, 20))
+  expect progress.of(:wild(3, 0)) == Entry { poses: [Pose { x: 200, y: 200 }], hints: 1 }
+}
