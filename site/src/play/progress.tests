@@ -59,3 +59,19 @@ test "a wild herd that was played a moment ago isn't the one that's forgotten" {
   progress.note_hint(:wild(3, 20))
   expect progress.of(:wild(3, 0)) == Entry { poses: [Pose { x: 200, y: 200 }], hints: 1 }
 }
+
+type Seed = u32 where it < 30
+data Turn { seed: Seed?, is_hint: Bool }
+
+// A turn with no seed is in the first of the seven. Each turn reads the save back, as a tab does.
+test "the wild herds that are remembered are the 20 that were played last" (turns: List<Turn>) {
+  var progress = Progress {}, played = seeds(0, 20)
+  for seed in played { progress.note_hint(:wild(3, u32(seed))) }
+  for turn in turns {
+    herd = if turn.seed is some(seed) { Herd.wild(3, seed) } else { pair }
+    if turn.is_hint { progress.note_hint(herd) } else { progress.note(herd, [], false) }
+    progress = json.decode<Progress>(json.encode(progress))
+    if turn.seed is some(seed) { played = played.filter(other => other != seed) + [Int(seed)] }
+    expect wild_seeds(progress).sorted() == played[played.size - 20..].sorted()
+  }
+}
