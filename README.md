@@ -22,7 +22,7 @@ It's written in Stet, whose pages are experimental, and it has only been tried i
 - There are seven herds, of two to eight zebras, and any number of wild ones, which a link shares.
   A herd that's won before any hint has been taken for it earns a star.
 - An address that names no herd leads to the first that was unsolved when the page was loaded.
-- The browser remembers how each of the seven was left, and the 20 wild ones that were begun last.
+- The browser remembers how each of the seven was left, and the 20 wild ones that were played last.
   A wild herd that's forgotten loses its award and its count of hints too.
 - Tabs that have the same herd open show the same moves. A move in one clears Undo in the others.
 
@@ -84,7 +84,7 @@ that wasn't.
   each size, are held to fingerprints, and a save from the first version has to load as won.
 - That following the hints ends in a win, and that a shuffle finds a match that's near.
 - That the page tells the saved progress of each hint and each win, and that the wild herds that are
-  forgotten are those that were begun first.
+  forgotten are those that have gone longest without a move or a hint.
 - Dragging, undo, saving, and what the page shows. Undo is compared with a plain list of boards.
   Page tests read back the figures, and pixels from both canvases. The words and digits that are
   painted on a canvas have only been looked at.

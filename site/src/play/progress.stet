@@ -12,7 +12,7 @@ pub Award is Json
 pub data Entry { poses: List<Pose> = [], hints: Int = 0, award: Award = :unsolved }
 pub Entry is Json
 
-// The keys are the herds' codes.
+// The keys are the herds' codes. The wild ones are in the order in which they were last played.
 pub type Progress { entries: Map<Text, Entry> = Map() }
   // Nothing that's done takes back an award or a hint, from a herd that's still remembered. The
   // seven always are.
@@ -89,11 +89,12 @@ pub proof fn codes_tell_herds_apart(herd: Herd, other: Herd) {
   claim is_wild(herd.code()) == (herd is :wild(_, _))
 }
 
-// There's no end to the wild herds, so those that were begun first are forgotten. An older version
-// of the page may have saved too many.
+// There's no end to the wild herds, so those that have been left longest are forgotten. An older
+// version of the page may have saved too many.
 fn keep(edit entries: Map<Text, Entry>, code: Str, entry: Entry) {
   claim entries.get(code) == entry and spares_others(old entries, entries, code)
 
+  if is_wild(code) and entries.has(code) { forget(edit entries, code) }
   entries[code] = entry
   spec at_most = wild_count(entries)
   while wild_count(entries) > wild_herds_kept {

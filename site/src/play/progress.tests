@@ -23,7 +23,7 @@ test "only the latest wild herds are kept, and every chapter is" {
   expect progress.of(:wild(3, 4)).award == :unsolved and progress.of(:wild(3, 5)).award == :star
 }
 
-// The seeds of the wild herds that are remembered, from the first that was begun to the last.
+// The seeds of the wild herds that are remembered, with the one that was played last at the end.
 fn wild_seeds(progress: Progress) -> List<Int> {
   progress.entries.keys().filter_map(code => code.strip_prefix("wild-3-")?.to_int())
 }
@@ -41,14 +41,14 @@ test "playing one of the seven, or a wild herd that's remembered, forgets nothin
   for seed in 0..20 { progress.note(:wild(3, u32(seed)), [], false) }
   herd = each(pair, Herd.wild(3, 0), Herd.wild(3, 19))
   if each(true, false) { progress.note(herd, [], true) } else { progress.note_hint(herd) }
-  expect wild_seeds(progress) == seeds(0, 20)
+  expect wild_seeds(progress).sorted() == seeds(0, 20)
 }
 
 test "a save with too many wild herds is cut to 20, and keeps the one that's being played" {
   var progress = Progress {}
   for seed in 0..30 { progress.entries["wild-3-{seed}"] = Entry { hints: 1 } }
   progress.note(:wild(3, 2), [], true)
-  expect wild_seeds(progress) == [2] + seeds(11, 30)
+  expect wild_seeds(progress) == seeds(11, 30) + [2]
   expect progress.of(:wild(3, 2)).award == :solved
 }
 
@@ -72,6 +72,6 @@ test "the wild herds that are remembered are the 20 that were played last" (turn
     if turn.is_hint { progress.note_hint(herd) } else { progress.note(herd, [], false) }
     progress = json.decode<Progress>(json.encode(progress))
     if turn.seed is some(seed) { played = played.filter(other => other != seed) + [Int(seed)] }
-    expect wild_seeds(progress).sorted() == played[played.size - 20..].sorted()
+    expect wild_seeds(progress) == played[played.size - 20..]
   }
 }
