@@ -97,3 +97,11 @@ test "a wild herd's link names its size and its seed" {
   for button in ["See the beast", "Copy a link"] { player.tab.click(button) }
   expect (player.tab.copied() else "").ends_with("/?herd=wild-3-77")
 }
+
+test "the buttons that come with a win don't cover the herd's name on a phone" {
+  player = nearly_won()
+  player.arrange(player.puzzle.solution)
+  player.tab.resize(320, 640)
+  expect not player.tab.bounding_box(css(".banner"))
+    .overlaps(player.tab.bounding_box(css("#title")))
+}
