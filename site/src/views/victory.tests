@@ -3,6 +3,7 @@ import ../helpers { Player, first_herd, play }
 import ../play/words
 import ../point { point }
 import ../rules/pose { Pose }
+import ../play/herds
 
 with test_tabs
 
@@ -104,4 +105,20 @@ test "the buttons that come with a win don't cover the herd's name on a phone" {
   player.tab.resize(320, 640)
   expect not player.tab.bounding_box(css(".banner"))
     .overlaps(player.tab.bounding_box(css("#title")))
+}
+
+// These have the longest name, and the longest buttons.
+test "a win's buttons are on the plain and clear of its name, in a window of any size" {
+  set_time_limit(120s)
+  player = play(each(herds.Herd.chapter(:seven), herds.Herd.wild(2, 0)))
+  player.arrange(player.puzzle.solution)
+  tab = player.tab
+  for width in 320..=1040 by 60 {
+    for height in [360, 1100] {
+      tab.resize(width, height)
+      banner = tab.bounding_box(css(".banner"))
+      expect banner.overlaps(tab.bounding_box(css("#plain")))
+      expect not banner.overlaps(tab.bounding_box(css("#title")))
+    }
+  }
 }
