@@ -1,6 +1,9 @@
 .banner { position: absolute; top: 8px; right: 8px; display: flex; gap: 8px }
 .banner button:not(.primary) { background: var(--panel) }
 
+/* A narrow plain has no room for these beside the herd's name. */
+@media (max-width: 720px) { .banner { top: auto; bottom: 8px } }
+
 .victory { width: min(640px, 100vw - 24px, 88dvh); max-width: none; text-align: center }
 h2 { margin: 14px 0 4px; font: bold clamp(1.25rem, 5vw, 1.7rem) var(--font-heading) }
 p { margin: 4px 0 }
