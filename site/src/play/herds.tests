@@ -57,4 +57,7 @@ test fingerprint {
   "wild-6-4294967295" => ("930x620", "49ffa3c3", "913460ce")
   "wild-7-500000"     => ("1080x720", "7a0d3569", "aa5534fc")
   "wild-8-42"         => ("1080x720", "25e351e7", "4a92115c")
+
+  // One of these zebras needs 105 tries to find room, which is among the most in 4,000 herds.
+  "wild-8-1625"       => ("1080x720", "8f1c8572", "27587ef0")
 }
