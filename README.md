@@ -11,6 +11,15 @@ It's written in Stet, whose pages are experimental, and it has only been tried i
     stet prove
     stet release        # writes the site to site/dist
 
+## Questions for the owner
+
+- Should a wild herd's award and hints outlast its places? Today all three go once 20 others have
+  been played, so a star can be lost, and a herd that had hints can come back and earn one. Keeping
+  them would cost some 60 bytes a herd, in a save that would then grow without limit.
+- Should the beast's dialog describe this try? Today it gives the herd's record, so a herd with a
+  star says "Solved without a hint" even after a replay with hints, and any other adds up the hints
+  of all its tries.
+
 ## Playing
 
 - **Drag** a zebra to slide it. Tilt it by its knob, the wheel or the slider, and double-click to
@@ -18,9 +27,11 @@ It's written in Stet, whose pages are experimental, and it has only been tried i
 - The chosen zebra's **seams** are green where the stripes match and red where they break. One
   that's dropped close to a match shuffles into it.
 - **Slide groups** moves merged zebras together. **Hint** outlines a place for one zebra, and a
-  second press walks it there.
+  second press walks it there. If it's dropped within 30 cm of the outline, it steps in, with the
+  outline's tilt and flip.
 - There are seven herds, of two to eight zebras, and any number of wild ones, which a link shares.
-  A herd that's won before any hint has been taken for it earns a star.
+  A herd that's won before any hint has been taken for it earns a star. A drag wins only where
+  it ends, but each step of a key, the wheel or the slider counts.
 - An address that names no herd leads to the first that was unsolved when the page was loaded.
 - The browser remembers how each of the seven was left, and the 20 wild ones that were played last.
   A wild herd that's forgotten loses its award and its count of hints too.
@@ -64,7 +75,8 @@ The brief, SPEC.md, leaves the figures open. These are the ones that were chosen
   nothing else, and it's a star exactly when no hint has been noted. While a herd is remembered, its
   award stays, and so do its hints.
 - Noting a move or a hint changes no other herd, except to forget wild ones beyond 20. It never
-  forgets one of the seven, or the herd that's being played. The page saves in no other way.
+  forgets one of the seven, or the herd that's being played.
+- The page saves in just two calls, one for a move and one for a hint.
 - A herd's code reads back as that herd, and no two herds share one.
 
 Two more hold because the code checks its own answer on every call. A herd is only dealt with an
@@ -80,14 +92,16 @@ that wasn't.
   picture: within 2 points for what's hidden, and within 5 stitches and 5% for a seam.
 - That a zebra's body is within 1.4 m of its middle, and so stays in the picture.
 - That dealing finds a herd for a seed. It would give up after 100 tries, but never has in a test.
-- That a code deals the same herd from one version to the next. The seven herds, and a wild one of
+- That a code deals the same herd from one version to the next. The seven herds, and wild ones of
   each size, are held to fingerprints, and a save from the first version has to load as won.
 - That following the hints ends in a win, and that a shuffle finds a match that's near.
-- That the page tells the saved progress of each hint and each win, and that the wild herds that are
-  forgotten are those that have gone longest without a move or a hint.
-- Dragging, undo, saving, and what the page shows. Undo is compared with a plain list of boards.
-  Page tests read back the figures, and pixels from both canvases. The words and digits that are
-  painted on a canvas have only been looked at.
+- That the page makes those two calls for each move, hint and win, and that they change the saved
+  progress only as is proved above.
+- That the wild herds that are forgotten are those that have gone longest without a move or a hint.
+- Dragging, the wheel, undo, saving, Back, and what the page shows. Undo is compared with a plain
+  list of boards, and moves in three tabs with one board for each herd. Page tests read back the
+  figures, and pixels from both canvases. The words and digits that are painted on a canvas have
+  only been looked at.
 
 ## The code
 

@@ -11,7 +11,7 @@ import ./views/lion_view { LionView }
 import ./views/plain_view { PlainView }
 import ./views/toolbar { Toolbar }
 
-// Nothing is saved but by way of the rules in play/progress.stet.
+// Only these two save anything. That they keep to the rules in play/progress.stet is only tested.
 claim never uses Storage.set except [saved.note, saved.note_hint]
 
 view Page() {
