@@ -99,3 +99,13 @@ test "the beast goes when another tab breaks up the herd" {
   first_herd().tab.click("Start over")
   expect player.count() == "2" and player.tab.count(css("#beast")) == 0
 }
+
+test "moves that couldn't be saved aren't taken back when another tab saves another herd" {
+  player = first_herd()
+  player.tab.click("Flip")
+  player.tab.set_storage_full(true)
+  _ = act(player, 1, player.puzzle.start[1], :flip)
+  player.tab.set_storage_full(false)
+  play(:wild(2, 1)).tab.click("Flip")
+  for zebra, pose in player.puzzle.start { expect player.shows(zebra, pose.flipped()) }
+}
