@@ -11,27 +11,27 @@ It's written in Stet, whose pages are experimental, and it has only been tried i
     stet prove
     stet release        # writes the site to site/dist
 
-## Questions for the owner
-
-- Should a wild herd's award and hints outlast its places? Today all three go once 20 others have
-  been played, so a star can be lost, and a herd that had hints can come back and earn one. Keeping
-  them would cost some 60 bytes a herd, in a save that would then grow without limit.
-- Should the beast's dialog describe this try? Today it gives the herd's record, so a herd with a
-  star says "Solved without a hint" even after a replay with hints, and any other adds up the hints
-  of all its tries.
-
 ## Playing
 
 - **Drag** a zebra to slide it. Tilt it by its knob, the wheel or the slider, and double-click to
   flip it. The zebra whose middle is lower stands in front. The help lists keys for all of these.
 - The chosen zebra's **seams** are green where the stripes match and red where they break. One
-  that's dropped close to a match shuffles into it.
+  that's dropped close to a match shuffles into it. A seam that's too short shows how many of the 20
+  matching stitches it has, in place of a percentage.
+- The plain names the chosen zebra and each flagged one. **Tags** stay inside their picture, and
+  move clear of each other and the knob wherever there's room. Captions are outside the pictures,
+  and a phone of 390 by 800 shows the count and both pictures at once.
 - **Slide groups** moves merged zebras together. **Hint** outlines a place for one zebra, and a
   second press walks it there. If it's dropped within 30 cm of the outline, it steps in, with the
   outline's tilt and flip.
 - There are seven herds, of two to eight zebras, and any number of wild ones, which a link shares.
-  A herd that's won before any hint has been taken for it earns a star. A drag wins only where
-  it ends, but each step of a key, the wheel or the slider counts.
+  A drag wins only where it ends, but each step of a key, the wheel or the slider counts.
+- A **try** begins when a herd is first opened, and at each Start over, which also clears a hint's
+  outline. It outlasts a reload, and tabs share it. In an older save, all of a herd's hints belong
+  to its current try.
+- The beast's dialog gives this try's hints. A try that's won with none earns the star, whatever
+  earlier tries took. An award never goes down.
+- Undoing a Start over joins the two tries into one, with the hints of both. Redo doesn't part them.
 - An address that names no herd leads to the first that was unsolved when the page was loaded.
 - The browser remembers how each of the seven was left, and the 20 wild ones that were played last.
   A wild herd that's forgotten loses its award and its count of hints too.
