@@ -1,3 +1,5 @@
+import json
+import random
 import test_tabs { BrowserTab, css, open_blank_tab }
 
 with test_tabs
@@ -30,4 +32,59 @@ test "a negative count of hints isn't counted on from" {
   for key in ["h", "h"] { tab.press(key) }
   test_tabs.wait(1100ms)
   expect tab.texts(css("#help-taken")) == ["Solved with 1 hint"]
+}
+
+// The text of each entry in the browser's save, by its herd's code.
+fn stored_entries(tab: BrowserTab) -> Map<Text, Text> {
+  var entries = Map<Text, Text>()
+  for entry in json.parse(tab.stored(:local, "progress") else "").at("entries").entries() {
+    entries[entry.name] = entry.value.json()
+  }
+
+  entries
+}
+
+const damaged_entries: List<Text> = [
+  "null",
+  "7",
+  `"star"`,
+  "[]",
+  `{"award":"gold"}`,
+  `{"award":2}`,
+  `{"award":"\ud800"}`,
+  `{"hints":-1,"award":"star"}`,
+  `{"hints":1.5}`,
+  `{"hints":"2"}`,
+  `{"hints":1e999}`,
+  `{"hints":99999999999999999999}`,
+  `{"hints":1,"hints":2}`,
+  `{"poses":{}}`,
+  `{"poses":[{"x":1}]}`,
+  `{"poses":[{"x":300,"y":300,"tilt":41}],"award":"star"}`,
+  "[".repeat(500) + "]".repeat(500),
+]
+
+test "whichever entries are damaged, and however, just the others are kept" {
+  set_time_limit(120s)
+  var rng = random.new(0)
+  tab = open_blank_tab()
+  for damage in damaged_entries {
+    var codes: List<Text> = ["2", "3", "7", "wild-3-77", "wild-8-1"]
+    rng.shuffle(edit codes)
+    var sound = Map<Text, Text>(), members = List<Text>()
+    for i, code in codes {
+      award = ["unsolved", "solved", "star"][rng.below(3)]
+      entry = json.fill(`{"poses":[],"hints":?,"award":?}`, rng.below(4), award)
+      if i < 3 { sound[code] = entry }
+      members.push("\"{code}\":{if i < 3 { entry } else { damage }}")
+    }
+
+    rng.shuffle(edit members)
+    tab.store(:local, "progress", "\{\"entries\":\{{members.join(",")}}}")
+    tab.visit("/?herd=1")
+    tab.press("left")
+    var kept = stored_entries(tab)
+    expect kept.swap_remove("1") is not none
+    expect kept == sound
+  }
 }
