@@ -35,6 +35,8 @@ It's written in Stet, whose pages are experimental, and it has only been tried i
 - An address that names no herd leads to the first that was unsolved when the page was loaded.
 - The browser remembers how each of the seven was left, and the 20 wild ones that were played last.
   A wild herd that's forgotten loses its award and its count of hints too.
+- If a herd's entry in the save can't be read, or has a negative count of hints, that herd alone
+  starts afresh. A save that isn't JSON is set aside whole, under the key `progress.unread`.
 - Tabs that have the same herd open show the same moves. A move in one clears Undo in the others.
 
 ## The rules

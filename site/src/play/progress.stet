@@ -9,7 +9,14 @@ const wild_herds_kept = 20
 pub type Award = unsolved | solved | star
 pub Award is Json
 
-pub data Entry { poses: List<Pose> = [], hints: Int = 0, award: Award = :unsolved }
+pub type Entry {
+  pub readonly poses: List<Pose> = [],
+  pub readonly hints: Int = 0,
+  pub readonly award: Award = :unsolved,
+}
+  // The reader checks this too, so an entry that breaks it is unreadable.
+  claim @hints >= 0
+
 pub Entry is Json
 
 // The keys are the herds' codes. The wild ones are in the order in which they were last played.
@@ -26,9 +33,24 @@ pub type Progress { entries: Map<Text, Entry> = Map() }
     }
   }
 
-pub Progress is Json
+pub Progress is Json { is_saved = true }
 
 pub fn Progress.new() -> Progress { Progress {} }
+
+// It's none for a text that isn't a save at all.
+pub fn Progress.read(text: Str) -> Progress? { json.try_decode<Progress>(text) else salvage(text) }
+
+// Leaves out each entry that can't be read, so that damage costs only its own herd.
+fn salvage(text: Str) -> Progress? {
+  options = json.Options { allow_duplicates: true, keep_deeper_raw: true }
+  save = json.parse_with(text, options) catch _ { return none }
+  var entries = Map<Text, Entry>()
+  for member in try save.at("entries").as_object() {
+    if json.try_decode<Entry>(member.value.json()) is some(entry) { entries[member.name] = entry }
+  }
+
+  Progress { entries }
+}
 
 pub fn Progress.of(self, herd: Herd) -> Entry { @entries.get(herd.code()) else Entry {} }
 

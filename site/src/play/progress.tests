@@ -75,3 +75,10 @@ test "the wild herds that are remembered are the 20 that were played last" (turn
     expect wild_seeds(progress) == played[played.size - 20..]
   }
 }
+
+test "a herd that's in the save twice costs no other" {
+  progress = Progress.read(`{"entries":{"1":{"award":"star"},"2":{"hints":1},"2":{"hints":2}}}`)
+  expect progress?.of(pair).award == :star and progress?.of(:chapter(:crowd)).hints == 2
+}
+
+expect Progress.read(each("", "[]", `{"entries":7}`, `{"entries":{"1":`)) is none

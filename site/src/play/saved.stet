@@ -4,7 +4,7 @@ import ../rules/pose { Pose }
 import ./herds { Herd }
 import ./progress { Progress }
 
-live slot = storage.slot("progress", Progress())
+live slot = storage.slot("progress", Progress(), from_text: Progress.read)
 pub live progress = @slot.value
 
 pub fn note(herd: Herd, poses: [Pose], is_win: Bool) {
