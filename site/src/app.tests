@@ -115,6 +115,16 @@ test "starting over can be undone" {
   expect player.shows(0, start)
 }
 
+test "a nudge and a nudge back leave nothing to undo" {
+  player = first_herd()
+  tab = player.tab
+  for key in ["left", "right"] { tab.press(key) }
+  expect tab.is_disabled("Undo")
+  for key in ["f", "left", "right"] { tab.press(key) }
+  tab.click("Undo")
+  expect player.shows(0, player.puzzle.start[0]) and tab.is_disabled("Undo")
+}
+
 test "the lion's face and words follow his count" {
   player = first_herd()
   expect player.tab.name_of(css(".lion svg")) == "The lion looks hungry"
