@@ -151,3 +151,39 @@ test "undo and redo go through just the boards that a plain list has" (steps: Li
     expect session.can_redo() == (line.at < line.boards.size - 1)
   }
 }
+
+// These are few and small, so that one often takes back another.
+const small_steps: List<Step> = [
+  :choose(false), :choose(true), :nudge(-1, 0), :nudge(1, 0), :tilt(0), :tilt(1), :flip, :grab,
+  :drag(200, 200), :drag(201, 200), :release, :cancel, :undo, :redo, :start_over,
+]
+
+fn expect_true_buttons(session: Session) {
+  var undone = session, redone = session
+  undone.undo()
+  redone.redo()
+  expect session.can_undo() == (undone.board != session.board)
+  expect session.can_redo() == (redone.board != session.board)
+}
+
+fn try_all_steps(session: Session, depth: Int) {
+  expect_true_buttons(session)
+  if depth == 0 { return }
+  for step in small_steps {
+    var next = session
+    take_step(edit next, step)
+    try_all_steps(next, depth - 1)
+  }
+}
+
+test "Undo and Redo are enabled just when they'd change the board, after any four steps" {
+  try_all_steps(Session(start()), 4)
+}
+
+test "Undo and Redo are enabled just when they'd change the board, in a long game" (picks: [u8]) {
+  var session = Session(start())
+  for pick in picks {
+    take_step(edit session, small_steps[pick % small_steps.size])
+    expect_true_buttons(session)
+  }
+}
