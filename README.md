@@ -29,6 +29,8 @@ It's written in Stet, whose pages are experimental, and it has only been tried i
 - A **try** begins when a herd is first opened, and at each Start over, which also clears a hint's
   outline. It outlasts a reload, and tabs share it. In an older save, all of a herd's hints belong
   to its current try.
+- Each Undo and Redo changes the board, or is disabled. A run of nudges or tilts is one step, or
+  none if it ends where it began. In the middle of a drag, Undo puts it back and Redo is disabled.
 - The beast's dialog gives this try's hints. A try that's won with none earns the star, whatever
   earlier tries took. An award never goes down.
 - Undoing a Start over joins the two tries into one, with the hints of both. Redo doesn't part them.

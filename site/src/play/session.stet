@@ -13,8 +13,10 @@ pub type Hold =
 
 data Grip { pointer: Int, hold: Hold, before: Board }
 
-// A run of small changes of one kind, such as presses of an arrow key, is undone as one step.
-type Run = sliding | tilting
+// A run of small changes of one kind, such as presses of an arrow key, is undone as one step. It's
+// only recorded when it ends, since it's no step at all if it comes back to where it began.
+type RunKind = sliding | tilting
+data Run { kind: RunKind, before: Board }
 
 pub type Session {
   pub readonly board: Board,
@@ -28,23 +30,38 @@ pub fn Session.new(take board: Board) -> Session { Session { board } }
 
 pub fn Session.pose(self) -> Pose { @board.poses[@chosen] }
 pub fn Session.is_dragging(self) -> Bool { @grip is not none }
-pub fn Session.can_undo(self) -> Bool { @history.can_undo() }
-pub fn Session.can_redo(self) -> Bool { @history.can_redo() }
+
+pub fn Session.can_undo(self) -> Bool {
+  @dragged() is not none or @run is not none or @history.can_undo()
+}
+
+pub fn Session.can_redo(self) -> Bool {
+  not @is_dragging() and @run is none and @history.can_redo()
+}
+
+fn Session.end_run(edit self) {
+  if @run.take() is some(run) { @history.record(run.before) }
+}
 
 // A drag keeps its zebra until it ends.
 pub fn Session.choose(edit self, zebra: Size) {
   if @is_dragging() or zebra == @chosen or zebra >= @board.poses.size { return }
   @chosen = zebra
-  @run = none
+  @end_run()
 }
 
 // A change in the middle of a drag, such as a turn of the wheel, is a part of that drag's step.
-fn Session.change(edit self, make_change: fn(edit Board), run: Run? = none) {
+fn Session.change(edit self, make_change: fn(edit Board), run: RunKind? = none) {
   before = @board
   make_change(edit @board)
   if @is_dragging() or @board == before { return }
-  if run is none or run != @run { @history.record(before) }
-  @run = run
+  if @run is some(under_way) and under_way.kind == run {
+    if @board == under_way.before { @run = none }
+    return
+  }
+
+  @end_run()
+  if run is some(kind) { @run = Run { kind, before } } else { @history.record(before) }
 }
 
 pub fn Session.nudge(edit self, movers: [Bool], dx: Int, dy: Int) {
@@ -70,7 +87,7 @@ pub fn Session.start_over(edit self, start: Board) {
 pub fn Session.grab(edit self, pointer: Int, take hold: Hold) {
   if @is_dragging() { return }
   @grip = Grip { pointer, hold, before: @board }
-  @run = none
+  @end_run()
 }
 
 pub fn Session.is_held_by(self, pointer: Int) -> Bool { @grip?.pointer == pointer }
@@ -114,13 +131,15 @@ pub fn Session.cancel(edit self) {
   @board = grip.before
 }
 
-// In the middle of a drag, it's that drag which is undone.
+// In the middle of a drag, it's that drag which is undone, unless it has moved nothing.
 pub fn Session.undo(edit self) {
-  @run = none
-  if @is_dragging() { @cancel() } else { @history.undo(edit @board) }
+  has_dragged = @dragged() is not none
+  @cancel()
+  @end_run()
+  if not has_dragged { @history.undo(edit @board) }
 }
 
 pub fn Session.redo(edit self) {
-  @run = none
-  if not @is_dragging() { @history.redo(edit @board) }
+  @end_run()
+  if @can_redo() { @history.redo(edit @board) }
 }

@@ -114,12 +114,20 @@ test "whatever is done, undoing it all goes back to the start" (steps: List<Step
 }
 
 // Undo as a person would put it: a list of boards, and a place in that list.
-data Timeline { boards: List<Board>, at: Size = 0, run: Text = "" }
+data Timeline { boards: List<Board>, at: Size = 0, run: Text = "", before_run: List<Board> = [] }
 
-// A step that's of the same `run` as the last one, such as another nudge, takes its place.
+// A step that's of the same `run` as the last one, such as another nudge, takes its place. If the
+// run is back where it began, it's as if it had never been.
 fn Timeline.step_to(edit self, board: Board, run: Str = "") {
   if board == @boards[@at] { return }
-  if run == "" or run != @run { @at += 1 }
+  if run == "" or run != @run {
+    @before_run = @boards
+    @at += 1
+  } else if board == @boards[@at - 1] {
+    self = Timeline { boards: @before_run, at: @at - 1 }
+    return
+  }
+
   @boards.truncate(@at)
   @boards.push(board)
   @run = run
@@ -128,7 +136,7 @@ fn Timeline.step_to(edit self, board: Board, run: Str = "") {
 test "undo and redo go through just the boards that a plain list has" (steps: List<Step>) {
   var session = Session(start()), line = Timeline { boards: [start()] }, is_held = false
   for step in steps {
-    chosen = session.chosen
+    (chosen, had_dragged) = (session.chosen, session.board != line.boards[line.at])
     take_step(edit session, step)
     match step {
       :nudge(_, _) if not is_held => line.step_to(session.board, run: "nudges")
@@ -136,7 +144,7 @@ test "undo and redo go through just the boards that a plain list has" (steps: Li
       :flip if not is_held => line.step_to(session.board)
       :release if is_held => line.step_to(session.board)
       :start_over => line.step_to(start())
-      :undo if not is_held => line.at = max(line.at - 1, 0)
+      :undo if not had_dragged => line.at = max(line.at - 1, 0)
       :redo if not is_held => line.at = min(line.at + 1, line.boards.size - 1)
       else => {}
     }
@@ -147,8 +155,8 @@ test "undo and redo go through just the boards that a plain list has" (steps: Li
 
     expect session.is_dragging() == is_held
     expect is_held or session.board == line.boards[line.at]
-    expect session.can_undo() == (line.at > 0)
-    expect session.can_redo() == (line.at < line.boards.size - 1)
+    expect session.can_undo() == (line.at > 0 or session.board != line.boards[line.at])
+    expect session.can_redo() == (not is_held and line.at < line.boards.size - 1)
   }
 }
 
