@@ -34,6 +34,8 @@ It's written in Stet, whose pages are experimental, and it has only been tried i
 - The beast's dialog gives this try's hints. A try that's won with none earns the star, whatever
   earlier tries took. An award never goes down.
 - Undoing a Start over joins the two tries into one, with the hints of both. Redo doesn't part them.
+- Start over also works at the start, if the try has had a hint. Since that moves no zebra, it's
+  undone along with the step before it. Like any other, it leaves nothing to redo.
 - An address that names no herd leads to the first that was unsolved when the page was loaded.
 - The browser remembers how each of the seven was left, and the 20 wild ones that were played last.
   A wild herd that's forgotten loses its award and its count of hints too.

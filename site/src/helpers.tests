@@ -79,6 +79,11 @@ pub fn Player.steer(self, zebra: Size, from: Pose, to: Pose) {
   @tab.focus("Flip")
 }
 
+// Wins from the start, without a hint.
+pub fn Player.win_by_hand(self) {
+  for zebra, pose in @puzzle.solution { @steer(zebra, @puzzle.start[zebra], pose) }
+}
+
 // Has the page open with the herd in these poses, as if it had been left that way, and its last
 // zebra chosen.
 pub fn Player.arrange(self, poses: [Pose]) {

@@ -27,7 +27,7 @@ var default_herd = Herd.chapter(saved.progress.first_unsolved())
 pub var herd = wanted_herd()
 pub var puzzle = deal(@herd.recipe())
 pub var hides = @puzzle.bodies.map(body => Hide(body))
-pub var session = Session(as_left(@herd, @puzzle))
+pub var session = Session(as_left(@herd, @puzzle), hints: saved.progress.of(@herd).hints)
 pub var slides_groups = false
 
 // A hint is only good while the other zebras stay where they were when it was asked for.
@@ -63,7 +63,7 @@ fn open(wanted: Herd) {
   @herd = wanted
   @puzzle = deal(wanted.recipe())
   @hides = @puzzle.bodies.map(body => Hide(body))
-  @session = Session(as_left(@herd, @puzzle))
+  @session = Session(as_left(@herd, @puzzle), hints: saved.progress.of(@herd).hints)
   @asked = none
 }
 
@@ -81,7 +81,26 @@ task follow_other_tabs {
   restart on saved.progress.of(@herd).poses
 
   board = as_saved(@herd, @puzzle) else return
-  if board.poses != @poses { @session = Session(board) }
+  if board.poses != @poses { take_up(board) }
+}
+
+// The hints go down at another tab's Start over, which may move no zebra. They also go if the herd
+// is forgotten, but then there's no board to take up, and this one keeps its hints.
+task follow_other_hints {
+  restart on saved.progress.of(@herd).hints
+
+  hints = saved.progress.of(@herd).hints
+  if hints >= @session.hints {
+    @session.raise_hints_to(hints)
+  } else if as_saved(@herd, @puzzle) is some(board) {
+    take_up(board)
+  }
+}
+
+fn take_up(board: Board) {
+  hints = saved.progress.of(@herd).hints
+  if hints < @session.hints { @asked = none }
+  @session = Session(board, hints: hints)
 }
 
 // A drag isn't saved until it ends, since it may yet be canceled.
@@ -89,7 +108,9 @@ task save {
   run while not @session.is_dragging()
   restart on @poses
 
-  if @poses != as_left(@herd, @puzzle).poses { saved.note(@herd, @poses, @verdict.is_win) }
+  if @poses != as_left(@herd, @puzzle).poses {
+    saved.note(@herd, @poses, @verdict.is_win, @session.hints)
+  }
 }
 
 fn start_of(dealt: Puzzle) -> Board {
@@ -161,8 +182,13 @@ pub fn tilt_by(degrees: Int) { tilt_to(@session.pose().tilt + degrees) }
 pub fn flip() { @session.place(@session.pose().flipped()) }
 pub fn undo() { @session.undo() }
 pub fn redo() { @session.redo() }
-pub fn start_over() { @session.start_over(start_of(@puzzle)) }
 pub fn toggle_groups() { @slides_groups = not @slides_groups }
+
+pub fn start_over() {
+  @session.start_over(start_of(@puzzle))
+  @asked = none
+  saved.start_over(@herd, @puzzle.start)
+}
 
 fn standing_hint() -> Hint? {
   (found, goal) = try @asked
@@ -179,6 +205,7 @@ pub fn take_hint() {
   } else if find(@puzzle, @poses) is some(found) {
     @session.choose(found.zebra)
     @asked = (found, followed(@poses, found))
+    @session.raise_hints_to(@session.hints + 1)
     saved.note_hint(@herd)
   }
 }

@@ -5,12 +5,13 @@ import ./herds { Chapter, Herd }
 
 const wild_herds_kept = 20
 
-// A star is for a win before any hint was taken.
+// From the least to the best. A star is for winning a try that had no hint.
 pub type Award = unsolved | solved | star
 pub Award is Json
 
 pub type Entry {
   pub readonly poses: List<Pose> = [],
+  // Those of the current try.
   pub readonly hints: Int = 0,
   pub readonly award: Award = :unsolved,
 }
@@ -21,15 +22,24 @@ pub Entry is Json
 
 // The keys are the herds' codes. The wild ones are in the order in which they were last played.
 pub type Progress { entries: Map<Text, Entry> = Map() }
-  // Nothing that's done takes back an award or a hint, from a herd that's still remembered. The
-  // seven always are.
+  // Nothing that's done lowers the award of a herd that's still remembered. The seven always are.
   claim every method {
     every code, was in (old self).entries {
-      if @entries.get(code) is some(now) {
-        now.hints >= was.hints and (was.award == :unsolved or now.award == was.award)
-      } else {
-        is_wild(code)
-      }
+      if @entries.get(code) is some(now) { Int(now.award) >= Int(was.award) } else { is_wild(code) }
+    }
+  }
+
+  // Only a new try takes back a hint.
+  claim every method except [start_over] {
+    every code, was in (old self).entries {
+      if @entries.get(code) is some(now) { now.hints >= was.hints }
+    }
+  }
+
+  // Only a move can bring an award.
+  claim every method except [note] {
+    every code, now in @entries {
+      now.award == ((old self).entries.get(code)?.award else :unsolved)
     }
   }
 
@@ -54,30 +64,37 @@ fn salvage(text: Str) -> Progress? {
 
 pub fn Progress.of(self, herd: Herd) -> Entry { @entries.get(herd.code()) else Entry {} }
 
-fn Entry.note(edit self, poses: [Pose], is_win: Bool) {
-  // An award is never taken back, and a new one needs a win.
-  claim @award == old @award or (is_win and old @award == :unsolved)
-
-  @poses = poses
-  if is_win and @award == :unsolved {
-    @award = if @hints == 0 { :star } else { :solved }
-  }
-}
-
-pub fn Progress.note(edit self, herd: Herd, poses: [Pose], is_win: Bool) {
+// `hints` are those that the mover knows this try to have had. That's more than are saved if it has
+// just undone a Start over, or if the herd was forgotten while it was open.
+pub fn Progress.note(edit self, herd: Herd, poses: [Pose], is_win: Bool, hints: Int = 0) {
   spec was = old @of(herd)
-  claim @of(herd).poses == poses and @of(herd).hints == was.hints
+  claim @of(herd).poses == poses and @of(herd).hints == max(was.hints, hints)
 
-  // A herd's first win earns an award, and nothing else does. It's a star just if no hint came
-  // first.
-  spec is_first_win = is_win and was.award == :unsolved
-  claim if is_first_win { @of(herd).award != :unsolved } else { @of(herd).award == was.award }
-  claim if is_first_win { (@of(herd).award == :star) == (was.hints == 0) }
+  // A win brings an award, and nothing else does. A new star takes a try that had no hint.
+  claim if is_win { @of(herd).award != :unsolved } else { @of(herd).award == was.award }
+  claim (@of(herd).award == :star)
+    == (was.award == :star or (is_win and was.hints == 0 and hints <= 0))
+
   claim spares_others(old @entries, @entries, herd.code())
 
   var entry = @of(herd)
-  entry.note(poses, is_win)
+  entry.poses = poses
+  entry.hints = max(entry.hints, hints)
+  if is_win and entry.award != :star {
+    entry.award = if entry.hints == 0 { :star } else { :solved }
+  }
+
   keep(edit @entries, herd.code(), entry)
+}
+
+// The zebras go back in the same change, so that no tab finds the last try's board without its
+// hints.
+pub fn Progress.start_over(edit self, herd: Herd, start: [Pose]) {
+  claim @of(herd).poses == start and @of(herd).hints == 0
+  claim @of(herd).award == old @of(herd).award
+  claim spares_others(old @entries, @entries, herd.code())
+
+  keep(edit @entries, herd.code(), Entry { ..@of(herd), poses: start, hints: 0 })
 }
 
 pub fn Progress.note_hint(edit self, herd: Herd) {

@@ -15,6 +15,16 @@ test "a win earns a star unless a hint came first, and the award outlasts the wi
   expect progress.first_unsolved() == :crowd
 }
 
+test "a new try can earn the star, and can't lose it" {
+  var progress = Progress {}
+  for (hints, award) in [(2, Award.solved), (0, Award.star), (1, Award.star)] {
+    progress.start_over(pair, [])
+    for _ in 0..hints { progress.note_hint(pair) }
+    progress.note(pair, [], true)
+    expect progress.of(pair) == Entry { hints, award }
+  }
+}
+
 test "only the latest wild herds are kept, and every chapter is" {
   var progress = Progress {}
   progress.note(pair, [], true)

@@ -1,5 +1,5 @@
-// One sitting at a puzzle: the board, the zebra that's chosen, the drag that's under way, and what
-// can be undone.
+// One sitting at a puzzle: the board, the zebra that's chosen, the drag that's under way, this
+// try's hints, and what can be undone.
 import extra/undo { History }
 import ../point { Point }
 import ../rules/board { Board }
@@ -18,15 +18,21 @@ data Grip { pointer: Int, hold: Hold, before: Board }
 type RunKind = sliding | tilting
 data Run { kind: RunKind, before: Board }
 
+// What an Undo goes back to.
+data Checkpoint { board: Board, set_aside: Int }
+
 pub type Session {
   pub readonly board: Board,
   pub readonly chosen: Size = 0,
+  pub readonly hints: Int,
+  // The hints of the tries that were ended here. Undoing a Start over brings its share back.
+  set_aside: Int = 0,
   grip: Grip? = none,
   run: Run? = none,
-  history: History<Board> = History.new(),
+  history: History<Checkpoint> = History.new(),
 }
 
-pub fn Session.new(take board: Board) -> Session { Session { board } }
+pub fn Session.new(take board: Board, hints: Int = 0) -> Session { Session { board, hints } }
 
 pub fn Session.pose(self) -> Pose { @board.poses[@chosen] }
 pub fn Session.is_dragging(self) -> Bool { @grip is not none }
@@ -39,8 +45,14 @@ pub fn Session.can_redo(self) -> Bool {
   not @is_dragging() and @run is none and @history.can_redo()
 }
 
+fn Session.checkpoint(self) -> Checkpoint { Checkpoint { board: @board, set_aside: @set_aside } }
+
+fn Session.record(edit self, take before: Board) {
+  @history.record(Checkpoint { board: before, set_aside: @set_aside })
+}
+
 fn Session.end_run(edit self) {
-  if @run.take() is some(run) { @history.record(run.before) }
+  if @run.take() is some(run) { @record(run.before) }
 }
 
 // A drag keeps its zebra until it ends.
@@ -61,7 +73,7 @@ fn Session.change(edit self, make_change: fn(edit Board), run: RunKind? = none) 
   }
 
   @end_run()
-  if run is some(kind) { @run = Run { kind, before } } else { @history.record(before) }
+  if run is some(kind) { @run = Run { kind, before } } else { @record(before) }
 }
 
 pub fn Session.nudge(edit self, movers: [Bool], dx: Int, dy: Int) {
@@ -78,9 +90,21 @@ pub fn Session.place(edit self, pose: Pose) {
   @change(it => it.place(zebra, pose))
 }
 
+pub fn Session.raise_hints_to(edit self, hints: Int) { @hints = max(@hints, hints) }
+
+// Begins a new try. If that moves no zebra it's no step, and it's undone with the step before it.
 pub fn Session.start_over(edit self, start: Board) {
   @cancel()
-  @change(it => it = start)
+  @end_run()
+  if @board == start { @forget_redo() } else { @change(it => it = start) }
+  @set_aside += @hints
+  @hints = 0
+}
+
+// A History forgets what could be redone when it records a step, so this records the last again.
+fn Session.forget_redo(edit self) {
+  var last = @checkpoint()
+  if @history.undo(edit last) { @history.record(last) } else { @history.clear() }
 }
 
 // A second finger is ignored while the first is down.
@@ -122,7 +146,7 @@ pub fn Session.dragged(self) -> List<Bool>? {
 pub fn Session.release(edit self, take at_rest: Board) {
   grip = @grip.take() else return
   @board = at_rest
-  if @board != grip.before { @history.record(grip.before) }
+  if @board != grip.before { @record(grip.before) }
 }
 
 // Puts back whatever is being dragged.
@@ -136,10 +160,19 @@ pub fn Session.undo(edit self) {
   has_dragged = @dragged() is not none
   @cancel()
   @end_run()
-  if not has_dragged { @history.undo(edit @board) }
+  if has_dragged { return }
+  var back = @checkpoint()
+  @history.undo(edit back)
+  @hints += @set_aside - back.set_aside
+  @set_aside = back.set_aside
+  @board = back.board
 }
 
+// Tries that an Undo has joined stay joined.
 pub fn Session.redo(edit self) {
   @end_run()
-  if @can_redo() { @history.redo(edit @board) }
+  if not @can_redo() { return }
+  var ahead = @checkpoint()
+  @history.redo(edit ahead)
+  @board = ahead.board
 }

@@ -87,6 +87,7 @@ type Step =
   | undo
   | redo
   | start_over
+  | hint
 
 fn take_step(edit session: Session, step: Step) {
   movers = [session.chosen == 0, session.chosen == 1]
@@ -102,6 +103,7 @@ fn take_step(edit session: Session, step: Step) {
     :undo => session.undo()
     :redo => session.redo()
     :start_over => session.start_over(start())
+    :hint => session.raise_hints_to(session.hints + 1)
   }
 }
 
@@ -143,13 +145,16 @@ test "undo and redo go through just the boards that a plain list has" (steps: Li
       :tilt(_) if not is_held => line.step_to(session.board, run: "tilts")
       :flip if not is_held => line.step_to(session.board)
       :release if is_held => line.step_to(session.board)
-      :start_over => line.step_to(start())
+      :start_over => {
+        line.step_to(start())
+        line.boards.truncate(line.at + 1)
+      }
       :undo if not had_dragged => line.at = max(line.at - 1, 0)
       :redo if not is_held => line.at = min(line.at + 1, line.boards.size - 1)
       else => {}
     }
 
-    if step is :grab | :undo | :redo or session.chosen != chosen { line.run = "" }
+    if step is :grab | :undo | :redo | :start_over or session.chosen != chosen { line.run = "" }
     if step is :grab { is_held = true }
     if step is :release | :cancel | :undo | :start_over { is_held = false }
 
@@ -193,5 +198,40 @@ test "Undo and Redo are enabled just when they'd change the board, in a long gam
   for pick in picks {
     take_step(edit session, small_steps[pick % small_steps.size])
     expect_true_buttons(session)
+  }
+}
+
+type Play = flip | hint | undo | redo | start_over
+
+// The tries as a person would count them. Each but the first began at some place in the list of
+// boards, and is joined to the one before it when Undo goes back past that place.
+data Try { began_at: Int, hints: Int = 0 }
+
+test "a try has its own hints, and those of each try that Undo has joined to it" (plays: [Play]) {
+  var session = Session(start()), at = 0
+  var tries: List<Try> = [Try { began_at: 0 }]
+  for play in plays {
+    before = session.board
+    take_step(edit session, match play {
+      :flip => :flip
+      :hint => :hint
+      :undo => :undo
+      :redo => :redo
+      :start_over => :start_over
+    })
+
+    if session.board != before {
+      at += if play == :undo { -1 } else { 1 }
+    }
+
+    if play == :hint { tries[tries.size - 1].hints += 1 }
+    if play == :start_over { tries.push(Try { began_at: at }) }
+    while tries[tries.size - 1].began_at > at {
+      joined = tries.remove(tries.size - 1)
+      tries[tries.size - 1].hints += joined.hints
+    }
+
+    expect session.hints == tries[tries.size - 1].hints
+    expect play != :start_over or not session.can_redo()
   }
 }

@@ -3,7 +3,7 @@ import ../rules/pose { Pose }
 import ../rules/seam { Fit }
 import ../rules/verdict { Verdict }
 import ../zebra/body { Body }
-import ./progress { Award, Entry }
+import ./progress { Award }
 
 const names: List<Text> = ["Zara", "Zeke", "Ziggy", "Zola", "Zuri", "Zed", "Zinnia", "Zorro"]
 
@@ -83,7 +83,7 @@ pub fn beast(bodies: [Body], poses: [Pose]) -> Text {
   "It has {poses.size} heads and {4 * poses.size} legs, and is {meters.to_fixed(1)} meters long."
 }
 
-pub fn help_taken(entry: Entry) -> Text {
-  if entry.award == :star { return "★ Solved without a hint" }
-  "Solved with {entry.hints.with_noun("hint", "hints")}"
+pub fn help_taken(hints: Int) -> Text {
+  if hints == 0 { return "★ Solved without a hint" }
+  "Solved with {hints.with_noun("hint", "hints")}"
 }

@@ -123,10 +123,7 @@ test "a hint for one herd doesn't cost another its star" {
   set_time_limit(120s)
   play(:chapter(:crowd)).tab.click("Hint")
   player = first_herd()
-  for zebra, pose in player.puzzle.solution {
-    player.steer(zebra, player.puzzle.start[zebra], pose)
-  }
-
+  player.win_by_hand()
   expect player.tab.is_visible("Herd 1, solved without a hint") and player.tab.is_visible("Herd 2")
 }
 

@@ -54,7 +54,7 @@ pub view Toolbar() {
       </Tool>
       <Tool
         label="Start over"
-        disabled={game.poses == game.puzzle.start}
+        disabled={game.poses == game.puzzle.start and game.session.hints == 0}
         on.click={game.start_over()}
       >
         <Icon name={icons.rotate_ccw}/>

@@ -4,7 +4,6 @@ import icons { Icon }
 import widgets/dialog { Dialog }
 import widgets/toasts
 import ../play/game
-import ../play/saved
 import ../play/words
 import ./header { go_to, go_wild }
 import ./lion { Face }
@@ -77,7 +76,7 @@ view Portrait() {
     </div>
     <h2>"One enormous animal"</h2>
     <p id="beast">"{words.beast(game.puzzle.bodies, game.poses)} The lion thinks better of it."</p>
-    <p id="help-taken" class="muted">{words.help_taken(saved.progress.of(game.herd))}</p>
+    <p id="help-taken" class="muted">{words.help_taken(game.session.hints)}</p>
     <footer>
       <button class="ghost" on.click={@is_open = false}>"Keep looking"</button>
       <button on.click={copy_link()}><Icon name={icons.share_2}/>"Copy a link"</button>

@@ -51,7 +51,7 @@ test "the beast comes once for each try, and counts the hints" {
   tab.press("escape")
   tab.click("Start over")
   for key in ["h", "h"] { tab.press(key) }
-  expect is_celebrating(player) and tab.texts(css("#help-taken")) == ["Solved with 2 hints"]
+  expect is_celebrating(player) and tab.texts(css("#help-taken")) == ["Solved with 1 hint"]
 }
 
 test "dragging through a win and out again wins nothing" {
@@ -121,4 +121,92 @@ test "a win's buttons are on the plain and clear of its name, in a window of any
       expect not banner.overlaps(tab.bounding_box(css("#title")))
     }
   }
+}
+
+const starred = "Herd 1, solved without a hint"
+const no_hint = "★ Solved without a hint"
+
+fn win_by_hint(player: Player) {
+  for key in ["h", "h"] { player.tab.press(key) }
+}
+
+// Waits for the beast, and closes it again.
+fn help_taken(player: Player) -> Text {
+  expect is_celebrating(player)
+  said = player.tab.texts(css("#help-taken")).join("")
+  player.tab.click("Keep looking")
+  said
+}
+
+test "the beast gives this try's hints, and the herd keeps its star" {
+  set_time_limit(120s)
+  player = first_herd()
+  player.win_by_hand()
+  expect help_taken(player) == no_hint
+  for _ in 0..2 {
+    player.tab.click("Start over")
+    win_by_hint(player)
+    expect help_taken(player) == "Solved with 1 hint" and player.tab.is_visible(starred)
+  }
+}
+
+test "a try with no hint earns the star, after one that had a hint and a reload" {
+  set_time_limit(120s)
+  player = first_herd()
+  expect player.puzzle.solution == [Pose { x: 330, y: 240 }, Pose { x: 372, y: 180, tilt: -7 }]
+  win_by_hint(player)
+  expect help_taken(player) == "Solved with 1 hint" and player.tab.is_visible("Herd 1, solved")
+  player.tab.click("Start over")
+  player.tab.reload()
+  player.win_by_hand()
+  expect help_taken(player) == no_hint and player.tab.is_visible(starred)
+}
+
+test "undoing a Start over joins two tries, and Redo doesn't part them" {
+  set_time_limit(120s)
+  player = first_herd()
+  win_by_hint(player)
+  _ = help_taken(player)
+  for button in ["Start over", "Undo"] { player.tab.click(button) }
+  expect help_taken(player) == "Solved with 1 hint" and player.tab.is_visible("Herd 1, solved")
+  player.tab.click("Redo")
+  if each(false, true) { player.tab.reload() }
+  player.win_by_hand()
+  expect help_taken(player) == "Solved with 1 hint" and player.tab.is_visible("Herd 1, solved")
+}
+
+test "joined tries have the hints of both, in every tab" {
+  (player, other) = (first_herd(), first_herd())
+  win_by_hint(player)
+  player.tab.click("Start over")
+  other.tab.click("Hint")
+  player.tab.click("Undo")
+  expect [player, other].all(one => help_taken(one) == "Solved with 2 hints")
+}
+
+test "Start over clears a hint's outline in every tab, even if no zebra has moved" {
+  set_time_limit(120s)
+  (player, other) = (first_herd(), first_herd())
+  player.tab.click("Hint")
+  if each(true, false) { player.tab.press("up") }
+  expect player.tab.is_visible("Walk there")
+  (if each(true, false) { player } else { other }).tab.click("Start over")
+  expect not player.tab.is_visible("Walk there") and player.tab.is_disabled("Start over")
+}
+
+test "a hinted win can't be redone in a new try, whichever tab began it" {
+  (player, other) = (first_herd(), first_herd())
+  win_by_hint(player)
+  player.tab.click("Undo")
+  expect player.tab.is_enabled("Redo")
+  (if each(true, false) { player } else { other }).tab.click("Start over")
+  expect player.tab.is_disabled("Redo") and player.tab.is_disabled("Undo")
+}
+
+test "a try keeps its hints if its herd is forgotten while it's open" {
+  player = first_herd()
+  player.tab.click("Hint")
+  player.tab.store(:local, "progress", none)
+  player.tab.click("Walk there")
+  expect help_taken(player) == "Solved with 1 hint" and player.tab.is_visible("Herd 1, solved")
 }
