@@ -11,8 +11,8 @@ import ./views/lion_view { LionView }
 import ./views/plain_view { PlainView }
 import ./views/toolbar { Toolbar }
 
-// Only these three save anything. That they keep to the rules in play/progress.stet is only tested.
-claim never uses Storage.set except [saved.note, saved.note_hint, saved.start_over]
+// No other code can write to the save, and so none can wipe it.
+claim never uses Storage.set except [saved.save]
 
 view Page() {
   <div class="game dark" on.keydown={keys.press(event)}>

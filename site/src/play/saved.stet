@@ -7,17 +7,20 @@ import ./progress { Progress }
 live slot = storage.slot("progress", Progress(), from_text: Progress.read)
 pub live progress = @slot.value
 
-pub fn note(herd: Herd, poses: [Pose], is_win: Bool, hints: Int) {
-  (which, where_now) = (copy herd, poses.map(pose => pose))
-  @slot.change(it => it.note(which, where_now, is_win, hints: hints))
+type Deed = move(poses: List<Pose>, is_win: Bool, hints: Int) | hint | start_over(List<Pose>)
+
+// All saving goes through here. Each deed is proved to spare the other herds, in progress.stet.
+fn save(which: Herd, deed: Deed) {
+  @slot.change(it => match deed {
+    :move(poses, is_win, hints) => it.note(which, poses, is_win, hints: hints)
+    :hint => it.note_hint(which)
+    :start_over(start) => it.start_over(which, start)
+  })
 }
 
-pub fn note_hint(herd: Herd) {
-  which = copy herd
-  @slot.change(it => it.note_hint(which))
+pub fn note(which: Herd, poses: [Pose], is_win: Bool, hints: Int) {
+  save(which, :move(poses, is_win, hints))
 }
 
-pub fn start_over(herd: Herd, start: [Pose]) {
-  (which, where_now) = (copy herd, start.map(pose => pose))
-  @slot.change(it => it.start_over(which, where_now))
-}
+pub fn note_hint(which: Herd) { save(which, :hint) }
+pub fn start_over(which: Herd, start: [Pose]) { save(which, :start_over(start)) }

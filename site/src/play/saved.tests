@@ -1,6 +1,8 @@
 import json
 import random
 import test_tabs { BrowserTab, css, open_blank_tab }
+import ../helpers { first_herd }
+import ./herds { Chapter }
 
 with test_tabs
 
@@ -86,5 +88,45 @@ test "whichever entries are damaged, and however, just the others are kept" {
     var kept = stored_entries(tab)
     expect kept.swap_remove("1") is not none
     expect kept == sound
+  }
+}
+
+test "a hint in a wild herd leaves another its star and its places" {
+  set_time_limit(120s)
+  player = first_herd()
+  tab = player.tab
+  player.win_by_hand()
+  tab.visit("/?herd=wild-3-77")
+  tab.press("h")
+  tab.reload()
+  tab.click("Herd 1, solved without a hint")
+  expect player.count() == "1"
+  expect stored_entries(tab)["1"].contains(json.encode(player.puzzle.solution))
+}
+
+// The seven herds and 20 wild ones, each with an entry of its own.
+fn full_save() -> Text {
+  var played = Progress()
+  wild = List.filled_by(20, seed => Herd.wild(2, u32(seed)))
+  for i, herd in Chapter.all.map(it => Herd.chapter(it)) + wild {
+    played.note(herd, [Pose { x: i32(200 + i), y: 200 }], i % 3 > 0, hints: i % 2)
+  }
+
+  json.encode(played)
+}
+
+// The last of these herds is new, and takes the place of the oldest wild one.
+test "nothing that's done in one herd changes another's entry" {
+  set_time_limit(120s)
+  (code, forgotten) = each(("1", ""), ("wild-2-7", ""), ("wild-2-20", "wild-2-0"))
+  tab = open_with(full_save(), "/?herd=0")
+  var others = stored_entries(tab)
+  others.retain((other, _) => other != code and other != forgotten)
+  tab.visit("/?herd={code}")
+  for control in ["Hint", "Flip", "Walk there", "Undo", "Redo", "Start over", "Undo", "Herd 4"] {
+    tab.click(control)
+    var kept = stored_entries(tab)
+    expect kept.swap_remove(code) is not none
+    expect kept == others
   }
 }
