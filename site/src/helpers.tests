@@ -1,6 +1,7 @@
 // Steps that the page tests share. They work in the plain's own units.
 import json
 import test_tabs { BrowserTab, TestColor, css }
+import ./picture/tags { Painted }
 import ./play/herds { Herd }
 import ./play/progress { Progress }
 import ./point { Point, point }
@@ -55,6 +56,10 @@ pub fn Player.shows(self, zebra: Size, pose: Pose, height: F64 = -14.0) -> Bool 
 }
 
 pub fn Player.count(self) -> Text { @tab.texts(css("#count")).join("") }
+
+pub fn Player.tags(self, canvas: Str = "#plain") -> List<Painted> {
+  json.decode<List<Painted>>(@tab.attribute(css(canvas), "data-tags") else "")
+}
 
 pub fn Player.follow_hints_to(self, count: Str) {
   for _ in 0..32 {

@@ -5,10 +5,11 @@ import ../point { Point, point }
 import ../rules/pose { Plain, Pose, back_to_front }
 import ./beast
 import ./hide { Hide }
-import ./marks { break_color, draw_stitches, draw_tag, group_colors, tag_color }
+import ./marks { break_color, draw_stitches, group_colors }
 import ./pen { Pen, posed, stroke_path }
 import ./scene { Scene }
 import ./scenery
+import ./tags { Painted, Tag, draw_tags }
 
 const pale = "#d5deee"
 const dark = "#161b30"
@@ -31,7 +32,7 @@ pub fn Gaze.on(poses: [Pose], plain: Plain) -> Gaze {
   Gaze { corner: corner.max(point(0.0, 0.0)).min(whole - whole / zoom), zoom }
 }
 
-pub fn draw(pen: Pen, scene: Scene, hides: [Hide]) {
+pub fn draw(pen: Pen, scene: Scene, hides: [Hide]) -> List<Painted> {
   gaze = Gaze.on(scene.poses, scene.plain)
   pen.scale(gaze.zoom, gaze.zoom)
   pen.translate(-gaze.corner.x, -gaze.corner.y)
@@ -48,7 +49,9 @@ pub fn draw(pen: Pen, scene: Scene, hides: [Hide]) {
     if scene.verdict.flagged[zebra] { marks.draw_dashed(pen, hides[zebra], pose, marks.flag_color) }
   }
 
-  if scene.verdict.is_win { beast.draw_face(pen, scene.poses) } else { draw_numbers(pen, scene) }
+  if not scene.verdict.is_win { return draw_numbers(pen, scene) }
+  beast.draw_face(pen, scene.poses)
+  []
 }
 
 // All the rims go under all the coats, so a rim shows only where a zebra meets the grass.
@@ -65,14 +68,17 @@ fn draw_herd(pen: Pen, scene: Scene, hides: [Hide]) {
 }
 
 // Numbers the animals that he counts from left to right, each on the flank of its nearest zebra.
-fn draw_numbers(pen: Pen, scene: Scene) {
+fn draw_numbers(pen: Pen, scene: Scene) -> List<Painted> {
   var nearest = Map<Size, Pose>()
   for zebra in back_to_front(scene.poses) {
     nearest[scene.verdict.leaders[zebra]] = scene.poses[zebra]
   }
 
+  var numbers = List<Tag>()
   for i, leader in nearest.keys().sorted_by(leader => nearest[leader].x) {
     place = nearest[leader].frame().to_plain(point(-14.0, 0.0))
-    draw_tag(pen, place, "{i + 1}", group_colors[leader], tag_color)
+    numbers.push(Tag { text: "{i + 1}", place, background: group_colors[leader] })
   }
+
+  draw_tags(pen, numbers)
 }

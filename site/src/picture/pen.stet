@@ -1,7 +1,7 @@
 // Small things that all the pictures do with a canvas.
 import browser
 import math { tau }
-import ../point { Point }
+import ../point { Point, point }
 import ../rules/pose { Plain, Pose }
 import ../zebra/contour { Loop }
 
@@ -22,6 +22,12 @@ pub fn fresh_pen(canvas: HTMLCanvasElement, plain: Plain) -> Pen? {
 // How many of the pen's units make a pixel. Labels and handles are drawn at this scale, so that
 // they're the same size on a phone as on a large screen.
 pub fn mark_scale(pen: Pen) -> F64 { window.device_pixel_ratio / pen.get_transform().a }
+
+// How many pixels across and down the canvas a place is, for a pen that hasn't been turned.
+pub fn pixel_of(pen: Pen, place: Point) -> Point {
+  matrix = pen.get_transform()
+  (place * matrix.a + point(matrix.e, matrix.f)) / window.device_pixel_ratio
+}
 
 // Draws in the units of a zebra's own body.
 pub fn posed(pen: Pen, pose: Pose, draw: fn()) {

@@ -4,12 +4,13 @@ import ../point { point }
 import ../rules/pose { Pose, back_to_front }
 import ../rules/seam { Seam, Strictness, fewest_matches }
 import ./hide { Hide }
-import ./marks { break_color, draw_stitches, draw_tag, match_color, tag_color }
+import ./marks { break_color, draw_stitches, flag_color, hint_color, match_color, tag_color }
 import ./pen { Pen, fill_circle, fill_oval, mark_scale, posed, stroke_line, stroke_path }
 import ./scene { Scene, knob_height, knob_place }
 import ./scenery
+import ./tags { Painted, Tag, draw_tags }
 
-pub fn draw(pen: Pen, scene: Scene, hides: [Hide]) {
+pub fn draw(pen: Pen, scene: Scene, hides: [Hide]) -> List<Painted> {
   scenery.draw(pen, scene.plain, scenery.afternoon)
   for pose in scene.poses { draw_shadow(pen, pose) }
   for zebra in back_to_front(scene.poses) {
@@ -23,11 +24,28 @@ pub fn draw(pen: Pen, scene: Scene, hides: [Hide]) {
   seams = scene.seams.filter(seam => seam.involves(scene.chosen))
   for seam in seams { draw_seam(pen, seam) }
   for zebra, pose in scene.poses {
-    if scene.verdict.flagged[zebra] { marks.draw_flag(pen, hides[zebra], pose) }
+    if scene.verdict.flagged[zebra] { marks.draw_dashed(pen, hides[zebra], pose, flag_color) }
   }
 
-  for seam in seams { draw_score(pen, seam, scene.strictness) }
+  scores = seams.filter_map(seam => score(seam, scene.strictness, mark_scale(pen)))
+  painted = draw_tags(pen, labels(scene) + scores)
   draw_knob(pen, scene.poses[scene.chosen], mark_scale(pen))
+  painted
+}
+
+fn labels(scene: Scene) -> List<Tag> {
+  var found = List<Tag>()
+  if scene.hint is some(hint) {
+    found.push(Tag { text: "Here", place: hint.pose.center(), background: hint_color })
+  }
+
+  for zebra, pose in scene.poses {
+    if not scene.verdict.flagged[zebra] { continue }
+    place = pose.center() + point(0.0, -10.0)
+    found.push(Tag { text: "⚑ Hidden", place, background: flag_color })
+  }
+
+  found
 }
 
 fn draw_seam(pen: Pen, seam: Seam) {
@@ -36,14 +54,13 @@ fn draw_seam(pen: Pen, seam: Seam) {
 }
 
 // The score hangs below its seam, where it hides none of it. A mere touch gets none.
-fn draw_score(pen: Pen, seam: Seam, strictness: Strictness) {
-  if seam.stitches.size < fewest_matches / 2 { return }
-  lowest = seam.stitches.max_by(stitch => stitch.start.y) else return
-  place = lowest.start + point(0.0, 18.0 * mark_scale(pen))
+fn score(seam: Seam, strictness: Strictness, size: F64) -> Tag? {
+  if seam.stitches.size < fewest_matches / 2 { return none }
+  place = (try seam.stitches.max_by(stitch => stitch.start.y)).start + point(0.0, 18.0 * size)
   match seam.fit(strictness) {
-    :merged => draw_tag(pen, place, "✓ {seam.percent()}%", match_color, tag_color)
-    :too_short => draw_tag(pen, place, "too short", tag_color, "white")
-    :mismatched => draw_tag(pen, place, "{seam.percent()}%", tag_color, "white")
+    :merged => Tag { text: "✓ {seam.percent()}%", place, background: match_color }
+    :too_short => Tag { text: "too short", place, background: tag_color, color: "white" }
+    :mismatched => Tag { text: "{seam.percent()}%", place, background: tag_color, color: "white" }
   }
 }
 

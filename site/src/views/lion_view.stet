@@ -1,11 +1,14 @@
 // The second view, which shows what the lion sees.
 import browser
+import json
 import ../picture/lion_picture
 import ../picture/pen { fresh_pen }
+import ../picture/tags { Painted }
 import ../play/game
 
 pub view LionView(id: HtmlName) {
   var width = 0
+  var painted: List<Painted> = []
 
   task paint {
     restart on game.scene, @width
@@ -13,13 +16,14 @@ pub view LionView(id: HtmlName) {
     await next_draw()
     canvas = document.get_element_by_id(id)?.as<HTMLCanvasElement>() else return
     pen = fresh_pen(canvas, game.scene.plain) else return
-    lion_picture.draw(pen, game.scene, game.hides)
+    @painted = lion_picture.draw(pen, game.scene, game.hides)
   }
 
   <canvas
     id={id}
     role="img"
     aria-label="The lion sees {game.verdict.count.with_noun("animal", "animals")}"
+    data-tags={json.encode(@painted)}
     on.mount={ResizeObserver(_ => @width = element.client_width).observe(element)}
   ></canvas>
 }

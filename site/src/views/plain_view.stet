@@ -1,7 +1,9 @@
 // The plain, where the zebras are dragged about.
 import browser
+import json
 import ../picture/pen { fresh_pen }
 import ../picture/plain_picture
+import ../picture/tags { Painted }
 import ../play/game
 import ../point { Point, point }
 import ../rules/pose { Pose }
@@ -32,6 +34,7 @@ fn choose_at(event: PointerEvent) -> Bool {
 
 pub view PlainView() {
   var width = 0
+  var painted: List<Painted> = []
   var can_grab = false
   var wheel_left_over = 0.0
   var spin: Spin? = none
@@ -42,7 +45,7 @@ pub view PlainView() {
     await next_draw()
     canvas = document.element("canvas#plain")
     pen = fresh_pen(canvas, game.scene.plain) else return
-    plain_picture.draw(pen, game.scene, game.hides)
+    @painted = plain_picture.draw(pen, game.scene, game.hides)
   }
 
   fn follow(event: PointerEvent) {
@@ -68,6 +71,7 @@ pub view PlainView() {
     id="plain"
     role="img"
     aria-label="The plain, with {game.poses.size} zebras"
+    data-tags={json.encode(@painted)}
     class.can-grab={@can_grab}
     class.grabbing={game.session.is_dragging()}
     on.mount={ResizeObserver(_ => @width = element.client_width).observe(element)}

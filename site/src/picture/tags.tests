@@ -1,0 +1,133 @@
+import random
+import test_tabs { TestColor, css }
+import ../helpers { Player, first_herd, play }
+import ../play/herds { Herd }
+import ../rules/pose { Pose }
+import ../rules/survey
+
+with test_tabs
+
+fn distance(a: TestColor, b: TestColor) -> Int {
+  (a.r - b.r).abs() + (a.g - b.g).abs() + (a.b - b.b).abs()
+}
+
+// Whether each of these pixels, counted from a tag's middle, has ink in it.
+fn inked(player: Player, canvas: Str, tag: Painted, offsets: [Point]) -> List<Bool> {
+  middle = tag.rect.middle()
+  paper = player.tab.color_at(css(canvas), middle.x, middle.y - 9.0)
+  offsets.map(offset => {
+    distance(player.tab.color_at(css(canvas), middle.x + offset.x, middle.y + offset.y), paper)
+      > 220
+  })
+}
+
+const digit_shapes = """
+  ..###.. #####.. ######. ...###. ######. ..####. ####### .#####.
+  .####.. ######. ######. ..####. ######. .###### ####### #######
+  ...##.. ....### ....### .##.##. ##..... ###.... ....### ###.###
+  ...##.. ....### ..####. .#..##. ######. ######. ....##. ######.
+  ...##.. ...###. ..####. ##..##. ####### ####### ...###. .##.###
+  ...##.. ..###.. ....### ####### ....### ###..## ...##.. ##...##
+  ...##.. .###... ....### ####### ....### ###..## ..###.. ##...##
+  .###### ####### ####### ....##. ####### .###### ..##... #######
+  .###### ####### ######. ....##. ######. ..####. .###... .#####.
+  """
+
+// Reads a digit from the canvas's pixels, as the shape that they're most like.
+fn read_digit(player: Player, tag: Painted) -> Text {
+  grid = List.filled_by(63, i => point(F64(i % 7 - 3), F64(i / 7 - 4)))
+  (ink, rows) = (inked(player, "#sight", tag, grid), digit_shapes.lines())
+  misses = List.filled_by(8, shape => {
+    List.filled_by(63, i => ink[i] != (rows[i / 7][8 * shape + i % 7] == '#')).count(it => it)
+  })
+
+  "{1 + (misses.find(misses.min() else 0) else 0)}"
+}
+
+fn texts(tags: [Painted]) -> List<Text> { tags.map(tag => tag.text) }
+
+test "the lion's tags count the zebras from left to right, in their very pixels" {
+  (herd, count) = each((Herd.chapter(:crowd), 3), (Herd.chapter(:dazzle), 8))
+  player = play(herd)
+  player.tab.resize(1280, 800, pixel_ratio: 3.0)
+  tags = player.tags(canvas: "#sight")
+  expect texts(tags) == List.filled_by(count, i => "{i + 1}")
+  expect tags.map(tag => read_digit(player, tag)) == texts(tags)
+
+  // In the larger herd, some zebras stand one above another.
+  if count == 3 {
+    expect texts(tags.sorted_by(tag => tag.rect.x)) == ["1", "2", "3"]
+  }
+}
+
+test "a seam's tag gives its percentage, and each tag's ink is as long as its words" {
+  player = first_herd()
+  player.tab.resize(1280, 800, pixel_ratio: 3.0)
+  player.arrange([Pose { x: 330, y: 240 }, Pose { x: 338, y: 261, tilt: -3 }])
+  expect texts(player.tags()) == ["⚑ Hidden", "✓ 56%"]
+  for tag in player.tags() {
+    for side in [-1.0, 1.0] {
+      edge = F64(tag.rect.width) / 2.0
+      ends = List.filled_by(25, i => point(side * (edge - F64(7 + i / 5)), F64(2 * (i % 5) - 4)))
+      expect inked(player, "#plain", tag, ends).has(true)
+      expect inked(player, "#plain", tag, [point(side * (edge - 4.0), 0.0)]) == [false]
+    }
+  }
+}
+
+// What the plain should say, going by the lists beside it.
+fn listed(player: Player, poses: [Pose], chosen: Size) -> List<Text> {
+  var said = List<Text>()
+  for button in player.tab.texts(css(".herd button")) {
+    if button.ends_with("hidden") { said.push("⚑ Hidden") }
+  }
+
+  seams = survey.look(player.puzzle.bodies, poses).seams.filter(seam => seam.involves(chosen))
+  for i, row in player.tab.texts(css(".seams li")) {
+    if seams[i].stitches.size < 10 { continue }
+    figure = row.words().list()[1]
+    if row.ends_with("too short") {
+      said.push("too short")
+    } else {
+      said.push(if row.ends_with("merged") { "✓ {figure}" } else { figure })
+    }
+  }
+
+  said
+}
+
+// The winning huddle, with about half of its zebras knocked out of place.
+fn jumbled(player: Player, seed: Int) -> List<Pose> {
+  var rng = random.new(seed)
+  player.puzzle.solution.map(pose => {
+    if rng.chance(0.5) { return pose }
+    player.puzzle.plain.slide(pose, pose.x + rng.between(-70, 70), pose.y + rng.between(-50, 50))
+  })
+}
+
+test "the tags agree with the count and the lists, whichever zebra is chosen" {
+  set_time_limit(120s)
+  player = play(:chapter(:dazzle))
+  var seen = List<Text>()
+  for seed in 0..4 {
+    poses = jumbled(player, seed)
+    player.arrange(poses)
+    count = player.count().to_int() else panic("no count")
+    expect texts(player.tags(canvas: "#sight")) == List.filled_by(count, i => "{i + 1}")
+    for zebra in 0..poses.size {
+      player.tab.click(css(".herd button:nth-child({zebra + 1})"))
+      expect texts(player.tags()).sorted() == listed(player, poses, zebra).sorted()
+      seen.append(texts(player.tags()))
+    }
+  }
+
+  expect ["⚑", "✓", "too short"].all(kind => seen.any(text => text.starts_with(kind)))
+}
+
+test "a hint's outline is tagged, and a win has no numbers" {
+  player = first_herd()
+  player.tab.press("h")
+  expect texts(player.tags()) == ["Here"]
+  player.tab.press("h")
+  expect texts(player.tags()) == ["✓ 100%"] and player.tags(canvas: "#sight").is_empty()
+}
