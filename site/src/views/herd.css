@@ -7,8 +7,10 @@
 .seams h2 small { font: 0.8rem var(--font-sans); color: var(--muted-foreground) }
 .seams p { margin: 8px 0 0 }
 .seams ul { margin: 6px 0 0; padding: 0; list-style: none }
-.seams li { display: grid; grid-template-columns: 3.3em 1fr 2.8em 6em; align-items: center; gap: 8px; margin: 0; padding: 2px 0 }
+.seams li { display: grid; grid-template-columns: 3.3em 1fr 2.8em 6em; align-items: center; gap: 0 8px; margin: 0; padding: 2px 0 }
 .seams .number { text-align: right }
+.seams li small { grid-column: 4 }
+.stitches { grid-area: 2 / 2 / auto / 5; font-size: 0.85em }
 .seams li.merged, .seams li.merged small { color: var(--match) }
 
 .bar { position: relative; height: 8px; border-radius: 4px; background: #ffffff1f }

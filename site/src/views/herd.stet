@@ -3,6 +3,7 @@ import icons { Icon }
 import ../picture/marks { group_colors }
 import ../play/game
 import ../play/words
+import ../rules/seam { fewest_matches }
 
 pub view HerdList() {
   <div class="herd" role="group" aria-label="Choose a zebra">
@@ -46,11 +47,18 @@ pub view SeamList() {
           <span>
             {words.name(if seam.front == @chosen { seam.behind } else { seam.front })}
           </span>
-          <div class="bar">
-            <div class="filled" style.width="{seam.percent()}%"></div>
-            <div class="goal" style.left="{@strictness}%"></div>
-          </div>
-          <span class="number">"{seam.percent()}%"</span>
+          if fit == :too_short {
+            <div class="bar">
+              <div class="filled" style.width="{100 * seam.matches() / fewest_matches}%"></div>
+            </div>
+            <span class="stitches">"{seam.matches()} of {fewest_matches} stitches"</span>
+          } else {
+            <div class="bar">
+              <div class="filled" style.width="{seam.percent()}%"></div>
+              <div class="goal" style.left="{@strictness}%"></div>
+            </div>
+            <span class="number">"{seam.percent()}%"</span>
+          }
           <small>{words.fit(fit)}</small>
         </li>
       }

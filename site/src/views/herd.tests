@@ -74,3 +74,23 @@ test "the list has the chosen zebra's seams, and nobody else's" {
   player.tab.click("Zara")
   expect player.tab.texts(css(".seams li")) == ["Ziggy 97% merged", "Zeke 100% merged"]
 }
+
+test "a seam that's too short shows how many of the stitches it has, and no percentage" {
+  tab = play(:chapter(:dazzle)).tab
+  for _ in 0..4 { tab.press("h") }
+  expect tab.texts(css(".seams li"))
+    == ["Zinnia 6 of 20 stitches too short", "Zara 100% merged", "Zed 8% stripes break"]
+  (bar, filled) = (tab.bounding_boxes(css(".bar"))[0], tab.bounding_boxes(css(".filled"))[0])
+  expect (100.0 * filled.width / bar.width - 30.0).abs() < 0.3
+  expect tab.count(css("li:first-child .goal")) == 0 and tab.count(css(".goal")) == 2
+}
+
+test "a short seam's row counts only the stitches that match" {
+  player = first_herd()
+  poses = [Pose { x: 330, y: 240 }, Pose { x: 196, y: 180 }]
+  player.arrange(poses)
+  expect player.stitches(poses).size == 17 and player.stitches(poses, is_match: false).size == 11
+  expect player.tab.texts(css(".seams li")) == ["Zara 17 of 20 stitches too short"]
+  share = player.tab.bounding_box(css(".filled")).width / player.tab.bounding_box(css(".bar")).width
+  expect (100.0 * share - 85.0).abs() < 0.3
+}
