@@ -1,9 +1,10 @@
 import random
-import test_tabs { TestColor, css }
+import test_tabs { BoundingBox, TestColor, css }
 import ../helpers { Player, first_herd, play }
 import ../play/herds { Herd }
 import ../rules/pose { Pose }
 import ../rules/survey
+import ./scene { knob_place }
 
 with test_tabs
 
@@ -130,4 +131,39 @@ test "a hint's outline is tagged, and a win has no numbers" {
   expect texts(player.tags()) == ["Here"]
   player.tab.press("h")
   expect texts(player.tags()) == ["✓ 100%"] and player.tags(canvas: "#sight").is_empty()
+}
+
+fn box_of(tag: Painted) -> BoundingBox {
+  rect = tag.rect
+  BoundingBox { x: F64(rect.x), y: F64(rect.y), width: F64(rect.width), height: F64(rect.height) }
+}
+
+// `chosen` is the pose of the zebra that has the knob.
+fn expect_readable(player: Player, chosen: Pose) {
+  knob = player.pixel(knob_place(chosen))
+  for canvas in ["#plain", "#sight"] {
+    picture = player.tab.bounding_box(css(canvas))
+    var taken = List<BoundingBox>()
+    if canvas == "#plain" {
+      taken.push(BoundingBox { x: knob.x - 13.0, y: knob.y - 13.0, width: 26.0, height: 26.0 })
+    }
+
+    for box in player.tags(canvas: canvas).map(box_of) {
+      expect box.x >= 0.0 and box.x + box.width <= picture.width
+      expect box.y >= 0.0 and box.y + box.height <= picture.height
+      expect not taken.any(other => other.overlaps(box))
+      taken.push(box)
+    }
+  }
+}
+
+test "after two hints in the largest herd, no tag covers another or the knob" {
+  player = play(:chapter(:dazzle))
+  for _ in 0..4 { player.tab.press("h") }
+  zeke = Pose { x: 635, y: 431, tilt: 10 }
+  expect player.tab.stored(:local, "progress")?.contains(`"x":635,"y":431,"tilt":10`) == true
+  for width in [1280, 390] {
+    player.tab.resize(width, 800)
+    expect_readable(player, zeke)
+  }
 }
