@@ -167,3 +167,24 @@ test "after two hints in the largest herd, no tag covers another or the knob" {
     expect_readable(player, zeke)
   }
 }
+
+// All in one heap, in a corner of the plain or near its middle.
+fn heaped(player: Player, x: Int, y: Int) -> List<Pose> {
+  List.filled_by(8, zebra => {
+    player.puzzle.plain.slide(player.puzzle.solution[zebra], x + 9 * zebra, y + 5 * zebra)
+  })
+}
+
+test "tags are inside the picture and clear of each other and the knob, however the herd stands" {
+  set_time_limit(120s)
+  player = play(:chapter(:dazzle))
+  player.tab.resize(each(320, 390, 1280), 800)
+  heaps = [(0, 0), (1080, 720), (0, 720), (500, 300)].map(((x, y)) => heaped(player, x, y))
+  for poses in heaps + [jumbled(player, 0), jumbled(player, 1)] {
+    player.arrange(poses)
+    for zebra in [0, 3, 7] {
+      player.tab.click(css(".herd button:nth-child({zebra + 1})"))
+      expect_readable(player, poses[zebra])
+    }
+  }
+}
