@@ -8,7 +8,9 @@ import ../zebra/contour { Loop }
 pub type Pen = CanvasRenderingContext2D
 
 // Sizes a canvas for the screen, which wipes it, and returns a pen that draws in the plain's units.
+// It's none for a canvas that has no room on the screen.
 pub fn fresh_pen(canvas: HTMLCanvasElement, plain: Plain) -> Pen? {
+  if canvas.client_width == 0 { return none }
   scale = F64(canvas.client_width) * window.device_pixel_ratio / F64(plain.width)
   canvas.width = (F64(plain.width) * scale).floor()
   canvas.height = (F64(plain.height) * scale).floor()

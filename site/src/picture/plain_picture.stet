@@ -5,10 +5,14 @@ import ../rules/pose { Pose, back_to_front }
 import ../rules/seam { Seam, Strictness, fewest_matches }
 import ./hide { Hide }
 import ./marks { break_color, draw_stitches, flag_color, hint_color, match_color, tag_color }
-import ./pen { Pen, fill_circle, fill_oval, mark_scale, posed, stroke_line, stroke_path }
+import ./pen { Pen, fill_circle, fill_oval, mark_scale, pixel_of, posed, stroke_line, stroke_path }
+import ./rect { Rect }
 import ./scene { Scene, knob_height, knob_place }
 import ./scenery
 import ./tags { Painted, Tag, draw_tags }
+
+// In pixels.
+const knob_width = 26
 
 pub fn draw(pen: Pen, scene: Scene, hides: [Hide]) -> List<Painted> {
   scenery.draw(pen, scene.plain, scenery.afternoon)
@@ -28,7 +32,8 @@ pub fn draw(pen: Pen, scene: Scene, hides: [Hide]) -> List<Painted> {
   }
 
   scores = seams.filter_map(seam => score(seam, scene.strictness, mark_scale(pen)))
-  painted = draw_tags(pen, labels(scene) + scores)
+  knob = pixel_of(pen, knob_place(scene.poses[scene.chosen]))
+  painted = draw_tags(pen, labels(scene) + scores, handles: [Rect.around(knob, knob_width, knob_width)])
   draw_knob(pen, scene.poses[scene.chosen], mark_scale(pen))
   painted
 }
@@ -67,8 +72,8 @@ fn score(seam: Seam, strictness: Strictness, size: F64) -> Tag? {
 fn draw_knob(pen: Pen, pose: Pose, size: F64) {
   knob = knob_place(pose)
   stroke_line(pen, pose.frame().to_plain(point(0.0, -42.0)), knob, 2.0 * size, "#ffffffcc")
-  fill_circle(pen, knob, 13.0 * size, "white")
-  fill_circle(pen, knob, 11.0 * size, tag_color)
+  fill_circle(pen, knob, F64(knob_width / 2) * size, "white")
+  fill_circle(pen, knob, F64(knob_width / 2 - 2) * size, tag_color)
   posed(pen, pose, () => {
     pen.translate(0, -knob_height)
     pen.scale(size, size)

@@ -1,12 +1,13 @@
 // The words and figures that are painted on the pictures.
 import browser
 import json { Json }
-import ../point { Point, point }
+import ../point { Point }
 import ./marks { tag_color }
-import ./pen { Pen, pixel_of }
+import ./pen { Pen, pixel_of, stroke_line }
 import ./rect { Rect }
 
 const tag_height = 22
+const tag_gap = 2
 
 // `place` is where its middle belongs, in the plain's units.
 pub data Tag { text: Text, place: Point, background: Text, color: Text = tag_color }
@@ -15,20 +16,30 @@ pub data Tag { text: Text, place: Point, background: Text, color: Text = tag_col
 pub data Painted { text: Text, rect: Rect }
 pub Painted is Json
 
-pub fn draw_tags(pen: Pen, tags: [Tag]) -> List<Painted> {
-  pixels = tags.map(tag => pixel_of(pen, tag.place))
+// Each tag keeps clear of those before it, and of any `handles`.
+pub fn draw_tags(pen: Pen, tags: [Tag], handles: [Rect] = []) -> List<Painted> {
+  (pixels, ratio) = (tags.map(tag => pixel_of(pen, tag.place)), window.device_pixel_ratio)
   pen.save()
-  pen.set_transform(window.device_pixel_ratio, 0, 0, window.device_pixel_ratio, 0, 0)
+  pen.set_transform(ratio, 0, 0, ratio, 0, 0)
   pen.font = "bold 13px system-ui, sans-serif"
-  var painted = List<Painted>()
+  (across, down) = (whole(F64(pen.canvas.width) / ratio), whole(F64(pen.canvas.height) / ratio))
+  var rects = List<Rect>(), taken = handles.map(handle => handle.grown(tag_gap))
   for i, tag in tags {
-    width = max(pen.measure_text(tag.text).width.to_int_clamped(0, 2000) + 14, tag_height)
-    painted.push(draw_tag(pen, tag, Rect.around(pixels[i], width, tag_height)))
+    width = max(whole(pen.measure_text(tag.text).width) + 14, tag_height)
+    rect = Rect.around(pixels[i], width, tag_height).moved_clear(taken, across, down)
+    rects.push(rect)
+    taken.push(rect.grown(tag_gap))
+
+    // This shows what a tag belongs to, if it has had to move.
+    stroke_line(pen, pixels[i], rect.middle(), 1.5, tag.background)
   }
 
+  painted = List.filled_by(tags.size, i => draw_tag(pen, tags[i], rects[i]))
   pen.restore()
   painted
 }
+
+fn whole(pixels: F64) -> Size { pixels.to_int_clamped(0, Size.largest()) }
 
 fn draw_tag(pen: Pen, tag: Tag, rect: Rect) -> Painted {
   pen.fill_style = tag.background

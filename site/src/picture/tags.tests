@@ -2,6 +2,7 @@ import random
 import test_tabs { BoundingBox, TestColor, css }
 import ../helpers { Player, first_herd, play }
 import ../play/herds { Herd }
+import ../point { point }
 import ../rules/pose { Pose }
 import ../rules/survey
 import ./scene { knob_place }
