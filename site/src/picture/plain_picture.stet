@@ -1,5 +1,6 @@
 // The herd as the player sees it.
 import browser
+import ../play/words
 import ../point { point }
 import ../rules/pose { Pose, back_to_front }
 import ../rules/seam { Seam, Strictness, fewest_matches }
@@ -33,13 +34,19 @@ pub fn draw(pen: Pen, scene: Scene, hides: [Hide]) -> List<Painted> {
 
   scores = seams.filter_map(seam => score(seam, scene.strictness, mark_scale(pen)))
   knob = pixel_of(pen, knob_place(scene.poses[scene.chosen]))
-  painted = draw_tags(pen, labels(scene) + scores, handles: [Rect.around(knob, knob_width, knob_width)])
+  painted = draw_tags(pen, labels(scene, mark_scale(pen)) + scores, handles: [Rect.around(knob, knob_width, knob_width)])
   draw_knob(pen, scene.poses[scene.chosen], mark_scale(pen))
   painted
 }
 
-fn labels(scene: Scene) -> List<Tag> {
+// The chosen zebra's name goes over its knob, where it hides no stripes. A flag has a name already.
+fn labels(scene: Scene, size: F64) -> List<Tag> {
   var found = List<Tag>()
+  if not scene.verdict.flagged[scene.chosen] {
+    place = knob_place(scene.poses[scene.chosen]) - point(0.0, F64(knob_width) * size)
+    found.push(Tag { text: words.name(scene.chosen), place, background: "white" })
+  }
+
   if scene.hint is some(hint) {
     found.push(Tag { text: "Here", place: hint.pose.center(), background: hint_color })
   }
@@ -47,7 +54,7 @@ fn labels(scene: Scene) -> List<Tag> {
   for zebra, pose in scene.poses {
     if not scene.verdict.flagged[zebra] { continue }
     place = pose.center() + point(0.0, -10.0)
-    found.push(Tag { text: "⚑ Hidden", place, background: flag_color })
+    found.push(Tag { text: "⚑ {words.name(zebra)} hidden", place, background: flag_color })
   }
 
   found

@@ -66,7 +66,7 @@ test "a seam's tag gives its percentage, and each tag's ink is as long as its wo
   player = first_herd()
   player.tab.resize(1280, 800, pixel_ratio: 3.0)
   player.arrange([Pose { x: 330, y: 240 }, Pose { x: 338, y: 261, tilt: -3 }])
-  expect texts(player.tags()) == ["⚑ Hidden", "✓ 56%"]
+  expect texts(player.tags()) == ["Zeke", "⚑ Zara hidden", "✓ 56%"]
   for tag in player.tags() {
     for side in [-1.0, 1.0] {
       edge = F64(tag.rect.width) / 2.0
@@ -80,8 +80,13 @@ test "a seam's tag gives its percentage, and each tag's ink is as long as its wo
 // What the plain should say, going by the lists beside it.
 fn listed(player: Player, poses: [Pose], chosen: Size) -> List<Text> {
   var said = List<Text>()
-  for button in player.tab.texts(css(".herd button")) {
-    if button.ends_with("hidden") { said.push("⚑ Hidden") }
+  for zebra, button in player.tab.texts(css(".herd button")) {
+    name = button.cut(' ').0
+    if button.ends_with("hidden") {
+      said.push("⚑ {name} hidden")
+    } else if zebra == chosen {
+      said.push(name)
+    }
   }
 
   seams = survey.look(player.puzzle.bodies, poses).seams.filter(seam => seam.involves(chosen))
@@ -126,12 +131,23 @@ test "the tags agree with the count and the lists, whichever zebra is chosen" {
   expect ["⚑", "✓", "too short"].all(kind => seen.any(text => text.starts_with(kind)))
 }
 
+test "a name is over its own zebra's knob, and a flag is on its own zebra" {
+  player = play(:chapter(:crowd))
+  poses = [Pose { x: 600, y: 400 }, Pose { x: 250, y: 300 }, Pose { x: 250, y: 304 }]
+  player.arrange(poses)
+  player.tab.click("Zara")
+  [name, flag] = player.tags() else panic("not two tags")
+  expect name.text == "Zara" and flag.text == "⚑ Zeke hidden"
+  expect (name.rect.middle() - player.pixel(knob_place(poses[0]))).length() < 30.0
+  expect (flag.rect.middle() - player.pixel(poses[1].center())).length() < 15.0
+}
+
 test "a hint's outline is tagged, and a win has no numbers" {
   player = first_herd()
   player.tab.press("h")
-  expect texts(player.tags()) == ["Here"]
+  expect texts(player.tags()) == ["Zeke", "Here"]
   player.tab.press("h")
-  expect texts(player.tags()) == ["✓ 100%"] and player.tags(canvas: "#sight").is_empty()
+  expect texts(player.tags()) == ["Zeke", "✓ 100%"] and player.tags(canvas: "#sight").is_empty()
 }
 
 fn box_of(tag: Painted) -> BoundingBox {
@@ -143,15 +159,18 @@ fn box_of(tag: Painted) -> BoundingBox {
 fn expect_readable(player: Player, chosen: Pose) {
   knob = player.pixel(knob_place(chosen))
   for canvas in ["#plain", "#sight"] {
-    picture = player.tab.bounding_box(css(canvas))
+    // The canvas's own pixels are whole, though CSS may stretch them by a fraction.
+    [width, height] = ["width", "height"].map(
+      name => player.tab.attribute(css(canvas), name)?.to_float() else 0.0
+    ) else panic("not two sides")
     var taken = List<BoundingBox>()
     if canvas == "#plain" {
       taken.push(BoundingBox { x: knob.x - 13.0, y: knob.y - 13.0, width: 26.0, height: 26.0 })
     }
 
     for box in player.tags(canvas: canvas).map(box_of) {
-      expect box.x >= 0.0 and box.x + box.width <= picture.width
-      expect box.y >= 0.0 and box.y + box.height <= picture.height
+      expect box.x >= 0.0 and box.x + box.width <= width
+      expect box.y >= 0.0 and box.y + box.height <= height
       expect not taken.any(other => other.overlaps(box))
       taken.push(box)
     }
@@ -165,6 +184,7 @@ test "after two hints in the largest herd, no tag covers another or the knob" {
   expect player.tab.stored(:local, "progress")?.contains(`"x":635,"y":431,"tilt":10`) == true
   for width in [1280, 390] {
     player.tab.resize(width, 800)
+    expect texts(player.tags()) == ["Zeke", "⚑ Zed hidden", "✓ 100%", "8%"]
     expect_readable(player, zeke)
   }
 }
