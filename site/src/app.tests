@@ -209,6 +209,20 @@ test "the page fits a phone, and a laptop shows the plain with all its controls"
   expect herd.y + herd.height <= 650.0
 }
 
+// A zebra can stand anywhere in a picture, so a caption has to keep off all of it.
+test "no caption is over a picture, in a window of any size" {
+  set_time_limit(120s)
+  tab = play(:chapter(:dazzle)).tab
+  for (width, height) in [(1280, 800), (390, 800), (320, 640), (640, 360), (820, 1180)] {
+    tab.resize(width, height)
+    captions = tab.bounding_boxes(css(".caption"))
+    expect captions.size == 2
+    for picture in tab.bounding_boxes(css("canvas")) {
+      expect not captions.any(caption => caption.overlaps(picture))
+    }
+  }
+}
+
 test "random clicks and keys break nothing" {
   set_time_limit(120s)
   first_herd().tab.run_random_steps(60)
