@@ -5,6 +5,7 @@
 :root {
   --font-heading: "Iowan Old Style", "Palatino Linotype", Palatino, Georgia, "DejaVu Serif", serif;
   --radius: 12px;
+  --caption-height: 1.4rem;
   --night: #1c1511;
   --panel: #2b211b;
   --match: #5eead4;
@@ -16,7 +17,7 @@ html, body { background: var(--night) }
 
 /* The page is as wide as it can be while the plain and its controls still fit the window's height. */
 .game {
-  max-width: clamp(900px, (100dvh - 180px) * 2.25 + 58px, 1800px);
+  max-width: clamp(900px, (100dvh - 202px) * 2.25 + 58px, 1800px);
   margin: auto;
   padding: 12px 20px;
   background: none;
@@ -31,18 +32,7 @@ canvas { display: block; width: 100%; aspect-ratio: 3 / 2; border-radius: var(--
 #plain.grabbing { cursor: grabbing }
 
 .stage { position: relative; margin: 0 }
-.caption {
-  position: absolute;
-  top: 8px;
-  left: 8px;
-  margin: 0;
-  padding: 2px 10px;
-  border-radius: 99px;
-  background: #1c1511b3;
-  color: white;
-  font: 0.85rem / 1.6 var(--font-sans);
-  pointer-events: none;
-}
+.caption { margin: 0; padding: 0 4px; color: #ead9c3; font: 0.85rem / var(--caption-height) var(--font-sans) }
 
 .panel { padding: 12px 16px; border-radius: var(--radius); background: var(--panel) }
 

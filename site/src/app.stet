@@ -20,8 +20,8 @@ view Page() {
     <main>
       <div class="field">
         <figure class="stage">
-          <PlainView/>
           <figcaption id="title" class="caption">{game.herd.title()}</figcaption>
+          <PlainView/>
           <Victory/>
         </figure>
         <Toolbar/>
@@ -30,8 +30,8 @@ view Page() {
       <div class="watch">
         <Lion/>
         <figure class="stage sight">
-          <LionView id="sight"/>
           <figcaption class="caption">"What the lion sees"</figcaption>
+          <LionView id="sight"/>
         </figure>
         <SeamList/>
       </div>

@@ -1,7 +1,7 @@
-.banner { position: absolute; top: 8px; right: 8px; display: flex; gap: 8px }
+.banner { position: absolute; top: calc(var(--caption-height) + 8px); right: 8px; display: flex; gap: 8px }
 .banner button:not(.primary) { background: var(--panel) }
 
-/* A narrow plain has no room for these beside the herd's name. */
+/* On a narrow plain, these would crowd the herd's name. */
 @media (max-width: 720px) { .banner { top: auto; bottom: 8px } }
 
 .victory { width: min(640px, 100vw - 24px, 88dvh); max-width: none; text-align: center }
