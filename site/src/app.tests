@@ -209,6 +209,29 @@ test "the page fits a phone, and a laptop shows the plain with all its controls"
   expect herd.y + herd.height <= 650.0
 }
 
+fn is_on_screen(player: Player, part: Str, width: F64, height: F64) -> Bool {
+  box = player.tab.bounding_box(css(part))
+  box.x >= 0.0 and box.y >= 0.0 and box.x + box.width <= width and box.y + box.height <= height
+}
+
+test "a phone and a laptop show the count, both pictures and the controls, all through a game" {
+  set_time_limit(120s)
+  player = play(:chapter(:dazzle))
+  width = each(390, 1280)
+  player.tab.resize(width, 800)
+  plain = player.tab.bounding_box(css("#plain"))
+  while player.tab.is_enabled(css(".hint")) {
+    for _ in 0..2 { player.tab.press("h") }
+    for part in ["#count", "#plain", "#sight", ".toolbar"] {
+      expect is_on_screen(player, part, F64(width), 800.0)
+    }
+
+    expect player.tab.bounding_box(css("#plain")) == plain
+  }
+
+  expect player.count() == "1"
+}
+
 // A zebra can stand anywhere in a picture, so a caption has to keep off all of it.
 test "no caption is over a picture, in a window of any size" {
   set_time_limit(120s)
