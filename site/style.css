@@ -36,10 +36,13 @@ canvas { display: block; width: 100%; aspect-ratio: 3 / 2; border-radius: var(--
 
 .panel { padding: 12px 16px; border-radius: var(--radius); background: var(--panel) }
 
-/* In one column, the lion goes above the plain, where his count shows while a zebra is dragged. */
+/* In one column, the lion and his view go above the plain, where a dragging hand can't hide them. */
 @media (max-width: 860px) and (orientation: portrait), (max-width: 600px) {
   .game { padding: 8px }
   main { grid-template-columns: minmax(0, 1fr); gap: 10px }
   .watch { display: contents }
-  .lion { order: -1 }
+  .lion, .sight { order: -1 }
+
+  /* His view takes the height that's left by the plain, its controls and all that's above. */
+  .sight { justify-self: center; width: clamp(60%, (100svh - 345px) * 1.5 - 100vw, 100%) }
 }
