@@ -32,10 +32,12 @@ pub fn draw(pen: Pen, scene: Scene, hides: [Hide]) -> List<Painted> {
     if scene.verdict.flagged[zebra] { marks.draw_dashed(pen, hides[zebra], pose, flag_color) }
   }
 
-  scores = seams.filter_map(seam => score(seam, scene.strictness, mark_scale(pen)))
-  knob = pixel_of(pen, knob_place(scene.poses[scene.chosen]))
-  painted = draw_tags(pen, labels(scene, mark_scale(pen)) + scores, handles: [Rect.around(knob, knob_width, knob_width)])
-  draw_knob(pen, scene.poses[scene.chosen], mark_scale(pen))
+  (chosen, size) = (scene.poses[scene.chosen], mark_scale(pen))
+  scores = seams.filter_map(seam => score(seam, scene.strictness, size))
+  knob = Rect.around(pixel_of(pen, knob_place(chosen)), knob_width, knob_width)
+  draw_stalk(pen, chosen, size)
+  painted = draw_tags(pen, labels(scene, size) + scores, handles: [knob])
+  draw_knob(pen, chosen, size)
   painted
 }
 
@@ -76,9 +78,13 @@ fn score(seam: Seam, strictness: Strictness, size: F64) -> Tag? {
   }
 }
 
+fn draw_stalk(pen: Pen, pose: Pose, size: F64) {
+  root = pose.frame().to_plain(point(0.0, -42.0))
+  stroke_line(pen, root, knob_place(pose), 2.0 * size, "#ffffffcc")
+}
+
 fn draw_knob(pen: Pen, pose: Pose, size: F64) {
   knob = knob_place(pose)
-  stroke_line(pen, pose.frame().to_plain(point(0.0, -42.0)), knob, 2.0 * size, "#ffffffcc")
   fill_circle(pen, knob, F64(knob_width / 2) * size, "white")
   fill_circle(pen, knob, F64(knob_width / 2 - 2) * size, tag_color)
   posed(pen, pose, () => {
