@@ -38,10 +38,12 @@ It's written in Stet, whose pages are experimental, and it has only been tried i
   undone along with the step before it. Like any other, it leaves nothing to redo.
 - An address that names no herd leads to the first that was unsolved when the page was loaded.
 - The browser remembers how each of the seven was left, and the 20 wild ones that were played last.
-  A wild herd that's forgotten loses its award and its count of hints too.
+  A wild herd that's forgotten loses its award and its count of hints too, though a tab that still
+  has it open keeps its try.
 - If a herd's entry in the save can't be read, or has a negative count of hints, that herd alone
   starts afresh. A save that isn't JSON is set aside whole, under the key `progress.unread`.
-- Tabs that have the same herd open show the same moves. A move in one clears Undo in the others.
+- Tabs that have the same herd open show the same moves. A move or a Start over in one clears Undo
+  in the others.
 
 ## The rules
 
@@ -77,12 +79,15 @@ The brief, SPEC.md, leaves the figures open. These are the ones that were chosen
 - A shuffle moves only what was dropped, as one piece, by at most 11 cm across and 11 cm down. It
   flips nobody, and tilts only a zebra that's alone, by at most 8°.
 - There's a hint for every position but a win, and it's a real move to a place on the plain.
-- Told whether a position is a win, the saved progress gives an award for a herd's first win and for
-  nothing else, and it's a star exactly when no hint has been noted. While a herd is remembered, its
-  award stays, and so do its hints.
-- Noting a move or a hint changes no other herd, except to forget wild ones beyond 20. It never
-  forgets one of the seven, or the herd that's being played.
-- The page saves in just two calls, one for a move and one for a hint.
+- Told whether a position is a win, and how many hints the page has counted, the saved progress
+  gives an award for a win and for nothing else. A herd gains a star exactly when it's won with no
+  hint counted or saved for this try. While a herd is remembered, its award never goes down, and its
+  hints only do at a Start over. No count of hints is negative.
+- Noting a move, a hint or a Start over changes no other herd, except to forget wild ones beyond 20.
+  It never forgets one of the seven, or the herd that's being played.
+- The page writes to the save in just one function.
+- Given its size and the places that are taken, a tag that fits in its picture is put inside it, and
+  clear of those places if there's any room.
 - A herd's code reads back as that herd, and no two herds share one.
 
 Two more hold because the code checks its own answer on every call. A herd is only dealt with an
@@ -101,13 +106,19 @@ that wasn't.
 - That a code deals the same herd from one version to the next. The seven herds, and wild ones of
   each size, are held to fingerprints, and a save from the first version has to load as won.
 - That following the hints ends in a win, and that a shuffle finds a match that's near.
-- That the page makes those two calls for each move, hint and win, and that they change the saved
-  progress only as is proved above.
+- That the page calls that function for each move, hint, win and Start over, and that it changes the
+  save only as is proved above. A test compares every other herd's entry after each kind of step.
+- Counting a try's hints through Start over, Undo and Redo, which is compared with a plain list of
+  tries, and through reloads and other tabs.
+- That a damaged entry costs only its own herd, for 17 kinds of damage.
+- That each Undo and Redo changes the board, after any four of 15 steps and in longer random games.
 - That the wild herds that are forgotten are those that have gone longest without a move or a hint.
 - Dragging, the wheel, undo, saving, Back, and what the page shows. Undo is compared with a plain
   list of boards, and moves in three tabs with one board for each herd. Page tests read back the
-  figures, and pixels from both canvases. The words and digits that are painted on a canvas have
-  only been looked at.
+  figures, and pixels from both canvases.
+- That the tags agree with the count and the lists, and can be read. Each canvas lists the tags that
+  it painted in `data-tags`, where tests read their words and places. The lion's digits are also
+  read from the pixels, but other tags' ink is only checked for its length.
 
 ## The code
 
