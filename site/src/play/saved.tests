@@ -130,3 +130,10 @@ test "nothing that's done in one herd changes another's entry" {
     expect kept == others
   }
 }
+
+test "a save that isn't JSON is set aside, and not just written over" {
+  cut_short = `{"entries":{"1":{"award":"star"},"2":{"aw`
+  tab = open_with(cut_short, "/?herd=1")
+  tab.press("left")
+  expect tab.stored(:local, "progress.unread") == cut_short
+}
