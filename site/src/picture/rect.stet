@@ -53,13 +53,16 @@ pub fn Rect.moved_clear(self, taken: [Rect], width: Size, height: Size) -> Rect 
   var nearest: Rect? = none
   for column, x in across {
     invariant if nearest is none {
-      every left in across[..column] { every y in down { not is_clear(self, left, y, taken) } }
+      every left in across[..column] {
+        every y in down { not is_clear(self, left, y, taken) }
+      }
     }
 
     for row, y in down {
       invariant if nearest is none {
-        every left in across[..column] { every top in down { not is_clear(self, left, top, taken) } }
-          and every top in down[..row] { not is_clear(self, x, top, taken) }
+        every left in across[..column] {
+          every top in down { not is_clear(self, left, top, taken) }
+        } and every top in down[..row] { not is_clear(self, x, top, taken) }
       }
 
       place = Rect { ..self, x, y }
@@ -78,12 +81,16 @@ fn Rect.distance_squared(self, other: Rect) -> Int { (@x - other.x).pow(2) + (@y
 // that's taken.
 fn stops(wanted: Int, length: Size, side: Size, taken: [(Int, Size)]) -> List<Int> {
   claim result.size > 0 and every stop in result { 0 <= stop <= max(side - length, 0) }
-  claim every at in 0..=side - length { any stop in result { slides_back(at, stop, taken) } }
+  claim every at in 0..=side - length {
+    any stop in result { slides_back(at, stop, taken) }
+  }
 
   last = max(side - length, 0)
   var found: List<Int> = [wanted.clamp(0, last), 0]
   for done, (start, size) in taken {
-    invariant every at in 0..=last { any stop in found { slides_back(at, stop, taken[..done]) } }
+    invariant every at in 0..=last {
+      any stop in found { slides_back(at, stop, taken[..done]) }
+    }
 
     if 0 <= start + size <= last { found.push(start + size) }
     if 0 <= start - length <= last { found.push(start - length) }
