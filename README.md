@@ -19,11 +19,14 @@ It's written in Stet, whose pages are experimental, and it has only been tried i
   that's dropped close to a match shuffles into it. A seam that's too short shows how many of the 20
   matching stitches it has, in place of a percentage.
 - The plain names the chosen zebra and each flagged one. **Tags** stay inside their picture, and
-  move clear of each other and the knob wherever there's room. Captions are outside the pictures,
-  and a phone of 390 by 800 shows the count and both pictures at once.
-- **Slide groups** moves merged zebras together. **Hint** outlines a place for one zebra, and a
-  second press walks it there. If it's dropped within 30 cm of the outline, it steps in, with the
-  outline's tilt and flip.
+  move clear of each other and the knob wherever there's room. On a screen of any size, the plain's
+  also keep off the zebras wherever there's room, each with a line to its place.
+- Captions, notices and a win's buttons are outside the pictures, and a phone of 390 by 800 shows
+  the count and both pictures at once.
+- **Move groups** slides, flips and tilts merged zebras as one animal, as is set out below.
+- **Hint** outlines a place for one zebra, and a second press walks it there. If it's dropped by
+  itself within 30 cm of the outline, it steps in, with the outline's tilt and flip. While a hint
+  stands, the page names each zebra that it would get flagged: "This hides Zed for now".
 - There are seven herds, of two to eight zebras, and any number of wild ones, which a link shares.
   A drag wins only where it ends, but each step of a key, the wheel or the slider counts.
 - A **try** begins when a herd is first opened, and at each Start over, which also clears a hint's
@@ -44,6 +47,34 @@ It's written in Stet, whose pages are experimental, and it has only been tried i
   starts afresh. A save that isn't JSON is set aside whole, under the key `progress.unread`.
 - Tabs that have the same herd open show the same moves. A move or a Start over in one clears Undo
   in the others.
+
+## Moving a group
+
+- With Move groups on, the zebras that will move are outlined, and the name reads "Ziggy + 2".
+- A **flip** mirrors them about the chosen zebra's middle. A **tilt** turns them about it, each to
+  the nearest centimeter. Then they slide in from the edge, by the least that fits.
+- A run of tilts, or a drag, is worked out from where it began. It keeps the group that it began
+  with, which stays outlined even if it merges or is covered on the way. Pressing Move groups ends
+  a run of tilts, but not a run of nudges or a drag.
+- In the middle of a drag, every flip, tilt and nudge acts on what's being dragged.
+- An angle is **closed** if a zebra would tilt beyond 40°, if the group can't fit on the plain, or
+  if, judged with no other zebra there, it would make more animals than it did or one would gain a
+  flag. A flip that would do the last is refused.
+- The knob and the slider take the nearest open angle, or of two, the smaller turn from where the
+  run began. That goes for the slider's own arrow keys too. Q, E and the wheel take the first open
+  angle at or beyond the one asked for, or else the last before it.
+- A group that stops short of the angle asked for, or can't flip, says why until the next move. One
+  that goes past that angle says nothing.
+- A group that's dropped, or whose knob is let go, **shuffles** as one. If no slide finds a match,
+  it may also turn from where it was dropped, by at most 8° and to an open angle. The chosen zebra
+  moves at most 11 cm each way.
+
+These must always hold:
+
+- Flipping, tilting or shuffling a group never breaks it up or hides one of its zebras, judged by
+  itself.
+- A group moves as one piece, to within the rounding, and no other zebra stirs.
+- No zebra leaves the plain or tilts beyond 40°.
 
 ## The rules
 
