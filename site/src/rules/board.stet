@@ -118,3 +118,34 @@ pub fn Board.slide(edit self, is_chosen: [Bool], dx: Int, dy: Int) {
     }
   }
 }
+
+// Along a side that's `span` long, the least slide that leaves all these middles far enough from
+// both ends. It's none if they're spread too widely for that.
+fn way_in(middles: [Int], span: Int) -> Int? {
+  var least = Int.min_value(), most = Int.max_value()
+  for middle in middles {
+    least = max(least, reach - middle)
+    most = min(most, span - reach - middle)
+  }
+
+  if least > most { none } else { max(least, min(0, most)) }
+}
+
+// The herd in these poses, once the chosen zebras have slid in from the edges as one piece, by the
+// least that fits. It's none if nothing does.
+pub fn Board.slid_in(plain: Plain, poses: [Pose], is_chosen: [Bool]) -> Board? {
+  require is_chosen.size == poses.size
+
+  var across = List<Int>(), down = List<Int>()
+  for i, pose in poses {
+    if not is_chosen[i] { continue }
+    across.push(pose.x)
+    down.push(pose.y)
+  }
+
+  (dx, dy) = (try way_in(across, plain.width), try way_in(down, plain.height))
+  Board.of(plain, List.filled_by(poses.size, i => {
+    pose = poses[i]
+    if is_chosen[i] { Pose { ..pose, x: i32(pose.x + dx), y: i32(pose.y + dy) } } else { pose }
+  }))
+}

@@ -36,3 +36,17 @@ test "a zebra that's placed beyond a corner stops in it, and keeps its tilt" {
   board.place(0, Pose { x: -5, y: 9000, tilt: -12 })
   expect board.poses[0] == Pose { x: 140, y: 360, tilt: -12 }
 }
+
+test "a group that's over an edge slides in by the least that fits, and nobody else does" {
+  poses = [Pose { x: 85, y: 300 }, Pose { x: 221, y: 365, tilt: 6 }, Pose { x: 600, y: 300 }]
+  board = Board.slid_in(plain, poses, [true, true, false]) else panic("they should fit")
+  expect places(board) == [(140, 295), (276, 360), (600, 300)] and board.poses[1].tilt == 6
+  expect Board.slid_in(plain, three().poses, [true, true, false]) == three()
+}
+
+test "a group fits until its middles are further apart than the plain allows" {
+  for (x, y, has_room) in [(520, 220, true), (521, 0, false), (0, 221, false)] {
+    poses = [Pose { x: 0, y: 0 }, Pose { x: i32(x), y: i32(y) }]
+    expect (Board.slid_in(plain, poses, [true, true]) is not none) == has_room
+  }
+}
