@@ -3,9 +3,10 @@ import router
 import ../picture/hide { Hide }
 import ../picture/scene { Scene, knob_place }
 import ../point { Point }
+import ../puzzle/group { Group }
 import ../puzzle/hint { Hint, find, followed }
 import ../puzzle/puzzle { Puzzle, deal }
-import ../puzzle/settle { Drop, settle }
+import ../puzzle/settle { settle }
 import ../rules/board { Board }
 import ../rules/pose { Pose }
 import ../rules/survey
@@ -166,7 +167,7 @@ fn resting_place() -> Board {
     return board
   }
 
-  settle(@puzzle, Drop { board: @session.board, zebra: @session.chosen, movers: dragged })
+  settle(@puzzle, Group { board: @session.board, zebra: @session.chosen, movers: dragged })
 }
 
 pub fn lose_grip(pointer: Int) {

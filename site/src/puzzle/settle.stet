@@ -4,11 +4,8 @@ import ../rules/board { Board }
 import ../rules/seam { fewest_matches }
 import ../rules/survey
 import ../rules/verdict { Verdict, judge }
+import ./group { Group }
 import ./puzzle { Puzzle }
-
-// `movers` marks the chosen zebra, and any that slide with it.
-pub data Drop { board: Board, zebra: Size, movers: List<Bool> }
-  where movers.size == board.poses.size and zebra < movers.size and movers[zebra]
 
 data Shuffle { dx: Int = 0, dy: Int = 0, tilt: Int = 0 }
 
@@ -23,14 +20,10 @@ pub fn is_progress(before: Verdict, after: Verdict) -> Bool {
       if is_flagged { before.flagged.get(zebra) == true }
     })
 
-  for zebra, is_flagged in after.flagged {
-    if is_flagged and before.flagged.get(zebra) != true { return false }
-  }
-
-  after.count < before.count
+  after.count < before.count and not after.has_new_flag(before)
 }
 
-pub fn settle(puzzle: Puzzle, drop: Drop) -> Board {
+pub fn settle(puzzle: Puzzle, drop: Group) -> Board {
   // A shuffle never makes things worse, and is never made for nothing.
   claim result == drop.board
     or is_progress(puzzle.judge(drop.board.poses), puzzle.judge(result.poses))
@@ -50,7 +43,7 @@ pub fn settle(puzzle: Puzzle, drop: Drop) -> Board {
 
 // Whether the movers have slid as one by no more than `far` each way, and the rest haven't stirred.
 // Nobody is flipped, and only a zebra that's alone is tilted.
-spec fn is_shuffle_of(drop: Drop, after: Board, far: Int, steep: Int) -> Bool {
+spec fn is_shuffle_of(drop: Group, after: Board, far: Int, steep: Int) -> Bool {
   if after.plain != drop.board.plain or after.poses.size != drop.board.poses.size { return false }
   dx = after.poses[drop.zebra].x - drop.board.poses[drop.zebra].x
   dy = after.poses[drop.zebra].y - drop.board.poses[drop.zebra].y
@@ -72,7 +65,7 @@ spec fn Shuffle.is_within(self, far: Int, steep: Int) -> Bool {
   @dx.abs() <= far and @dy.abs() <= far and @tilt.abs() <= steep
 }
 
-fn shuffled(drop: Drop, shuffle: Shuffle) -> Board {
+fn shuffled(drop: Group, shuffle: Shuffle) -> Board {
   claim if shuffle.is_within(11, 8) { is_shuffle_of(drop, result, 11, 8) }
 
   var board = drop.board
@@ -88,7 +81,7 @@ fn shuffled(drop: Drop, shuffle: Shuffle) -> Board {
 }
 
 // Tries a coarse grid of shuffles, and then finer ones around the best of those.
-fn best_shuffle(puzzle: Puzzle, drop: Drop, before: Verdict) -> Shuffle {
+fn best_shuffle(puzzle: Puzzle, drop: Group, before: Verdict) -> Shuffle {
   claim result.is_within(11, 8)
 
   var best = Shuffle {}
@@ -125,7 +118,7 @@ fn fine_shuffles(size: Size) -> List<Shuffle> {
 }
 
 // Real progress comes first, and after that how near the best new seam is to merging.
-fn promise(puzzle: Puzzle, drop: Drop, before: Verdict, shuffle: Shuffle) -> (Bool, Int) {
+fn promise(puzzle: Puzzle, drop: Group, before: Verdict, shuffle: Shuffle) -> (Bool, Int) {
   sighting = survey.look(puzzle.bodies, shuffled(drop, shuffle).poses)
   var nearest = 0
   for seam in sighting.seams {

@@ -11,8 +11,12 @@ test "a zebra that's put down near its place shuffles into a match" {
   near = Pose { ..home, x: home.x + 7, y: home.y - 6 }.tilted_to(home.tilt + 4)
   expect not puzzle.judge([still, near]).is_win
 
-  settled =
-    settle(puzzle, Drop { board: board_of(puzzle, [still, near]), zebra: 1, movers: [false, true] })
+  settled = settle(puzzle, Group {
+    board: board_of(puzzle, [still, near]),
+    zebra: 1,
+    movers: [false, true],
+  })
+
   expect puzzle.judge(settled.poses).is_win and settled.poses[0] == still
 }
 
@@ -20,7 +24,7 @@ test "a zebra stays put on open grass, and where it has already merged" {
   puzzle = deal(Recipe { size: 2, strictness: 60, seed: 1 })
   for poses in [puzzle.start, puzzle.solution] {
     board = board_of(puzzle, poses)
-    expect settle(puzzle, Drop { board, zebra: 1, movers: [false, true] }) == board
+    expect settle(puzzle, Group { board, zebra: 1, movers: [false, true] }) == board
   }
 }
 
@@ -31,7 +35,7 @@ test "a group shuffles as one, and isn't tilted" {
   board.slide(movers, 8, 4)
   expect not puzzle.judge(board.poses).is_win
 
-  settled = settle(puzzle, Drop { board, zebra: 0, movers })
+  settled = settle(puzzle, Group { board, zebra: 0, movers })
   expect settled.poses == puzzle.solution
 }
 
@@ -40,6 +44,6 @@ test "a zebra that's put down behind another doesn't shuffle in front and hide i
   board = board_of(puzzle, [Pose { x: 330, y: 240 }, Pose { x: 332, y: 239, tilt: -10 }])
   expect puzzle.judge(board.poses).flagged == [false, true]
 
-  settled = settle(puzzle, Drop { board, zebra: 1, movers: [false, true] })
+  settled = settle(puzzle, Group { board, zebra: 1, movers: [false, true] })
   expect not puzzle.judge(settled.poses).flagged[0]
 }

@@ -31,6 +31,18 @@ pub type Verdict {
   pub readonly is_win: Bool,
 }
 
+pub fn Verdict.has_new_flag(self, before: Verdict) -> Bool {
+  claim result == any zebra, is_flagged in @flagged {
+    is_flagged and before.flagged.get(zebra) != true
+  }
+
+  for zebra, is_flagged in @flagged {
+    if is_flagged and before.flagged.get(zebra) != true { return true }
+  }
+
+  false
+}
+
 fn merged_pairs(seams: [Seam], strictness: Strictness) -> List<Link> {
   claim every seam in seams {
     if seam.fit(strictness) == :merged { result.has(Link { a: seam.front, b: seam.behind }) }
