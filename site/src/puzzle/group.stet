@@ -27,7 +27,8 @@ pub fn Group.stays_whole(self, puzzle: Puzzle, moved: Board) -> Bool {
   after.count <= before.count and not after.has_new_flag(before)
 }
 
-fn Group.landing(self, puzzle: Puzzle, poses: [Pose]) -> Outcome {
+// Slides the group in from the edges, and sees whether it can stand there in these poses.
+pub fn Group.landing(self, puzzle: Puzzle, poses: [Pose]) -> Outcome {
   moved = Board.slid_in(@board.plain, poses, @movers) else return :closed(:no_room)
   if @stays_whole(puzzle, moved) { :open(moved) } else { :closed(:breaks_up) }
 }

@@ -1,25 +1,9 @@
-import ../play/herds { Chapter, Herd }
-import ./puzzle { deal }
-
-pub fn dealt(chapter: Chapter) -> Puzzle { deal(Herd.chapter(chapter).recipe()) }
-
-// The zebras that have merged with this one.
-pub fn group_of(puzzle: Puzzle, poses: [Pose], zebra: Size) -> Group {
-  board = Board.of(puzzle.plain, poses) else panic("the herd should fit")
-  leaders = puzzle.judge(poses).leaders
-  Group { board, zebra, movers: leaders.map(leader => leader == leaders[zebra]) }
-}
+import ../play/herds { Chapter }
+import ./samples { dealt, group_of, hinted }
 
 fn poses_of(outcome: Outcome) -> List<Pose> {
   if outcome is :open(board) { board.poses } else { [] }
 }
-
-// The second herd after one hint, with Zara and Ziggy merged.
-pub const hinted: List<Pose> = [
-  Pose { x: 221, y: 420 },
-  Pose { x: 409, y: 210 },
-  Pose { x: 357, y: 418, tilt: -6, is_flipped: true },
-]
 
 test "a group is mirrored about its chosen zebra, and slides in from the edge" {
   puzzle = dealt(:crowd)

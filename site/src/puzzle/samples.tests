@@ -1,0 +1,27 @@
+// Herds with a group in them, for the tests of flips, tilts and shuffles.
+import ../play/herds { Chapter, Herd }
+import ../rules/board { Board }
+import ../rules/pose { Pose }
+import ./group { Group }
+import ./puzzle { Puzzle, deal }
+
+pub fn dealt(chapter: Chapter) -> Puzzle { deal(Herd.chapter(chapter).recipe()) }
+
+// The zebras that have merged with this one.
+pub fn group_of(puzzle: Puzzle, poses: [Pose], zebra: Size) -> Group {
+  board = Board.of(puzzle.plain, poses) else panic("the herd should fit")
+  leaders = puzzle.judge(poses).leaders
+  Group { board, zebra, movers: leaders.map(leader => leader == leaders[zebra]) }
+}
+
+// The second herd after one hint, with Zara and Ziggy merged.
+pub const hinted: List<Pose> = [
+  Pose { x: 221, y: 420 }, Pose { x: 409, y: 210 },
+  Pose { x: 357, y: 418, tilt: -6, is_flipped: true },
+]
+
+// The second herd, with Zara and Zeke only just merged. They'd part at -1°, and from 3° to 16°.
+pub const fragile: List<Pose> = [
+  Pose { x: 260, y: 300 }, Pose { x: 428, y: 323, tilt: -9, is_flipped: true },
+  Pose { x: 700, y: 140 },
+]
