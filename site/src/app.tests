@@ -174,11 +174,11 @@ test "a hint goes away once another zebra has moved" {
   expect not player.tab.is_visible("Walk there")
 }
 
-test "with Slide groups on, merged zebras move together" {
+test "with Move groups on, merged zebras move together" {
   player = first_herd()
   solution = player.puzzle.solution
   player.arrange(solution)
-  player.tab.click("Slide groups")
+  player.tab.click("Move groups")
   front = back_to_front(solution)[1]
   player.drag(solution[front].center(), solution[front].center() + point(30.0, -20.0))
   moved = Pose { ..solution[front], x: solution[front].x + 30, y: solution[front].y - 20 }
@@ -267,7 +267,7 @@ test "a group that's dropped near a match shuffles into it as one" {
   player = play(:chapter(:crowd))
   huddle = player.puzzle.solution
   player.arrange([shifted(huddle[0], -200, 0), shifted(huddle[1], -200, 0), huddle[2]])
-  player.tab.click("Slide groups")
+  player.tab.click("Move groups")
   player.hold(shifted(huddle[0], -200, 0).center(), shifted(huddle[0], 8, 4).center())
   expect player.count() == "2"
   player.tab.pointer_up()

@@ -99,6 +99,17 @@ pub fn Player.arrange(self, poses: [Pose]) {
   @tab.click(css(".herd button:last-child"))
 }
 
+// Where the herd stands, going by the save.
+pub fn Player.poses(self) -> List<Pose> {
+  progress = json.try_decode<Progress>(@tab.stored(:local, "progress") else "") else Progress()
+  left = progress.of(@herd).poses
+  if left.is_empty() { @puzzle.start } else { left }
+}
+
+pub fn Player.press(self, key: Str, times: Int = 1) {
+  for _ in 0..times { @tab.press(key) }
+}
+
 // The middles of the stitches between a pair of zebras that match, or else of those that don't.
 pub fn Player.stitches(self, poses: [Pose], is_match: Bool = true) -> List<Point> {
   seam = survey.look(@puzzle.bodies, poses).seams[0]

@@ -29,7 +29,7 @@ pub var herd = wanted_herd()
 pub var puzzle = deal(@herd.recipe())
 pub var hides = @puzzle.bodies.map(body => Hide(body))
 pub var session = Session(as_left(@herd, @puzzle), hints: saved.progress.of(@herd).hints)
-pub var slides_groups = false
+pub var moves_groups = false
 
 // A hint is only good while the other zebras stay where they were when it was asked for.
 var asked: (Hint, List<Pose>)? = none
@@ -128,10 +128,10 @@ pub fn is_on_knob(place: Point, scale: F64) -> Bool {
   (knob_place(@session.pose()) - place).length() <= knob_pixels * scale
 }
 
-// The zebras that slide when the chosen one does.
+// The zebras that move when the chosen one does.
 fn movers() -> List<Bool> {
   (leaders, chosen) = (@verdict.leaders, @session.chosen)
-  if @slides_groups {
+  if @moves_groups {
     leaders.map(leader => leader == leaders[chosen])
   } else {
     @session.only_chosen()
@@ -140,10 +140,10 @@ fn movers() -> List<Bool> {
 
 pub fn grab(pointer: Int, place: Point, scale: F64) {
   if is_on_knob(place, scale) {
-    @session.grab(pointer, :knob(knob_place(@session.pose()) - place))
+    @session.grab(pointer, :knob(knob_place(@session.pose()) - place), movers())
   } else if zebra_at(place) is some(zebra) {
     @session.choose(zebra)
-    @session.grab(pointer, :body(@session.pose().center() - place, movers()))
+    @session.grab(pointer, :body(@session.pose().center() - place), movers())
   }
 }
 
@@ -180,10 +180,10 @@ pub fn choose_next() { @session.choose((@session.chosen + 1) % @poses.size) }
 pub fn nudge(dx: Int, dy: Int) { @session.nudge(movers(), dx, dy) }
 pub fn tilt_to(degrees: Int) { @session.tilt_to(degrees) }
 pub fn tilt_by(degrees: Int) { tilt_to(@session.pose().tilt + degrees) }
-pub fn flip() { @session.place(@session.pose().flipped()) }
+pub fn flip() { @session.flip(@puzzle, movers()) }
 pub fn undo() { @session.undo() }
 pub fn redo() { @session.redo() }
-pub fn toggle_groups() { @slides_groups = not @slides_groups }
+pub fn toggle_groups() { @moves_groups = not @moves_groups }
 
 pub fn start_over() {
   @session.start_over(start_of(@puzzle))

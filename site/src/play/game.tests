@@ -1,9 +1,7 @@
-import json
 import random
 import test_tabs { css, wait }
 import ../helpers { Player, first_herd, play }
 import ../point { point }
-import ./progress { Progress }
 
 with test_tabs
 
@@ -43,13 +41,6 @@ fn act(player: Player, zebra: Size, pose: Pose, deed: Deed) -> Pose {
   }
 }
 
-fn saved_poses(player: Player) -> List<Pose> {
-  progress =
-    json.try_decode<Progress>(player.tab.stored(:local, "progress") else "") else Progress()
-  left = progress.of(player.herd).poses
-  if left.is_empty() { player.puzzle.start } else { left }
-}
-
 test "a herd is saved with every move that was made in it, in whichever tab" {
   set_time_limit(120s)
   var rng = random.new(each(0..3))
@@ -59,7 +50,7 @@ test "a herd is saved with every move that was made in it, in whichever tab" {
     (player, zebra) = (players[rng.below(3)], rng.below(2))
     edit pose = boards[player.herd.code()][zebra]
     pose = act(player, zebra, pose, Deed.all[rng.below(Deed.all.size)])
-    for other in players { expect saved_poses(other) == boards[other.herd.code()] }
+    for other in players { expect other.poses() == boards[other.herd.code()] }
   }
 }
 

@@ -25,7 +25,7 @@ pub const main_commands: List<Command<Order>> = [
   command("q", "Tilt left", :tilt(-1)),
   command("e", "Tilt right", :tilt(1)),
   command("f", "Flip", :flip),
-  command("g", "Slide groups, or single zebras", :toggle_groups),
+  command("g", "Move groups, or single zebras", :toggle_groups),
   command("h", "Show a hint, and then follow it", :hint),
   command("mod+z", "Undo", :undo),
   command("mod+shift+z", "Redo", :redo),

@@ -2,16 +2,15 @@
 // try's hints, and what can be undone.
 import extra/undo { History }
 import ../point { Point }
+import ../puzzle/group { Group, Obstacle }
+import ../puzzle/puzzle { Puzzle }
 import ../rules/board { Board }
 import ../rules/pose { Pose }
 
-pub type Hold =
-  // `offset` goes from the pointer to the zebra's middle, and `movers` marks those that go along.
-  | body(offset: Point, movers: List<Bool>)
-  // `offset` goes from the pointer to the middle of the knob.
-  | knob(offset: Point)
+// `offset` goes from the pointer to the middle of the zebra, or of its knob.
+pub type Hold = body(offset: Point) | knob(offset: Point)
 
-data Grip { pointer: Int, hold: Hold, before: Board }
+data Grip { pointer: Int, hold: Hold, before: Board, movers: List<Bool> }
 
 // A run of small changes of one kind, such as presses of an arrow key, is undone as one step. It's
 // only recorded when it ends, since it's no step at all if it comes back to where it began.
@@ -25,6 +24,8 @@ pub type Session {
   pub readonly board: Board,
   pub readonly chosen: Size = 0,
   pub readonly hints: Int,
+  // Why the last flip or tilt stopped short.
+  pub readonly obstacle: Obstacle? = none,
   // The hints of the tries that were ended here. Undoing a Start over brings its share back.
   set_aside: Int = 0,
   grip: Grip? = none,
@@ -52,7 +53,13 @@ fn Session.record(edit self, take before: Board) {
 }
 
 fn Session.end_run(edit self) {
+  @obstacle = none
   if @run.take() is some(run) { @record(run.before) }
+}
+
+// In the middle of a drag, everything acts on what's being dragged, in place of these `movers`.
+fn Session.group(self, movers: [Bool]) -> Group {
+  Group { board: @board, zebra: @chosen, movers: @grip?.movers else movers }
 }
 
 // A drag keeps its zebra until it ends.
@@ -66,7 +73,9 @@ pub fn Session.choose(edit self, zebra: Size) {
 fn Session.change(edit self, make_change: fn(edit Board), run: RunKind? = none) {
   before = @board
   make_change(edit @board)
-  if @is_dragging() or @board == before { return }
+  if @board == before { return }
+  @obstacle = none
+  if @is_dragging() { return }
   if @run is some(under_way) and under_way.kind == run {
     if @board == under_way.before { @run = none }
     return
@@ -77,12 +86,22 @@ fn Session.change(edit self, make_change: fn(edit Board), run: RunKind? = none) 
 }
 
 pub fn Session.nudge(edit self, movers: [Bool], dx: Int, dy: Int) {
-  @change(it => it.slide(movers, dx, dy), run: :sliding)
+  group = @group(movers)
+  @change(it => it.slide(group.movers, dx, dy), run: :sliding)
 }
 
 pub fn Session.tilt_to(edit self, degrees: Int) {
   (zebra, pose) = (@chosen, @pose().tilted_to(degrees))
   @change(it => it.place(zebra, pose), run: :tilting)
+}
+
+pub fn Session.flip(edit self, puzzle: Puzzle, movers: [Bool]) {
+  group = @group(movers)
+  if group.is_lone() { return @place(@pose().flipped()) }
+  match group.flipped(puzzle) {
+    :open(board) => @change(it => it = board)
+    :closed(why) => @obstacle = why
+  }
 }
 
 pub fn Session.place(edit self, pose: Pose) {
@@ -108,9 +127,9 @@ fn Session.forget_redo(edit self) {
 }
 
 // A second finger is ignored while the first is down.
-pub fn Session.grab(edit self, pointer: Int, take hold: Hold) {
+pub fn Session.grab(edit self, pointer: Int, take hold: Hold, movers: [Bool]) {
   if @is_dragging() { return }
-  @grip = Grip { pointer, hold, before: @board }
+  @grip = Grip { pointer, hold, before: @board, movers }
   @end_run()
 }
 
@@ -120,9 +139,9 @@ pub fn Session.drag_to(edit self, place: Point) {
   grip = @grip else return
   from_center = place - @pose().center()
   match grip.hold {
-    :body(offset, movers) => {
+    :body(offset) => {
       way = from_center + offset
-      @board.slide(movers, way.x.round().to_int_clamped(), way.y.round().to_int_clamped())
+      @nudge(grip.movers, way.x.round().to_int_clamped(), way.y.round().to_int_clamped())
     }
     :knob(offset) => {
       stalk = from_center + offset
@@ -138,13 +157,13 @@ pub fn Session.only_chosen(self) -> List<Bool> {
 // Marks the zebras that are being dragged. It's none if nothing has moved, as in a mere click.
 pub fn Session.dragged(self) -> List<Bool>? {
   grip = try @grip
-  if grip.before == @board { return none }
-  if grip.hold is :body(_, movers) { movers } else { @only_chosen() }
+  if grip.before == @board { none } else { grip.movers }
 }
 
 // Ends a drag, with the herd where it has come to rest.
 pub fn Session.release(edit self, take at_rest: Board) {
   grip = @grip.take() else return
+  if at_rest != @board { @obstacle = none }
   @board = at_rest
   if @board != grip.before { @record(grip.before) }
 }
@@ -153,6 +172,7 @@ pub fn Session.release(edit self, take at_rest: Board) {
 pub fn Session.cancel(edit self) {
   grip = @grip.take() else return
   @board = grip.before
+  @obstacle = none
 }
 
 // In the middle of a drag, it's that drag which is undone, unless it has moved nothing.

@@ -11,7 +11,7 @@ fn start() -> Board {
 // The first zebra is held 10 to the right of its middle, and has been dragged by (50, 30).
 fn mid_drag() -> Session {
   var session = Session(start())
-  session.grab(1, :body(point(-10.0, 0.0), only_first))
+  session.grab(1, :body(point(-10.0, 0.0)), only_first)
   session.drag_to(point(230.0, 210.0))
   session.drag_to(point(260.0, 230.0))
   session
@@ -39,7 +39,7 @@ test "a drag that's canceled or undone leaves nothing behind" {
 test "a drag keeps its zebra and its pointer" {
   var session = mid_drag()
   session.choose(1)
-  session.grab(2, :knob(point(0.0, 0.0)))
+  session.grab(2, :knob(point(0.0, 0.0)), [false, true])
   expect session.chosen == 0 and session.is_held_by(1) and not session.is_held_by(2)
 }
 
@@ -53,7 +53,7 @@ test "a zebra that's dragged off the plain is under the pointer again when that 
 
 test "the knob leans the zebra toward the pointer, as far as it can go" {
   var session = Session(start())
-  session.grab(1, :knob(point(-15.0, 0.0)))
+  session.grab(1, :knob(point(-15.0, 0.0)), only_first)
   session.drag_to(point(215.0, 100.0))
   expect session.pose().tilt == 0
   session.drag_to(point(251.0, 100.0))
@@ -96,7 +96,7 @@ fn take_step(edit session: Session, step: Step) {
     :nudge(dx, dy) => session.nudge(movers, dx, dy)
     :tilt(degrees) => session.tilt_to(degrees)
     :flip => session.place(session.pose().flipped())
-    :grab => session.grab(1, :body(point(0.0, 0.0), movers))
+    :grab => session.grab(1, :body(point(0.0, 0.0)), movers)
     :drag(x, y) => session.drag_to(point(F64(x), F64(y)))
     :release => session.release(session.board)
     :cancel => session.cancel()

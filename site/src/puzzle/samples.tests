@@ -16,12 +16,14 @@ pub fn group_of(puzzle: Puzzle, poses: [Pose], zebra: Size) -> Group {
 
 // The second herd after one hint, with Zara and Ziggy merged.
 pub const hinted: List<Pose> = [
-  Pose { x: 221, y: 420 }, Pose { x: 409, y: 210 },
+  Pose { x: 221, y: 420 },
+  Pose { x: 409, y: 210 },
   Pose { x: 357, y: 418, tilt: -6, is_flipped: true },
 ]
 
 // The second herd, with Zara and Zeke only just merged. They'd part at -1°, and from 3° to 16°.
 pub const fragile: List<Pose> = [
-  Pose { x: 260, y: 300 }, Pose { x: 428, y: 323, tilt: -9, is_flipped: true },
+  Pose { x: 260, y: 300 },
+  Pose { x: 428, y: 323, tilt: -9, is_flipped: true },
   Pose { x: 700, y: 140 },
 ]

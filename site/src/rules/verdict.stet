@@ -32,9 +32,8 @@ pub type Verdict {
 }
 
 pub fn Verdict.has_new_flag(self, before: Verdict) -> Bool {
-  claim result == any zebra, is_flagged in @flagged {
-    is_flagged and before.flagged.get(zebra) != true
-  }
+  claim result
+    == any zebra, is_flagged in @flagged { is_flagged and before.flagged.get(zebra) != true }
 
   for zebra, is_flagged in @flagged {
     if is_flagged and before.flagged.get(zebra) != true { return true }

@@ -1,4 +1,4 @@
-// The controls under the plain, which act on the chosen zebra.
+// The controls under the plain, which act on the chosen zebra or its group.
 import icons { Icon }
 import ../play/game
 import ../rules/pose { steepest_tilt }
@@ -25,12 +25,12 @@ pub view Toolbar() {
       <Icon name={icons.arrow_left_right}/>"Flip"
     </button>
     <button
-      aria-pressed={game.slides_groups}
-      data-tip="Merged zebras slide together"
+      aria-pressed={game.moves_groups}
+      data-tip="Merged zebras slide, flip and tilt together"
       data-tip-keys="G"
       on.click={game.toggle_groups()}
     >
-      <Icon name={icons.link}/>"Slide groups"
+      <Icon name={icons.link}/>"Move groups"
     </button>
     <button
       class="hint"
