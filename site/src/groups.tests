@@ -1,8 +1,9 @@
 // What Move groups does on the page.
 import test_tabs { css }
 import ./helpers { Player, play }
+import ./picture/scene { knob_place }
 import ./point { point }
-import ./puzzle/samples { hinted }
+import ./puzzle/samples { fragile, hinted }
 import ./rules/pose { Pose }
 
 with test_tabs
@@ -55,4 +56,98 @@ test "a flip in the middle of a drag acts on what's being dragged, as a part of 
   expect_pair(player, Pose { x: 533, y: 420, is_flipped: true }, Pose { x: 397, y: 418, tilt: 6 })
   player.tab.click("Undo")
   expect_pair(player, hinted[0], hinted[2])
+}
+
+test "a run of tilts turns a group about its chosen zebra, and turning back leaves no step" {
+  player = after_a_hint()
+  player.press("e", times: 10)
+  expect_pair(player, Pose { x: 223, y: 396, tilt: 10 }, hinted[2].tilted_to(4))
+  player.press("shift+q", times: 3)
+  expect_pair(player, Pose { x: 222, y: 420, tilt: -5 }, Pose { ..hinted[2], y: 406, tilt: -11 })
+  player.press("shift+e")
+  expect_pair(player, hinted[0], hinted[2])
+  player.tab.click("Undo")
+  expect player.poses() == player.puzzle.start
+}
+
+test "the slider stops when one of the group can tilt no further, and that's saved" {
+  player = after_a_hint()
+  for _ in 0..2 {
+    player.tab.type("Tilt", "40")
+    expect player.tab.value("Tilt") == "34"
+  }
+
+  player.tab.reload()
+  expect_pair(player, Pose { x: 252, y: 332, tilt: 40 }, hinted[2].tilted_to(34))
+  expect player.shows(2, hinted[2].tilted_to(34), height: 10.0)
+}
+
+// The second herd with Zara and Zeke only just merged, Zara chosen, and Move groups on.
+fn only_just_merged() -> Player {
+  player = play(:chapter(:crowd))
+  player.arrange(fragile)
+  for control in ["Zara", "Move groups"] { player.tab.click(control) }
+  player
+}
+
+fn expect_tilt(player: Player, tilt: Int) {
+  expect player.tab.value("Tilt") == "{tilt}" and player.poses()[0].tilt == tilt
+  expect player.count() == "2" and player.poses()[2] == fragile[2]
+}
+
+test "a key jumps the angles that would break up a group" {
+  player = only_just_merged()
+  for tilt in [1, 2, 17] {
+    player.press("e")
+    expect_tilt(player, tilt)
+  }
+
+  expect player.poses()[1] == Pose { x: 414, y: 371, tilt: 8, is_flipped: true }
+}
+
+test "the slider takes the nearest open angle, and a key stops at the last" {
+  player = only_just_merged()
+  for (asked, tilt) in [(9, 2), (10, 17)] {
+    player.tab.type("Tilt", "{asked}")
+    expect_tilt(player, tilt)
+  }
+
+  player.tab.click("Undo")
+  expect player.poses() == fragile
+  for tilt in [-2, -3, -3] {
+    player.press("q")
+    expect_tilt(player, tilt)
+  }
+
+  expect player.poses()[1] == Pose { x: 429, y: 314, tilt: -12, is_flipped: true }
+}
+
+test "the wheel jumps closed angles, as a key does" {
+  player = play(:chapter(:crowd))
+  player.arrange([Pose { ..fragile[0], x: 420 }, Pose { ..fragile[1], x: 588 }, fragile[2]])
+  player.press("g")
+  for tilt in [2, 17, 20] {
+    player.tab.scroll_by(css("#plain"), 0.0, 100.0)
+    expect_tilt(player, tilt)
+  }
+}
+
+test "the knob turns a group, by the same angle however far that slides it in" {
+  player = after_a_hint()
+  knob = knob_place(hinted[2].tilted_to(-26))
+  player.hold(knob_place(hinted[2]), knob)
+  player.point_at(knob + point(0.1, 0.0))
+  player.tab.pointer_up()
+  expect_pair(player, Pose { x: 230, y: 420, tilt: -20 }, Pose { ..hinted[2], y: 372, tilt: -26 })
+  player.tab.click("Undo")
+  expect_pair(player, hinted[0], hinted[2])
+}
+
+test "pressing Move groups ends a run of tilts, but not one of nudges" {
+  player = after_a_hint()
+  for key in ["e", "g", "g", "e", "up", "g", "g", "up"] { player.press(key) }
+  for tilt in [-4, -5, -6] {
+    player.tab.click("Undo")
+    expect player.poses()[2] == hinted[2].tilted_to(tilt)
+  }
 }

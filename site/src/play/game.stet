@@ -148,7 +148,8 @@ pub fn grab(pointer: Int, place: Point, scale: F64) {
 }
 
 pub fn drag(pointer: Int, place: Point) {
-  if @session.is_held_by(pointer) { @session.drag_to(place) }
+  if not @session.is_held_by(pointer) { return }
+  if @session.knob_tilt(place) is some(degrees) { tilt_to(degrees) } else { @session.drag_to(place) }
 }
 
 pub fn release(pointer: Int) {
@@ -178,12 +179,21 @@ pub fn cancel_drag() { @session.cancel() }
 pub fn choose(zebra: Size) { @session.choose(zebra) }
 pub fn choose_next() { @session.choose((@session.chosen + 1) % @poses.size) }
 pub fn nudge(dx: Int, dy: Int) { @session.nudge(movers(), dx, dy) }
-pub fn tilt_to(degrees: Int) { @session.tilt_to(degrees) }
-pub fn tilt_by(degrees: Int) { tilt_to(@session.pose().tilt + degrees) }
+pub fn tilt_to(degrees: Int) { @session.turn_to(@puzzle, movers(), degrees, :pointing) }
 pub fn flip() { @session.flip(@puzzle, movers()) }
 pub fn undo() { @session.undo() }
 pub fn redo() { @session.redo() }
-pub fn toggle_groups() { @moves_groups = not @moves_groups }
+
+// A trackpad sends many turns of less than a degree.
+pub fn tilt_by(degrees: Int) {
+  if degrees == 0 { return }
+  @session.turn_to(@puzzle, movers(), @session.pose().tilt + degrees, :stepping)
+}
+
+pub fn toggle_groups() {
+  @moves_groups = not @moves_groups
+  @session.end_tilts()
+}
 
 pub fn start_over() {
   @session.start_over(start_of(@puzzle))

@@ -1,20 +1,22 @@
 // One sitting at a puzzle: the board, the zebra that's chosen, the drag that's under way, this
 // try's hints, and what can be undone.
 import extra/undo { History }
-import ../point { Point }
+import ../point { Point, point }
 import ../puzzle/group { Group, Obstacle }
 import ../puzzle/puzzle { Puzzle }
+import ../puzzle/turn { Aim, Control, Turn }
 import ../rules/board { Board }
 import ../rules/pose { Pose }
 
 // `offset` goes from the pointer to the middle of the zebra, or of its knob.
 pub type Hold = body(offset: Point) | knob(offset: Point)
 
-data Grip { pointer: Int, hold: Hold, before: Board, movers: List<Bool> }
+// `turn` has the group that's being dragged, and is what any tilt in this drag is worked out from.
+data Grip { pointer: Int, hold: Hold, before: Board, turn: Turn }
 
 // A run of small changes of one kind, such as presses of an arrow key, is undone as one step. It's
 // only recorded when it ends, since it's no step at all if it comes back to where it began.
-type RunKind = sliding | tilting
+type RunKind = sliding | tilting(movers: List<Bool>)
 data Run { kind: RunKind, before: Board }
 
 // What an Undo goes back to.
@@ -59,7 +61,22 @@ fn Session.end_run(edit self) {
 
 // In the middle of a drag, everything acts on what's being dragged, in place of these `movers`.
 fn Session.group(self, movers: [Bool]) -> Group {
-  Group { board: @board, zebra: @chosen, movers: @grip?.movers else movers }
+  Group { board: @board, zebra: @chosen, movers: @grip?.turn.group.movers else movers }
+}
+
+// The turn that's under way, or else the one that these `movers` would begin.
+pub fn Session.turn(self, movers: [Bool]) -> Turn {
+  if @grip is some(grip) { return grip.turn }
+  if @run is some(run) and run.kind is :tilting(turning) {
+    return Turn(Group { board: run.before, zebra: @chosen, movers: turning })
+  }
+
+  Turn(@group(movers))
+}
+
+pub fn Session.end_tilts(edit self) {
+  if @run?.kind is some(:tilting(_)) { @end_run() }
+  @obstacle = none
 }
 
 // A drag keeps its zebra until it ends.
@@ -75,7 +92,18 @@ fn Session.change(edit self, make_change: fn(edit Board), run: RunKind? = none) 
   make_change(edit @board)
   if @board == before { return }
   @obstacle = none
-  if @is_dragging() { return }
+  if @grip is some(grip) {
+    // The turn goes along with a slide, and begins afresh after a flip.
+    turn = match run {
+      some(:tilting(_)) => grip.turn
+      some(:sliding) => Turn { ..grip.turn, x: @pose().x, y: @pose().y }
+      none => Turn(Group { ..grip.turn.group, board: @board })
+    }
+
+    @grip = Grip { ..grip, turn }
+    return
+  }
+
   if @run is some(under_way) and under_way.kind == run {
     if @board == under_way.before { @run = none }
     return
@@ -90,9 +118,20 @@ pub fn Session.nudge(edit self, movers: [Bool], dx: Int, dy: Int) {
   @change(it => it.slide(group.movers, dx, dy), run: :sliding)
 }
 
-pub fn Session.tilt_to(edit self, degrees: Int) {
+fn Session.tilt_to(edit self, degrees: Int) {
   (zebra, pose) = (@chosen, @pose().tilted_to(degrees))
-  @change(it => it.place(zebra, pose), run: :tilting)
+  @change(it => it.place(zebra, pose), run: :tilting(@only_chosen()))
+}
+
+pub fn Session.turn_to(edit self, puzzle: Puzzle, movers: [Bool], asked: Int, control: Control) {
+  turn = @turn(movers)
+  if turn.group.is_lone() { return @tilt_to(asked) }
+  aim = Aim { control, now: @pose().tilt, asked }
+  if turn.toward(puzzle, aim) is some(board) {
+    @change(it => it = board, run: :tilting(turn.group.movers))
+  }
+
+  @obstacle = turn.obstacle(puzzle, aim, @pose().tilt)
 }
 
 pub fn Session.flip(edit self, puzzle: Puzzle, movers: [Bool]) {
@@ -129,25 +168,27 @@ fn Session.forget_redo(edit self) {
 // A second finger is ignored while the first is down.
 pub fn Session.grab(edit self, pointer: Int, take hold: Hold, movers: [Bool]) {
   if @is_dragging() { return }
-  @grip = Grip { pointer, hold, before: @board, movers }
+  @grip = Grip { pointer, hold, before: @board, turn: Turn(@group(movers)) }
   @end_run()
 }
 
 pub fn Session.is_held_by(self, pointer: Int) -> Bool { @grip?.pointer == pointer }
 
+// Slides whatever is held by its body, to follow the pointer.
 pub fn Session.drag_to(edit self, place: Point) {
   grip = @grip else return
-  from_center = place - @pose().center()
-  match grip.hold {
-    :body(offset) => {
-      way = from_center + offset
-      @nudge(grip.movers, way.x.round().to_int_clamped(), way.y.round().to_int_clamped())
-    }
-    :knob(offset) => {
-      stalk = from_center + offset
-      @tilt_to(stalk.x.atan2(-stalk.y).to_degrees().round().to_int_clamped())
-    }
-  }
+  :body(offset) = grip.hold else return
+  way = place - @pose().center() + offset
+  @nudge(grip.turn.group.movers, way.x.round().to_int_clamped(), way.y.round().to_int_clamped())
+}
+
+// The tilt that the pointer asks for, if it holds the knob. It's measured from the turn's own
+// middle, so a group that slides in from an edge doesn't change it.
+pub fn Session.knob_tilt(self, place: Point) -> Int? {
+  grip = try @grip
+  :knob(offset) = grip.hold else return none
+  stalk = place - point(F64(grip.turn.x), F64(grip.turn.y)) + offset
+  stalk.x.atan2(-stalk.y).to_degrees().round().to_int_clamped()
 }
 
 pub fn Session.only_chosen(self) -> List<Bool> {
@@ -157,7 +198,7 @@ pub fn Session.only_chosen(self) -> List<Bool> {
 // Marks the zebras that are being dragged. It's none if nothing has moved, as in a mere click.
 pub fn Session.dragged(self) -> List<Bool>? {
   grip = try @grip
-  if grip.before == @board { none } else { grip.movers }
+  if grip.before == @board { none } else { grip.turn.group.movers }
 }
 
 // Ends a drag, with the herd where it has come to rest.

@@ -1,4 +1,6 @@
+import random
 import ../point { point }
+import ../puzzle/samples { dealt, group_of, hinted }
 import ../rules/pose { Plain }
 
 const first = Pose { x: 200, y: 200 }
@@ -54,12 +56,10 @@ test "a zebra that's dragged off the plain is under the pointer again when that 
 test "the knob leans the zebra toward the pointer, as far as it can go" {
   var session = Session(start())
   session.grab(1, :knob(point(-15.0, 0.0)), only_first)
-  session.drag_to(point(215.0, 100.0))
-  expect session.pose().tilt == 0
-  session.drag_to(point(251.0, 100.0))
-  expect session.pose().tilt == 20
-  session.drag_to(point(0.0, 200.0))
-  expect session.pose().tilt == -40
+  for (x, y, tilt) in [(215.0, 100.0, 0), (251.0, 100.0, 20), (0.0, 200.0, -40)] {
+    session.tilt_to(session.knob_tilt(point(x, y)) else panic("the knob is held"))
+    expect session.pose().tilt == tilt
+  }
 }
 
 test "a run of nudges is one step, until something else is done" {
@@ -234,4 +234,71 @@ test "a try has its own hints, and those of each try that Undo has joined to it"
     expect session.hints == tries[tries.size - 1].hints
     expect play != :start_over or not session.can_redo()
   }
+}
+
+const zara_and_ziggy = [true, false, true]
+
+// Ziggy is chosen, and has merged with Zara.
+fn with_a_group(puzzle: Puzzle) -> Session {
+  var session = Session(group_of(puzzle, hinted, 2).board)
+  session.choose(2)
+  session
+}
+
+test "a run of tilts keeps the group that it began with, whoever joins it or leaves" {
+  puzzle = dealt(:crowd)
+  var session = with_a_group(puzzle), steady = with_a_group(puzzle)
+  first_movers = each(zara_and_ziggy, [false, false, true])
+  for (movers, tilt) in [(first_movers, 3), ([true, true, true], 8), ([false, false, true], 12)] {
+    session.turn_to(puzzle, movers, tilt, :pointing)
+    steady.turn_to(puzzle, first_movers, tilt, :pointing)
+    expect session.board == steady.board and session.board.poses[1] == hinted[1]
+  }
+
+  session.undo()
+  expect session.board.poses == hinted and not session.can_undo()
+}
+
+test "tilts in a shaky drag add up no rounding, and are one step with it" {
+  puzzle = dealt(:crowd)
+  var session = with_a_group(puzzle)
+  session.grab(1, :body(point(0.0, 0.0)), zara_and_ziggy)
+  for tilt in [-5, -4, -3, -2, 5, 11, -6] {
+    session.drag_to(point(400.0 + F64(tilt), 300.0))
+    session.turn_to(puzzle, session.only_chosen(), tilt, :stepping)
+    expect session.pose() == Pose { ..hinted[2], x: i32(400 + tilt), y: 300, tilt }
+  }
+
+  session.release(session.board)
+  expect session.board.poses[0] == Pose { x: 258, y: 302 }
+  session.undo()
+  expect session.board.poses == hinted and not session.can_undo()
+}
+
+test "whatever is done to a group, it stays merged, nobody else stirs, and it can all be undone" {
+  puzzle = dealt(:crowd)
+  var rng = random.new(each(0..8)), session = with_a_group(puzzle)
+  for _ in 0..150 {
+    place = point(F64(rng.below(840)), F64(rng.below(560)))
+    match rng.below(10) {
+      0 => session.flip(puzzle, zara_and_ziggy)
+      1 => session.nudge(zara_and_ziggy, rng.between(-90, 90), rng.between(-90, 90))
+      2 => session.grab(1, :body(point(0.0, 0.0)), zara_and_ziggy)
+      3 => session.drag_to(place)
+      4 => session.release(session.board)
+      5 => session.choose(2 * rng.below(2))
+      6 => session.undo()
+      else => {
+        session.turn_to(puzzle, zara_and_ziggy, rng.between(-50, 50), Control.all[rng.below(2)])
+      }
+    }
+
+    [zara, zeke, ziggy] = session.board.poses else panic("not three")
+    expect zeke == hinted[1]
+    expect puzzle.judge([zara, Pose { x: -999, y: -999 }, ziggy]).leaders == [0, 1, 0]
+    expect_true_buttons(session)
+  }
+
+  while session.is_dragging() or session.can_undo() { session.undo() }
+  expect session.board.poses == hinted
 }

@@ -21,7 +21,7 @@ pub const hinted: List<Pose> = [
   Pose { x: 357, y: 418, tilt: -6, is_flipped: true },
 ]
 
-// The second herd, with Zara and Zeke only just merged. They'd part at -1°, and from 3° to 16°.
+// The second herd, with Zara and Zeke only just merged. They part at -1°, 3° to 16° and 19°.
 pub const fragile: List<Pose> = [
   Pose { x: 260, y: 300 },
   Pose { x: 428, y: 323, tilt: -9, is_flipped: true },
