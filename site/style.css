@@ -17,7 +17,7 @@ html, body { background: var(--night) }
 
 /* The page is as wide as it can be while the plain and its controls still fit the window's height. */
 .game {
-  max-width: clamp(900px, (100dvh - 202px) * 2.25 + 58px, 1800px);
+  max-width: clamp(900px, (100dvh - 216px) * 2.25 + 58px, 1800px);
   margin: auto;
   padding: 12px 20px;
   background: none;
@@ -34,6 +34,11 @@ canvas { display: block; width: 100%; aspect-ratio: 3 / 2; border-radius: var(--
 .stage { position: relative; margin: 0 }
 .caption { margin: 0; padding: 0 4px; color: #ead9c3; font: 0.85rem / var(--caption-height) var(--font-sans) }
 
+/* The row above the plain keeps its height, so that the plain never moves under a dragging hand. */
+.arena { display: grid; grid-template: 2.25rem auto / auto 1fr; align-items: end }
+.arena .caption { padding-bottom: 4px; line-height: 1rem }
+#plain { grid-area: 2 / 1 / auto / -1 }
+
 .panel { padding: 12px 16px; border-radius: var(--radius); background: var(--panel) }
 
 /* In one column, the lion and his view go above the plain, where a dragging hand can't hide them. */
@@ -44,5 +49,5 @@ canvas { display: block; width: 100%; aspect-ratio: 3 / 2; border-radius: var(--
   .lion, .sight { order: -1 }
 
   /* His view takes the height that's left by the plain, its controls and all that's above. */
-  .sight { justify-self: center; width: clamp(60%, (100svh - 345px) * 1.5 - 100vw, 100%) }
+  .sight { justify-self: center; width: clamp(60%, (100svh - 355px) * 1.5 - 100vw, 100%) }
 }

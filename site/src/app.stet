@@ -8,6 +8,7 @@ import ./views/header { Header }
 import ./views/herd { HerdList, SeamList }
 import ./views/lion { Lion }
 import ./views/lion_view { LionView }
+import ./views/notices { Notices }
 import ./views/plain_view { PlainView }
 import ./views/toolbar { Toolbar }
 
@@ -19,8 +20,9 @@ view Page() {
     <Header/>
     <main>
       <div class="field">
-        <figure class="stage">
+        <figure class="stage arena">
           <figcaption id="title" class="caption">{game.herd.title()}</figcaption>
+          <Notices/>
           <PlainView/>
           <Victory/>
         </figure>

@@ -74,7 +74,7 @@ test "the slider stops when one of the group can tilt no further, and that's sav
   player = after_a_hint()
   for _ in 0..2 {
     player.tab.type("Tilt", "40")
-    expect player.tab.value("Tilt") == "34"
+    expect player.tab.value("Tilt") == "34" and player.notices() == ["Zara can’t tilt any further"]
   }
 
   player.tab.reload()
@@ -90,7 +90,8 @@ fn only_just_merged() -> Player {
   player
 }
 
-fn expect_tilt(player: Player, tilt: Int) {
+fn expect_tilt(player: Player, tilt: Int, is_short: Bool = false) {
+  expect player.notices().join("") == (if is_short { "That would break up the group" } else { "" })
   expect player.tab.value("Tilt") == "{tilt}" and player.poses()[0].tilt == tilt
   expect player.count() == "2" and player.poses()[2] == fragile[2]
 }
@@ -109,14 +110,14 @@ test "the slider takes the nearest open angle, and a key stops at the last" {
   player = only_just_merged()
   for (asked, tilt) in [(9, 2), (10, 17)] {
     player.tab.type("Tilt", "{asked}")
-    expect_tilt(player, tilt)
+    expect_tilt(player, tilt, is_short: tilt < asked)
   }
 
   player.tab.click("Undo")
   expect player.poses() == fragile
-  for tilt in [-2, -3, -3] {
+  for (tilt, is_short) in [(-2, false), (-3, false), (-3, true)] {
     player.press("q")
-    expect_tilt(player, tilt)
+    expect_tilt(player, tilt, is_short: is_short)
   }
 
   expect player.poses()[1] == Pose { x: 429, y: 314, tilt: -12, is_flipped: true }
@@ -150,4 +151,34 @@ test "pressing Move groups ends a run of tilts, but not one of nudges" {
     player.tab.click("Undo")
     expect player.poses()[2] == hinted[2].tilted_to(tilt)
   }
+}
+
+test "the reason for a stop moves nothing on the page, and goes with whatever is done next" {
+  player = after_a_hint()
+
+  // It's tall enough that choosing a zebra doesn't scroll it.
+  player.tab.resize(390, 1000)
+  plain = player.tab.bounding_box(css("#plain"))
+  for key in ["q", "f", "up", "n", "g", "ctrl+z"] {
+    player.tab.click("Ziggy")
+    if player.tab.attribute("Move groups", "aria-pressed") != "true" { player.press("g") }
+    player.tab.type("Tilt", if player.poses()[2].is_flipped { "40" } else { "-40" })
+    expect player.notices() == ["Zara can’t tilt any further"]
+    expect player.tab.bounding_box(css("#plain")) == plain
+    expect not player.tab.bounding_box(css(".notices")).overlaps(plain)
+    player.press(key)
+    expect player.notices().is_empty()
+  }
+}
+
+test "a lone zebra tilts to 40 degrees without a word, and so does one of a group that's off" {
+  player = after_a_hint()
+  for control in ["Zeke", "Ziggy"] {
+    player.tab.click(control)
+    player.press("shift+e", times: 10)
+    expect player.tab.value("Tilt") == "40" and player.notices().is_empty()
+    player.press("g")
+  }
+
+  expect player.poses() == [hinted[0], hinted[1].tilted_to(40), hinted[2].tilted_to(40)]
 }

@@ -57,6 +57,8 @@ pub fn Player.shows(self, zebra: Size, pose: Pose, height: F64 = -14.0) -> Bool 
 
 pub fn Player.count(self) -> Text { @tab.texts(css("#count")).join("") }
 
+pub fn Player.notices(self) -> List<Text> { @tab.texts(css(".notices p")) }
+
 pub fn Player.tags(self, canvas: Str = "#plain") -> List<Painted> {
   json.decode<List<Painted>>(@tab.attribute(css(canvas), "data-tags") else "")
 }

@@ -1,4 +1,5 @@
 // The names and sentences that the page shows.
+import ../puzzle/group { Obstacle }
 import ../rules/pose { Pose }
 import ../rules/seam { Fit }
 import ../rules/verdict { Verdict }
@@ -19,6 +20,14 @@ pub table award(of: Award) -> Str {
   :unsolved => ""
   :solved   => ", solved"
   :star     => ", solved without a hint"
+}
+
+pub fn obstacle(why: Obstacle) -> Text {
+  match why {
+    :too_steep(zebra) => "{name(zebra)} can’t tilt any further"
+    :no_room => "There’s no room to turn"
+    :breaks_up => "That would break up the group"
+  }
 }
 
 const numbers: List<Text> = ["No", "One", "Two", "Three", "Four", "Five", "Six", "Seven", "Eight"]

@@ -16,6 +16,8 @@ expect said(4) == "Two? And I don’t like the look of the big one."
 expect said(5) == "One. One enormous animal. I’m not hungry after all."
 expect said(5, hidden: [1, 3]) == "One, but I can smell Zeke hiding back there."
 
+expect obstacle(:no_room) == "There’s no room to turn"
+
 test "a beast is measured from end to end" {
   poses = [Pose { x: 450, y: 200 }, Pose { x: 300, y: 260 }]
   expect beast([disc(), disc()], poses) == "It has 2 heads and 8 legs, and is 3.5 meters long."
