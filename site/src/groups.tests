@@ -1,6 +1,6 @@
 // What Move groups does on the page.
 import test_tabs { css }
-import ./helpers { Player, play }
+import ./helpers { Player, first_herd, play }
 import ./picture/scene { knob_place }
 import ./point { point }
 import ./puzzle/samples { fragile, hinted }
@@ -181,4 +181,54 @@ test "a lone zebra tilts to 40 degrees without a word, and so does one of a grou
   }
 
   expect player.poses() == [hinted[0], hinted[1].tilted_to(40), hinted[2].tilted_to(40)]
+}
+
+fn name_tag(player: Player) -> Text { player.tags()[0].text }
+
+// Whether the grass is lit up just outside a zebra, where no other zebra is near.
+fn is_outlined(player: Player, zebra: Size) -> Bool {
+  (bodies, poses) = (player.puzzle.bodies, player.poses())
+  rim = bodies[zebra].outline[0]
+    .map(place => place - point(0.0, 2.3))
+    .filter(place => bodies[zebra].depth.at(place) < -2.0)
+    .map(place => poses[zebra].frame().to_plain(place))
+    .filter(place => {
+      List<Size>.filled_by(poses.size, other => other).all(other => {
+        other == zebra or bodies[other].depth.at(poses[other].frame().to_body(place)) < -6.0
+      })
+    })
+
+  List.filled_by(10, i => rim[i * rim.size / 10]).count(place => player.color_at(place).b > 150)
+    >= 7
+}
+
+test "the whole group is outlined and counted in the name, while Move groups is on" {
+  player = after_a_hint()
+  expect name_tag(player) == "Ziggy + 1"
+  expect List.filled_by(3, zebra => is_outlined(player, zebra)) == [true, false, true]
+  player.press("g")
+  expect name_tag(player) == "Ziggy"
+  expect List.filled_by(3, zebra => is_outlined(player, zebra)) == [false, false, true]
+  for control in ["Move groups", "Zeke"] { player.tab.click(control) }
+  expect name_tag(player) == "Zeke"
+  player.press("h", times: 2)
+  expect name_tag(player) == "Zeke + 2"
+}
+
+test "a zebra that tilts into a merge turns alone, and is named alone, until that run ends" {
+  player = first_herd()
+  [still, home] = player.puzzle.solution else panic("not a pair")
+  player.arrange([still, home.tilted_to(home.tilt + 20)])
+  player.press("g")
+  player.press("shift+q", times: 4)
+  expect player.poses() == [still, home] and player.count() == "1" and name_tag(player) == "Zeke"
+  player.press("g", times: 2)
+  expect name_tag(player) == "Zeke + 1"
+}
+
+test "a flagged zebra's group is counted too" {
+  player = first_herd()
+  player.arrange([Pose { x: 330, y: 240 }, Pose { x: 338, y: 261, tilt: -3 }])
+  for control in ["Move groups", css(".herd button:first-child")] { player.tab.click(control) }
+  expect player.tags().map(tag => tag.text) == ["Zara + 1", "⚑ Zara hidden", "✓ 56%"]
 }

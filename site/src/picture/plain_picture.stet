@@ -20,7 +20,7 @@ pub fn draw(pen: Pen, scene: Scene, hides: [Hide]) -> List<Painted> {
   for pose in scene.poses { draw_shadow(pen, pose) }
   for zebra in back_to_front(scene.poses) {
     posed(pen, scene.poses[zebra], () => {
-      if zebra == scene.chosen { stroke_path(pen, hides[zebra].shape, 7.0, "#ffffff99") }
+      if scene.movers[zebra] { stroke_path(pen, hides[zebra].shape, 7.0, "#ffffff99") }
       hides[zebra].draw(pen)
     })
   }
@@ -41,12 +41,14 @@ pub fn draw(pen: Pen, scene: Scene, hides: [Hide]) -> List<Painted> {
   painted
 }
 
-// The chosen zebra's name goes over its knob, where it hides no stripes. A flag has a name already.
+// The chosen zebra's name goes over its knob, where it hides no stripes. A flag has a name already,
+// but doesn't give the size of a group.
 fn labels(scene: Scene, size: F64) -> List<Tag> {
   var found = List<Tag>()
-  if not scene.verdict.flagged[scene.chosen] {
+  others = scene.movers.count(it => it) - 1
+  if others > 0 or not scene.verdict.flagged[scene.chosen] {
     place = knob_place(scene.poses[scene.chosen]) - point(0.0, F64(knob_width) * size)
-    found.push(Tag { text: words.name(scene.chosen), place, background: "white" })
+    found.push(Tag { text: words.name_with(scene.chosen, others), place, background: "white" })
   }
 
   if scene.hint is some(hint) {

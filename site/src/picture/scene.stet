@@ -12,6 +12,8 @@ pub data Scene {
   strictness: Strictness,
   verdict: Verdict,
   chosen: Size,
+  // Marks the chosen zebra, and any that move with it.
+  movers: List<Bool>,
   hint: Hint?,
 }
 

@@ -46,6 +46,7 @@ pub live scene = Scene {
   strictness: @puzzle.strictness,
   verdict: @verdict,
   chosen: @session.chosen,
+  movers: @session.turn(movers()).group.movers,
   hint: @hint,
 }
 

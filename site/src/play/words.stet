@@ -10,6 +10,10 @@ const names: List<Text> = ["Zara", "Zeke", "Ziggy", "Zola", "Zuri", "Zed", "Zinn
 
 pub fn name(zebra: Size) -> Text { names[zebra] }
 
+pub fn name_with(zebra: Size, others: Int) -> Text {
+  if others == 0 { name(zebra) } else { "{name(zebra)} + {others}" }
+}
+
 pub table fit(of: Fit) -> Str {
   :merged     => "merged"
   :too_short  => "too short"
