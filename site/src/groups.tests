@@ -3,7 +3,7 @@ import test_tabs { css }
 import ./helpers { Player, first_herd, play }
 import ./picture/scene { knob_place }
 import ./point { point }
-import ./puzzle/samples { fragile, hinted }
+import ./puzzle/samples { askew, fragile, hinted }
 import ./rules/pose { Pose }
 
 with test_tabs
@@ -231,4 +231,46 @@ test "a flagged zebra's group is counted too" {
   player.arrange([Pose { x: 330, y: 240 }, Pose { x: 338, y: 261, tilt: -3 }])
   for control in ["Move groups", css(".herd button:first-child")] { player.tab.click(control) }
   expect player.tags().map(tag => tag.text) == ["Zara + 1", "⚑ Zara hidden", "✓ 56%"]
+}
+
+fn lowered(pose: Pose, dy: i32) -> Pose { Pose { ..pose, y: pose.y + dy } }
+
+test "a dropped group turns into a match, and one Undo takes back the drag and the shuffle" {
+  player = play(:chapter(:crowd))
+  apart = [lowered(askew[0], 90), askew[1], lowered(askew[2], 90)]
+  player.arrange(apart)
+  player.press("g")
+  player.hold(apart[2].center(), askew[2].center())
+  expect player.count() == "2"
+  player.tab.pointer_up()
+  [zara, zeke, ziggy] = player.poses() else panic("not three")
+  expect zeke == askew[1] and zara.tilt - 33 == ziggy.tilt - 27 and ziggy.tilt < 27
+  expect player.count() == "1" and player.tab.is_visible("Herd 2, solved without a hint")
+  player.tab.click("Undo")
+  expect player.poses() == apart
+}
+
+test "letting go of a group's knob shuffles the whole group" {
+  player = play(:chapter(:crowd))
+  player.arrange(askew)
+  player.press("g")
+  player.hold(knob_place(askew[2]), knob_place(askew[2].tilted_to(28)))
+  expect player.count() == "2" and player.tab.value("Tilt") == "28"
+  player.tab.pointer_up()
+  [zara, zeke, ziggy] = player.poses() else panic("not three")
+  expect player.count() == "1" and zeke == askew[1] and zara.tilt - 33 == ziggy.tilt - 27
+}
+
+test "a hint's outline doesn't pull one zebra out of a group that's dropped beside it" {
+  player = play(:chapter(:crowd))
+  (zara, zeke) = (Pose { x: 425, y: 301 }, Pose { x: 496, y: 227, tilt: 18 })
+  player.arrange([zara, zeke, Pose { x: 561, y: 289, tilt: -6, is_flipped: true }])
+
+  // The hint is for Zara to go 10 cm up. It stands again once Zeke is back where he was.
+  for key in ["h", "g", "shift+right"] { player.press(key) }
+  player.hold(zara.center() + point(10.0, 0.0), zara.center())
+  expect player.tab.is_visible("Walk there") and name_tag(player) == "Zara + 1"
+  player.tab.pointer_up()
+  poses = player.poses()
+  expect poses[1].x - poses[0].x == 71 and poses[1].y - poses[0].y == -74
 }

@@ -32,8 +32,11 @@ pub var session = Session(as_left(@herd, @puzzle), hints: saved.progress.of(@her
 pub var moves_groups = false
 
 // A hint is only good while the other zebras stay where they were when it was asked for.
-var asked: (Hint, List<Pose>)? = none
+data Asked { hint: Hint, goal: List<Pose>, flags_before: List<Bool>, flags_after: List<Bool> }
+
+var asked: Asked? = none
 pub live hint = standing_hint()
+pub live hidden_by_hint = flagged_by_hint()
 
 pub live poses = @session.board.poses
 pub live sighting = survey.look(@puzzle.bodies, @poses)
@@ -161,7 +164,9 @@ pub fn release(pointer: Int) {
 
 fn resting_place() -> Board {
   dragged = @session.dragged() else return @session.board
+  drop = Group { board: @session.board, zebra: @session.chosen, movers: dragged }
   if @hint is some(hint)
+      and drop.is_lone()
       and hint.zebra == @session.chosen
       and (hint.pose.center() - @session.pose().center()).length() <= hint_pull {
     var board = @session.board
@@ -169,7 +174,7 @@ fn resting_place() -> Board {
     return board
   }
 
-  settle(@puzzle, Group { board: @session.board, zebra: @session.chosen, movers: dragged })
+  settle(@puzzle, drop)
 }
 
 pub fn lose_grip(pointer: Int) {
@@ -203,8 +208,16 @@ pub fn start_over() {
 }
 
 fn standing_hint() -> Hint? {
-  (found, goal) = try @asked
+  Asked { hint: found, goal, .. } = try @asked
   if @verdict.is_win or @poses == goal or followed(@poses, found) != goal { none } else { found }
+}
+
+// A zebra isn't the hint's doing if it was flagged when that was asked for, and still is.
+fn flagged_by_hint() -> List<Size> {
+  if @hint is none { return [] }
+  Asked { flags_before, flags_after, .. } = @asked else return []
+  List<Size>.filled_by(@poses.size, zebra => zebra)
+    .filter(zebra => flags_after[zebra] and not (flags_before[zebra] and @verdict.flagged[zebra]))
 }
 
 // The first call shows where a zebra could go, and the second walks it there.
@@ -216,7 +229,9 @@ pub fn take_hint() {
     @asked = none
   } else if find(@puzzle, @poses) is some(found) {
     @session.choose(found.zebra)
-    @asked = (found, followed(@poses, found))
+    goal = followed(@poses, found)
+    (flags_before, flags_after) = (@verdict.flagged, @puzzle.judge(goal).flagged)
+    @asked = Asked { hint: found, goal, flags_before, flags_after }
     @session.raise_hints_to(@session.hints + 1)
     saved.note_hint(@herd)
   }

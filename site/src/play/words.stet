@@ -34,6 +34,13 @@ pub fn obstacle(why: Obstacle) -> Text {
   }
 }
 
+// It's none for a hint that hides nobody.
+pub fn hiding(zebras: [Size]) -> Text? {
+  last = name(try zebras.last())
+  others = zebras[..zebras.size - 1].map(name).join(", ")
+  "This hides {if others.is_empty() { last } else { "{others} and {last}" }} for now"
+}
+
 const numbers: List<Text> = ["No", "One", "Two", "Three", "Four", "Five", "Six", "Seven", "Eight"]
 
 pub type Mood = hungry | puzzled | suspicious | alarmed

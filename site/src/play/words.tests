@@ -17,6 +17,9 @@ expect said(5) == "One. One enormous animal. I’m not hungry after all."
 expect said(5, hidden: [1, 3]) == "One, but I can smell Zeke hiding back there."
 
 expect obstacle(:no_room) == "There’s no room to turn"
+expect hiding([]) is none
+expect hiding([0, 5]) == "This hides Zara and Zed for now"
+expect hiding([0, 1, 5]) == "This hides Zara, Zeke and Zed for now"
 
 test "a beast is measured from end to end" {
   poses = [Pose { x: 450, y: 200 }, Pose { x: 300, y: 260 }]

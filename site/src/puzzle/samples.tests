@@ -27,3 +27,9 @@ pub const fragile: List<Pose> = [
   Pose { x: 428, y: 323, tilt: -9, is_flipped: true },
   Pose { x: 700, y: 140 },
 ]
+
+// The second herd, with Zara and Ziggy merged, and a turn of -5° from merging with Zeke too.
+pub const askew: List<Pose> = [
+  Pose { x: 421, y: 250, tilt: 33 }, Pose { x: 494, y: 230, tilt: 18 },
+  Pose { x: 536, y: 322, tilt: 27, is_flipped: true },
+]

@@ -6,6 +6,10 @@ import ../rules/survey
 import ../rules/verdict { Verdict, judge }
 import ./group { Group }
 import ./puzzle { Puzzle }
+import ./turn { Turn }
+
+const furthest_slide = 11
+const furthest_turn = 8
 
 data Shuffle { dx: Int = 0, dy: Int = 0, tilt: Int = 0 }
 
@@ -37,8 +41,14 @@ pub fn settle(puzzle: Puzzle, drop: Group) -> Board {
   claim is_shuffle_of(drop, result, 11, 8)
 
   before = puzzle.judge(drop.board.poses)
-  best = shuffled(drop, best_shuffle(puzzle, drop, before))
-  if is_progress(before, puzzle.judge(best.poses)) { best } else { drop.board }
+
+  // A group is only turned if sliding it won't do.
+  if not drop.is_lone()
+      and search(puzzle, drop, before, [Stance { tilt: 0, board: drop.board }]) is some(slid) {
+    return slid
+  }
+
+  search(puzzle, drop, before, stances(puzzle, drop)) else drop.board
 }
 
 // Whether the movers have slid as one by no more than `far` each way, and the rest haven't stirred.
@@ -61,41 +71,60 @@ spec fn is_shuffle_of(drop: Group, after: Board, far: Int, steep: Int) -> Bool {
   }
 }
 
-spec fn Shuffle.is_within(self, far: Int, steep: Int) -> Bool {
-  @dx.abs() <= far and @dy.abs() <= far and @tilt.abs() <= steep
+// The herd with what was dropped turned by `tilt`, and not yet slid.
+data Stance { tilt: Int, board: Board }
+
+// Each turn that a shuffle may make.
+fn stances(puzzle: Puzzle, drop: Group) -> List<Stance> {
+  turn = Turn(drop)
+  var found = List<Stance>()
+  for tilt in -furthest_turn..=furthest_turn {
+    if drop.is_lone() {
+      var board = drop.board
+      board.place(drop.zebra, drop.pose().tilted_to(drop.pose().tilt + tilt))
+      found.push(Stance { tilt, board })
+    } else if turn.to(puzzle, drop.pose().tilt + tilt) is :open(board) {
+      found.push(Stance { tilt, board })
+    }
+  }
+
+  found
 }
 
-fn shuffled(drop: Group, shuffle: Shuffle) -> Board {
-  claim if shuffle.is_within(11, 8) { is_shuffle_of(drop, result, 11, 8) }
-
-  var board = drop.board
+// It's none if the chosen zebra would go too far, as it can when a turn slides its group in.
+fn shuffled(drop: Group, stance: Stance, shuffle: Shuffle) -> Board? {
+  var board = stance.board
   board.slide(drop.movers, shuffle.dx, shuffle.dy)
-  pose = board.poses[drop.zebra]
-
-  // Tilting one zebra of a group would tear it away from the others.
-  if drop.movers.count(it => it) == 1 {
-    board.place(drop.zebra, pose.tilted_to(pose.tilt + shuffle.tilt))
-  }
-
-  board
+  (was, now) = (drop.pose(), board.poses[drop.zebra])
+  if max((now.x - was.x).abs(), (now.y - was.y).abs()) > furthest_slide { none } else { board }
 }
 
-// Tries a coarse grid of shuffles, and then finer ones around the best of those.
-fn best_shuffle(puzzle: Puzzle, drop: Group, before: Verdict) -> Shuffle {
-  claim result.is_within(11, 8)
-
-  var best = Shuffle {}
+// Tries a coarse grid of shuffles, and then finer ones around the best of those. Each takes the
+// nearest of these turns. It's none unless the best is real progress.
+fn search(puzzle: Puzzle, drop: Group, before: Verdict, turns: [Stance]) -> Board? {
+  var best = Shuffle {}, found = drop.board
   for choices in [coarse_shuffles(), fine_shuffles(2), fine_shuffles(1)] {
-    tried = choices.map(choice => best.plus(choice))
-    best = tried.max_by(shuffle => promise(puzzle, drop, before, shuffle)) else best
+    var tried = Map<Shuffle, Board>()
+    for choice in choices {
+      wanted = best.plus(choice)
+      stance = try turns.min_by(turn => (turn.tilt - wanted.tilt).abs())
+      if shuffled(drop, stance, wanted) is some(board) {
+        tried[Shuffle { ..wanted, tilt: stance.tilt }] = board
+      }
+    }
+
+    best = try tried.keys().max_by(shuffle => promise(puzzle, drop, before, tried[shuffle]))
+    found = tried[best]
   }
 
-  best
+  if is_progress(before, puzzle.judge(found.poses)) and drop.stays_whole(puzzle, found) {
+    found
+  } else {
+    none
+  }
 }
 
 fn coarse_shuffles() -> List<Shuffle> {
-  claim every shuffle in result { shuffle.is_within(8, 5) }
-
   var all = List<Shuffle>()
   for dx in -8..=8 by 4 {
     for dy in -8..=8 by 4 {
@@ -107,8 +136,6 @@ fn coarse_shuffles() -> List<Shuffle> {
 }
 
 fn fine_shuffles(size: Size) -> List<Shuffle> {
-  claim every shuffle in result { shuffle.is_within(size, size) }
-
   var all: List<Shuffle> = [Shuffle {}]
   for step in [-size, size] {
     all.extend([Shuffle { dx: step }, Shuffle { dy: step }, Shuffle { tilt: step }])
@@ -118,8 +145,8 @@ fn fine_shuffles(size: Size) -> List<Shuffle> {
 }
 
 // Real progress comes first, and after that how near the best new seam is to merging.
-fn promise(puzzle: Puzzle, drop: Group, before: Verdict, shuffle: Shuffle) -> (Bool, Int) {
-  sighting = survey.look(puzzle.bodies, shuffled(drop, shuffle).poses)
+fn promise(puzzle: Puzzle, drop: Group, before: Verdict, board: Board) -> (Bool, Int) {
+  sighting = survey.look(puzzle.bodies, board.poses)
   var nearest = 0
   for seam in sighting.seams {
     is_moving = drop.movers[seam.front] != drop.movers[seam.behind]
