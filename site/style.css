@@ -5,7 +5,6 @@
 :root {
   --font-heading: "Iowan Old Style", "Palatino Linotype", Palatino, Georgia, "DejaVu Serif", serif;
   --radius: 12px;
-  --caption-height: 1.4rem;
   --night: #1c1511;
   --panel: #2b211b;
   --match: #5eead4;
@@ -31,13 +30,16 @@ canvas { display: block; width: 100%; aspect-ratio: 3 / 2; border-radius: var(--
 #plain.can-grab { cursor: grab }
 #plain.grabbing { cursor: grabbing }
 
-.stage { position: relative; margin: 0 }
-.caption { margin: 0; padding: 0 4px; color: #ead9c3; font: 0.85rem / var(--caption-height) var(--font-sans) }
+.stage { margin: 0 }
+.caption { margin: 0; padding: 0 4px; color: #ead9c3; font: 0.85rem / 1.4rem var(--font-sans) }
 
 /* The row above the plain keeps its height, so that the plain never moves under a dragging hand. */
-.arena { display: grid; grid-template: 2.25rem auto / auto 1fr; align-items: end }
+.arena { display: grid; grid-template: 2.25rem auto / auto 1fr auto; align-items: end }
 .arena .caption { padding-bottom: 4px; line-height: 1rem }
 #plain { grid-area: 2 / 1 / auto / -1 }
+
+/* A narrow plain has no room for its name as well as a notice and a win's buttons. */
+@media (max-width: 860px) { .arena:has(.notices p):has(.banner) .caption { display: none } }
 
 .panel { padding: 12px 16px; border-radius: var(--radius); background: var(--panel) }
 

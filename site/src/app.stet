@@ -23,8 +23,8 @@ view Page() {
         <figure class="stage arena">
           <figcaption id="title" class="caption">{game.herd.title()}</figcaption>
           <Notices/>
-          <PlainView/>
           <Victory/>
+          <PlainView/>
         </figure>
         <Toolbar/>
         <HerdList/>

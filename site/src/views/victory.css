@@ -1,8 +1,7 @@
-.banner { position: absolute; top: calc(var(--caption-height) + 8px); right: 8px; display: flex; gap: 8px }
+/* These are in the row above the plain, where they can't cover a zebra or a tag. */
+.banner { grid-column: 3; display: flex; gap: 6px; padding-bottom: 4px }
+.banner button { height: 1.9rem; min-height: 0; padding: 0 10px; white-space: nowrap }
 .banner button:not(.primary) { background: var(--panel) }
-
-/* On a narrow plain, these would crowd the herd's name. */
-@media (max-width: 720px) { .banner { top: auto; bottom: 8px } }
 
 .victory { width: min(640px, 100vw - 24px, 88dvh); max-width: none; text-align: center }
 h2 { margin: 14px 0 4px; font: bold clamp(1.25rem, 5vw, 1.7rem) var(--font-heading) }

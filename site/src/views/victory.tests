@@ -108,7 +108,7 @@ test "the buttons that come with a win don't cover the herd's name on a phone" {
 }
 
 // These have the longest name, and the longest buttons.
-test "a win's buttons are on the plain and clear of its name, in a window of any size" {
+test "a win's buttons are just above the plain and cover nothing, in a window of any size" {
   set_time_limit(120s)
   player = play(each(herds.Herd.chapter(:seven), herds.Herd.wild(2, 0)))
   player.arrange(player.puzzle.solution)
@@ -116,11 +116,32 @@ test "a win's buttons are on the plain and clear of its name, in a window of any
   for width in 320..=1040 by 60 {
     for height in [360, 1100] {
       tab.resize(width, height)
-      banner = tab.bounding_box(css(".banner"))
-      expect banner.overlaps(tab.bounding_box(css("#plain")))
-      expect not banner.overlaps(tab.bounding_box(css("#title")))
+      plain = tab.bounding_box(css("#plain"))
+      others = tab.bounding_boxes(css("canvas, #title, .lion, nav"))
+      buttons = tab.bounding_boxes(css(".banner button"))
+      expect buttons.size == 2
+      for button in buttons {
+        expect plain.x <= button.x and button.x + button.width < plain.x + plain.width + 0.1
+        expect 0.0 < plain.y - button.y < 40.0 and not others.any(other => other.overlaps(button))
+      }
     }
   }
+}
+
+test "a phone has room for a win's buttons and a notice, and neither moves the plain" {
+  player = play(:chapter(:seven))
+  tab = player.tab
+  tab.resize(each(320, 390), 800)
+  plain = tab.bounding_box(css("#plain"))
+  player.arrange(player.puzzle.solution)
+  for key in ["g"] + List.filled(10, "shift+e") { tab.press(key) }
+  tab.focus("See the beast")
+  expect player.notices().size == 1 and not tab.overflows_horizontally(css("html"))
+  (notice, banner) = (tab.bounding_box(css(".notices p")), tab.bounding_box(css(".banner")))
+  now = tab.bounding_box(css("#plain"))
+  expect now.y - tab.bounding_box(css("h1")).y == plain.y - 8.0
+  expect not notice.overlaps(banner) and not notice.overlaps(now) and not banner.overlaps(now)
+  expect not notice.overlaps(tab.bounding_box(css("#sight")))
 }
 
 const starred = "Herd 1, solved without a hint"
