@@ -1,6 +1,6 @@
 // A zebra's body as paths for a canvas, and the ways to paint it.
 import browser
-import ../point { point }
+import ../point { Point, point }
 import ../zebra/body { Body }
 import ../zebra/contour
 import ../zebra/skeleton { Skeleton }
@@ -10,11 +10,12 @@ const cream = "#fdf8ec"
 const ink = "#221c1a"
 
 // Tracing the stripes is slow, so a hide is made once for each zebra.
-pub data Hide { shape: Path2D, stripes: Path2D, skeleton: Skeleton }
+pub data Hide { shape: Path2D, outline: List<Point>, stripes: Path2D, skeleton: Skeleton }
 
 pub fn Hide.new(body: Body) -> Hide {
   Hide {
     shape: smooth_path(body.outline),
+    outline: body.outline.flat_map(points => points),
     stripes: smooth_path(contour.trace(body.stripes)),
     skeleton: body.skeleton,
   }

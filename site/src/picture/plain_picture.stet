@@ -7,13 +7,16 @@ import ../rules/seam { Seam, Strictness, fewest_matches }
 import ./hide { Hide }
 import ./marks { break_color, draw_stitches, flag_color, hint_color, match_color, tag_color }
 import ./pen { Pen, fill_circle, fill_oval, mark_scale, pixel_of, posed, stroke_line, stroke_path }
-import ./rect { Rect }
+import ./rect { Rect, strips_over }
 import ./scene { Scene, knob_height, knob_place }
 import ./scenery
 import ./tags { Painted, Tag, draw_tags }
 
 // In pixels.
 const knob_width = 26
+
+// Tags keep off each zebra by keeping off this many upright strips of it.
+const strips_per_zebra = 12
 
 pub fn draw(pen: Pen, scene: Scene, hides: [Hide]) -> List<Painted> {
   scenery.draw(pen, scene.plain, scenery.afternoon)
@@ -33,22 +36,37 @@ pub fn draw(pen: Pen, scene: Scene, hides: [Hide]) -> List<Painted> {
   }
 
   (chosen, size) = (scene.poses[scene.chosen], mark_scale(pen))
-  scores = seams.filter_map(seam => score(seam, scene.strictness, size))
+  scores = seams.filter_map(seam => score(seam, scene.strictness))
   knob = Rect.around(pixel_of(pen, knob_place(chosen)), knob_width, knob_width)
   draw_stalk(pen, chosen, size)
-  painted = draw_tags(pen, labels(scene, size) + scores, handles: [knob])
+  painted =
+    draw_tags(pen, labels(scene) + scores, handles: [knob], zebras: footprints(pen, scene, hides))
   draw_knob(pen, chosen, size)
   painted
 }
 
+// The pixels that the zebras cover, with a margin for their ink.
+fn footprints(pen: Pen, scene: Scene, hides: [Hide]) -> List<Rect> {
+  (corner, size) = (pixel_of(pen, point(0.0, 0.0)), mark_scale(pen))
+  margin = (4.0 / size).ceil().to_int_clamped(0, Size.largest())
+  var strips = List<Rect>()
+  for zebra, pose in scene.poses {
+    frame = pose.frame()
+    pixels = hides[zebra].outline.map(place => corner + frame.to_plain(place) / size)
+    strips.append(strips_over(pixels, strips_per_zebra).map(strip => strip.grown(margin)))
+  }
+
+  strips
+}
+
 // The chosen zebra's name goes over its knob, where it hides no stripes. A flag has a name already,
 // but doesn't give the size of a group.
-fn labels(scene: Scene, size: F64) -> List<Tag> {
+fn labels(scene: Scene) -> List<Tag> {
   var found = List<Tag>()
   others = scene.movers.count(it => it) - 1
   if others > 0 or not scene.verdict.flagged[scene.chosen] {
-    place = knob_place(scene.poses[scene.chosen]) - point(0.0, F64(knob_width) * size)
-    found.push(Tag { text: words.name_with(scene.chosen, others), place, background: "white" })
+    (text, place) = (words.name_with(scene.chosen, others), knob_place(scene.poses[scene.chosen]))
+    found.push(Tag { text, place, drop: -F64(knob_width), background: "white" })
   }
 
   if scene.hint is some(hint) {
@@ -70,13 +88,19 @@ fn draw_seam(pen: Pen, seam: Seam) {
 }
 
 // The score hangs below its seam, where it hides none of it. A mere touch gets none.
-fn score(seam: Seam, strictness: Strictness, size: F64) -> Tag? {
+fn score(seam: Seam, strictness: Strictness) -> Tag? {
   if seam.stitches.size < fewest_matches / 2 { return none }
-  place = (try seam.stitches.max_by(stitch => stitch.start.y)).start + point(0.0, 18.0 * size)
+  (place, drop) = ((try seam.stitches.max_by(stitch => stitch.start.y)).start, 18.0)
   match seam.fit(strictness) {
-    :merged => Tag { text: "✓ {seam.percent()}%", place, background: match_color }
-    :too_short => Tag { text: "too short", place, background: tag_color, color: "white" }
-    :mismatched => Tag { text: "{seam.percent()}%", place, background: tag_color, color: "white" }
+    :merged => Tag { text: "✓ {seam.percent()}%", place, drop, background: match_color }
+    :too_short => Tag { text: "too short", place, drop, background: tag_color, color: "white" }
+    :mismatched => Tag {
+      text: "{seam.percent()}%",
+      place,
+      drop,
+      background: tag_color,
+      color: "white",
+    }
   }
 }
 

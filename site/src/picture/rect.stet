@@ -19,6 +19,23 @@ pub fn Rect.grown(self, margin: Size) -> Rect {
   Rect { x: @x - margin, y: @y - margin, width: @width + 2 * margin, height: @height + 2 * margin }
 }
 
+// Upright strips that cover these points, and anything that lies between two in the same strip.
+pub fn strips_over(points: [Point], count: Size) -> List<Rect> {
+  across = points.map(it => it.x.floor().to_int_clamped())
+  left = across.min() else return []
+  width = Size(((across.max() else left) - left) / count + 1)
+  var heights = Map<Int, (Int, Int)>()
+  for i, x in across {
+    y = points[i].y.floor().to_int_clamped()
+    edit span = heights.get_or_insert((x - left) / width, (y, y))
+    span = (min(span.0, y), max(span.1, y))
+  }
+
+  heights.map((strip, span) => {
+    Rect { x: left + strip * width, y: span.0, width, height: Size(span.1 - span.0 + 1) }
+  })
+}
+
 fn Rect.overlaps(self, other: Rect) -> Bool {
   @x < other.x + other.width
     and other.x < @x + @width
@@ -72,6 +89,13 @@ pub fn Rect.moved_clear(self, taken: [Rect], width: Size, height: Size) -> Rect 
   }
 
   nearest else Rect { ..self, x: across[0], y: down[0] }
+}
+
+// As moved_clear, but it also keeps off those that are `shunned`, if there's any room for that.
+pub fn Rect.moved_off(self, taken: [Rect], shunned: [Rect], width: Size, height: Size) -> Rect {
+  both = taken + shunned
+  free = @moved_clear(both, width, height)
+  if both.any(other => other.overlaps(free)) { @moved_clear(taken, width, height) } else { free }
 }
 
 fn Rect.distance_squared(self, other: Rect) -> Int { (@x - other.x).pow(2) + (@y - other.y).pow(2) }

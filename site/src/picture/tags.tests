@@ -1,10 +1,11 @@
 import random
-import test_tabs { BoundingBox, TestColor, css }
+import test_tabs { BoundingBox, TestColor, css, wait }
 import ../helpers { Player, first_herd, play }
 import ../play/herds { Herd }
 import ../point { point }
 import ../rules/pose { Pose }
 import ../rules/survey
+import ./marks { flag_color }
 import ./scene { knob_place }
 
 with test_tabs
@@ -131,15 +132,38 @@ test "the tags agree with the count and the lists, whichever zebra is chosen" {
   expect ["⚑", "✓", "too short"].all(kind => seen.any(text => text.starts_with(kind)))
 }
 
-test "a name is over its own zebra's knob, and a flag is on its own zebra" {
+// Whether any pixel of a tag is on a zebra.
+fn covers_a_zebra(player: Player, tag: Painted) -> Bool {
+  (rect, scale) = (tag.rect, player.pixel(point(1.0, 1.0)).x)
+  for zebra, pose in player.poses() {
+    (frame, depth) = (pose.frame(), player.puzzle.bodies[zebra].depth)
+    if (rect.middle() / scale - pose.center()).length() > 140.0 + F64(rect.width) / scale {
+      continue
+    }
+
+    for x in rect.x..=rect.x + rect.width {
+      for y in rect.y..=rect.y + rect.height {
+        if depth.at(frame.to_body(point(F64(x), F64(y)) / scale)) > 0.0 { return true }
+      }
+    }
+  }
+
+  false
+}
+
+test "a name is over its own zebra's knob, and a flag has a line to its own zebra" {
   player = play(:chapter(:crowd))
   poses = [Pose { x: 600, y: 400 }, Pose { x: 250, y: 300 }, Pose { x: 250, y: 304 }]
+  player.tab.resize(1280, 800, pixel_ratio: 3.0)
   player.arrange(poses)
   player.tab.click("Zara")
   [name, flag] = player.tags() else panic("not two tags")
   expect name.text == "Zara" and flag.text == "⚑ Zeke hidden"
   expect (name.rect.middle() - player.pixel(knob_place(poses[0]))).length() < 30.0
-  expect (flag.rect.middle() - player.pixel(poses[1].center())).length() < 15.0
+  (from, to) =
+    (flag.rect.middle() / player.pixel(point(1.0, 1.0)).x, poses[1].center() - point(0.0, 10.0))
+  expect not covers_a_zebra(player, flag)
+  expect player.most_show(List.filled_by(10, i => from.mix(to, F64(i + 1) / 10.0)), flag_color)
 }
 
 test "a hint's outline is tagged, and a win has no numbers" {
@@ -177,7 +201,7 @@ fn expect_readable(player: Player, chosen: Pose) {
   }
 }
 
-test "after two hints in the largest herd, no tag covers another or the knob" {
+test "after two hints in the largest herd, no tag covers another, the knob or a zebra" {
   player = play(:chapter(:dazzle))
   for _ in 0..4 { player.tab.press("h") }
   zeke = Pose { x: 635, y: 431, tilt: 10 }
@@ -186,6 +210,7 @@ test "after two hints in the largest herd, no tag covers another or the knob" {
     player.tab.resize(width, 800)
     expect texts(player.tags()) == ["Zeke", "⚑ Zed hidden", "✓ 100%", "8%"]
     expect_readable(player, zeke)
+    expect not player.tags().any(tag => covers_a_zebra(player, tag))
   }
 }
 
@@ -208,4 +233,20 @@ test "tags are inside the picture and clear of each other and the knob, however 
       expect_readable(player, poses[zebra])
     }
   }
+}
+
+test "on a phone, no tag covers a zebra all through the largest herd, nor do the win's buttons" {
+  set_time_limit(120s)
+  player = play(:chapter(:dazzle))
+  tab = player.tab
+  tab.resize(390, 800)
+  while tab.is_enabled(css(".hint")) {
+    tab.press("h")
+    expect not player.tags().any(tag => covers_a_zebra(player, tag))
+  }
+
+  wait(1100ms)
+  tab.click("Keep looking")
+  pictures = tab.bounding_boxes(css("canvas"))
+  expect not pictures.any(picture => picture.overlaps(tab.bounding_box(css(".banner"))))
 }

@@ -153,7 +153,11 @@ pub fn grab(pointer: Int, place: Point, scale: F64) {
 
 pub fn drag(pointer: Int, place: Point) {
   if not @session.is_held_by(pointer) { return }
-  if @session.knob_tilt(place) is some(degrees) { tilt_to(degrees) } else { @session.drag_to(place) }
+  if @session.knob_tilt(place) is some(degrees) {
+    tilt_to(degrees)
+  } else {
+    @session.drag_to(place)
+  }
 }
 
 pub fn release(pointer: Int) {
@@ -216,7 +220,8 @@ fn standing_hint() -> Hint? {
 fn flagged_by_hint() -> List<Size> {
   if @hint is none { return [] }
   Asked { flags_before, flags_after, .. } = @asked else return []
-  List<Size>.filled_by(@poses.size, zebra => zebra)
+  List<Size>
+    .filled_by(@poses.size, zebra => zebra)
     .filter(zebra => flags_after[zebra] and not (flags_before[zebra] and @verdict.flagged[zebra]))
 }
 

@@ -30,6 +30,7 @@ pub const fragile: List<Pose> = [
 
 // The second herd, with Zara and Ziggy merged, and a turn of -5° from merging with Zeke too.
 pub const askew: List<Pose> = [
-  Pose { x: 421, y: 250, tilt: 33 }, Pose { x: 494, y: 230, tilt: 18 },
+  Pose { x: 421, y: 250, tilt: 33 },
+  Pose { x: 494, y: 230, tilt: 18 },
   Pose { x: 536, y: 322, tilt: 27, is_flipped: true },
 ]

@@ -40,11 +40,11 @@ test "a zebra that's behind another is flagged, until it comes out" {
   cover = survey.look(player.puzzle.bodies, [start[0], over]).covers[0]
   expect cover.percent() > 70
   expect tab.texts(css(".herd button")) == ["Zara {cover.percent()}% hidden", "Zeke"]
-  tag_edge = start[0].center() + point(0.0, -17.0)
-  expect player.most_show([tag_edge], flag_color)
+  line_end = start[0].center() + point(0.0, -10.0)
+  expect player.most_show([line_end], flag_color)
 
   tab.click("Start over")
-  expect not player.most_show([tag_edge], flag_color)
+  expect not player.most_show([line_end], flag_color)
   expect tab.texts(css(".herd button")) == ["Zara", "Zeke"]
 }
 
