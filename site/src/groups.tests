@@ -204,6 +204,7 @@ fn is_outlined(player: Player, zebra: Size) -> Bool {
 
 test "the whole group is outlined and counted in the name, while Move groups is on" {
   player = after_a_hint()
+  player.tab.resize(each(390, 1280), 800, pixel_ratio: 3.0)
   expect name_tag(player) == "Ziggy + 1"
   expect List.filled_by(3, zebra => is_outlined(player, zebra)) == [true, false, true]
   player.press("g")

@@ -21,6 +21,7 @@ const strips_per_zebra = 12
 pub fn draw(pen: Pen, scene: Scene, hides: [Hide]) -> List<Painted> {
   scenery.draw(pen, scene.plain, scenery.afternoon)
   for pose in scene.poses { draw_shadow(pen, pose) }
+  if scene.movers.count(it => it) > 1 { draw_rim(pen, scene, hides) }
   for zebra in back_to_front(scene.poses) {
     posed(pen, scene.poses[zebra], () => {
       if scene.movers[zebra] { stroke_path(pen, hides[zebra].shape, 7.0, "#ffffff99") }
@@ -43,6 +44,14 @@ pub fn draw(pen: Pen, scene: Scene, hides: [Hide]) -> List<Painted> {
     draw_tags(pen, labels(scene) + scores, handles: [knob], zebras: footprints(pen, scene, hides))
   draw_knob(pen, chosen, size)
   painted
+}
+
+// A group's rim is bold enough to see on a phone, so it goes under the herd, where it hides no seam.
+fn draw_rim(pen: Pen, scene: Scene, hides: [Hide]) {
+  width = 2.0 + 5.0 * mark_scale(pen)
+  for zebra, pose in scene.poses {
+    if scene.movers[zebra] { posed(pen, pose, () => stroke_path(pen, hides[zebra].shape, width, "white")) }
+  }
 }
 
 // The pixels that the zebras cover, with a margin for their ink.
