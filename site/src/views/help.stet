@@ -41,10 +41,16 @@ view Rules() {
       <b class="break">"red"</b>
       " if they don’t. With enough green, the two merge, unless the seam is too short."
     </li>
-    <li>"Near enough will do. A zebra that’s put down close to a match shuffles into it."</li>
+    <li>
+      <b>"Move groups"</b>
+      " slides, flips and tilts merged zebras as one animal. A group skips any angle that would break it up, and the page says why if it stops short."
+    </li>
+    <li>
+      "Near enough will do. A zebra or a group that’s put down close to a match shuffles into it, and may turn a little."
+    </li>
     <li>
       <b>"No hiding."</b>
-      " A zebra that’s more than half hidden is flagged, and you can’t win until it comes out."
+      " A zebra that’s more than half hidden is flagged, and you can’t win until it comes out. A hint may hide one for a while, and says so."
     </li>
     <li>
       "Short, neat seams are the easiest. Try a rump against a shoulder, or a neck over a flank, and keep legs from crossing bodies."

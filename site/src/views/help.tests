@@ -5,6 +5,7 @@ test "the help opens and closes, and keys don't reach the herd while it's open" 
   player = first_herd()
   player.tab.click("How to play")
   expect player.tab.has_text(role(:dialog), "more than half hidden")
+  expect player.tab.has_text(role(:dialog), "Move groups slides, flips and tilts")
   player.tab.press("f")
   player.tab.click("Got it")
   expect player.tab.count(css("dialog")) == 0 and player.shows(0, player.puzzle.start[0])
