@@ -32,6 +32,8 @@ pub type Session {
   set_aside: Int = 0,
   grip: Grip? = none,
   run: Run? = none,
+  // The last turn that was tried, and the tilts that were found to be closed to it.
+  ruled_out: (Turn, Set<Int>)? = none,
   history: History<Checkpoint> = History.new(),
 }
 
@@ -127,11 +129,13 @@ pub fn Session.turn_to(edit self, puzzle: Puzzle, movers: [Bool], asked: Int, co
   turn = @turn(movers)
   if turn.group.is_lone() { return @tilt_to(asked) }
   aim = Aim { control, now: @pose().tilt, asked }
-  if turn.toward(puzzle, aim) is some(board) {
+  var closed = if @ruled_out is some((last, tilts)) and last == turn { tilts } else { Set<Int>() }
+  if turn.toward(puzzle, aim, edit closed) is some(board) {
     @change(it => it = board, run: :tilting(turn.group.movers))
   }
 
   @obstacle = turn.obstacle(puzzle, aim, @pose().tilt)
+  @ruled_out = (turn, closed)
 }
 
 pub fn Session.flip(edit self, puzzle: Puzzle, movers: [Bool]) {

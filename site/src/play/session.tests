@@ -1,6 +1,6 @@
 import random
 import ../point { point }
-import ../puzzle/samples { dealt, group_of, hinted }
+import ../puzzle/samples { dealt, fragile, group_of, hinted }
 import ../rules/pose { Plain }
 
 const first = Pose { x: 200, y: 200 }
@@ -301,4 +301,18 @@ test "whatever is done to a group, it stays merged, nobody else stirs, and it ca
 
   while session.is_dragging() or session.can_undo() { session.undo() }
   expect session.board.poses == hinted
+}
+
+test "the angles that were ruled out for one turn aren't held against another" {
+  puzzle = dealt(:crowd)
+  var rng = random.new(each(0..4)), session = Session(group_of(puzzle, fragile, 0).board)
+  for _ in 0..100 {
+    if rng.chance(0.2) { session.end_tilts() }
+    if rng.chance(0.1) { session.flip(puzzle, [true, true, false]) }
+    var forgetful = Session { ..session, ruled_out: none }
+    (asked, control) = (rng.between(-40, 40), Control.all[rng.below(2)])
+    session.turn_to(puzzle, [true, true, false], asked, control)
+    forgetful.turn_to(puzzle, [true, true, false], asked, control)
+    expect session.board == forgetful.board and session.obstacle == forgetful.obstacle
+  }
 }

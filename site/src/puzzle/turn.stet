@@ -48,11 +48,14 @@ fn Turn.rank(self, aim: Aim, tilt: Int) -> (Bool, Int, Int) {
   )
 }
 
-// The board at the open angle that suits this aim. Judging an angle is slow, so the best go first.
-pub fn Turn.toward(self, puzzle: Puzzle, aim: Aim) -> Board? {
+// The board at the open angle that suits this aim. Judging an angle is slow, so the best go first,
+// and `closed` keeps those that this turn has ruled out.
+pub fn Turn.toward(self, puzzle: Puzzle, aim: Aim, edit closed: Set<Int>) -> Board? {
   tilts = List<Int>.filled_by(2 * steepest_tilt + 1, i => i - steepest_tilt)
   for tilt in tilts.sorted_by(tilt => @rank(aim, tilt)) {
+    if closed.has(tilt) { continue }
     if @to(puzzle, tilt) is :open(board) { return board }
+    closed.add(tilt)
   }
 
   none

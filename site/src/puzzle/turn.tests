@@ -8,7 +8,8 @@ import ./samples { dealt, fragile, group_of, hinted }
 // The tilt that the chosen zebra ends with, and what the player is told.
 fn tried(puzzle: Puzzle, turn: Turn, control: Control, now: Tilt, asked: Int) -> (Int, Obstacle?) {
   aim = Aim { control, now, asked }
-  board = turn.toward(puzzle, aim) else panic("the angle that it began at is open")
+  var closed = Set<Int>()
+  board = turn.toward(puzzle, aim, edit closed) else panic("the angle that it began at is open")
   reached = board.poses[turn.group.zebra].tilt
   (reached, turn.obstacle(puzzle, aim, reached))
 }
