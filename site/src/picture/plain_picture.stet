@@ -10,13 +10,15 @@ import ./pen { Pen, fill_circle, fill_oval, mark_scale, pixel_of, posed, stroke_
 import ./rect { Rect, strips_over }
 import ./scene { Scene, knob_height, knob_place }
 import ./scenery
-import ./tags { Painted, Tag, draw_tags }
+import ./tags { Painted, Tag, draw_tags, whole }
 
 // In pixels.
 const knob_width = 26
 
-// Tags keep off each zebra by keeping off this many upright strips of it.
-const strips_per_zebra = 12
+// In the plain's units. Tags keep off a zebra by keeping off upright strips of it, and a margin for
+// its ink.
+const strip_width = 15.0
+const ink_margin = 4.0
 
 pub fn draw(pen: Pen, scene: Scene, hides: [Hide]) -> List<Painted> {
   scenery.draw(pen, scene.plain, scenery.afternoon)
@@ -41,7 +43,7 @@ pub fn draw(pen: Pen, scene: Scene, hides: [Hide]) -> List<Painted> {
   knob = Rect.around(pixel_of(pen, knob_place(chosen)), knob_width, knob_width)
   draw_stalk(pen, chosen, size)
   painted =
-    draw_tags(pen, labels(scene) + scores, handles: [knob], zebras: footprints(pen, scene, hides))
+    draw_tags(pen, labels(scene) + scores, handles: [knob], zebras: footprints(scene, hides, size))
   draw_knob(pen, chosen, size)
   painted
 }
@@ -54,18 +56,15 @@ fn draw_rim(pen: Pen, scene: Scene, hides: [Hide]) {
   }
 }
 
-// The pixels that the zebras cover, with a margin for their ink.
-fn footprints(pen: Pen, scene: Scene, hides: [Hide]) -> List<Rect> {
-  (corner, size) = (pixel_of(pen, point(0.0, 0.0)), mark_scale(pen))
-  margin = (4.0 / size).ceil().to_int_clamped(0, Size.largest())
-  var strips = List<Rect>()
-  for zebra, pose in scene.poses {
-    frame = pose.frame()
-    pixels = hides[zebra].outline.map(place => corner + frame.to_plain(place) / size)
-    strips.append(strips_over(pixels, strips_per_zebra).map(strip => strip.grown(margin)))
-  }
+// The pixels that the zebras cover.
+fn footprints(scene: Scene, hides: [Hide], size: F64) -> List<Rect> {
+  outlines = List.filled_by(scene.poses.size, zebra => {
+    frame = scene.poses[zebra].frame()
+    hides[zebra].outline.map(place => frame.to_plain(place) / size)
+  })
 
-  strips
+  margin = whole((ink_margin / size).ceil())
+  strips_over(outlines, whole((strip_width / size).ceil())).map(strip => strip.grown(margin))
 }
 
 // The chosen zebra's name goes over its knob, where it hides no stripes. A flag has a name already,

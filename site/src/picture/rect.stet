@@ -19,21 +19,33 @@ pub fn Rect.grown(self, margin: Size) -> Rect {
   Rect { x: @x - margin, y: @y - margin, width: @width + 2 * margin, height: @height + 2 * margin }
 }
 
-// Upright strips that cover these points, and anything that lies between two in the same strip.
-pub fn strips_over(points: [Point], count: Size) -> List<Rect> {
-  across = points.map(it => it.x.floor().to_int_clamped())
-  left = across.min() else return []
-  width = Size(((across.max() else left) - left) / count + 1)
-  var heights = Map<Int, (Int, Int)>()
-  for i, x in across {
-    y = points[i].y.floor().to_int_clamped()
-    edit span = heights.get_or_insert((x - left) / width, (y, y))
-    span = (min(span.0, y), max(span.1, y))
+// Upright strips of this width, which cover each outline's points and what lies between those in a
+// strip. Strips that overlap are joined, since a heap would have too many to search among.
+pub fn strips_over(outlines: [List<Point>], width: Size) -> List<Rect> {
+  var strips = List<Rect>()
+  for points in outlines {
+    var spans = Map<Int, (Int, Int)>()
+    for place in points {
+      (x, y) = (place.x.floor().to_int_clamped(), place.y.floor().to_int_clamped())
+      edit span = spans.get_or_insert(x - x.floor_mod(width), (y, y))
+      span = (min(span.0, y), max(span.1, y))
+    }
+
+    for x, (top, bottom) in spans {
+      strips.push(Rect { x, y: top, width, height: bottom - top + 1 })
+    }
   }
 
-  heights.map((strip, span) => {
-    Rect { x: left + strip * width, y: span.0, width, height: Size(span.1 - span.0 + 1) }
-  })
+  var joined = List<Rect>()
+  for strip in strips.sorted_by(it => (it.x, it.y)) {
+    if edit joined.last() is some(above) and above.overlaps(strip) {
+      above.height = max(above.height, strip.y + strip.height - above.y)
+    } else {
+      joined.push(strip)
+    }
+  }
+
+  joined
 }
 
 fn Rect.overlaps(self, other: Rect) -> Bool {

@@ -31,11 +31,19 @@ test "a rectangle keeps off what it shuns if it can, and clear of what's taken r
   expect rect.moved_off([taken], [left], 12, 4).x == 1
 }
 
-test "strips cover every point, and there are no more than were asked for" (places: [(i8, i8)]) {
-  points = places.map(((x, y)) => point(F64(x) + 0.5, F64(y) + 0.5))
-  strips = strips_over(points, 5)
-  expect strips.size <= 5
-  for place in points {
+test "strips cover every point of every outline, and never overlap" (shapes: [List<(i8, i8)>]) {
+  outlines = shapes.map(shape => shape.map(((x, y)) => point(F64(x) + 0.5, F64(y) + 0.5)))
+  strips = strips_over(outlines, 40)
+  for strip in strips { expect strips.count(other => other.overlaps(strip)) == 1 }
+  for place in outlines.flat_map(points => points) {
     expect strips.any(strip => strip.overlaps(Rect.around(place, 1, 1)))
   }
+}
+
+test "strips cover the inside of an outline, but not the ground between two" {
+  outlines = [(0.0, 9.0), (5.0, 12.0), (40.0, 49.0)].map(
+    ((top, bottom)) => List.filled_by(2, i => point(13.0, [top, bottom][i]))
+  )
+  expect strips_over(outlines, 10)
+    == [Rect { x: 10, y: 0, width: 10, height: 13 }, Rect { x: 10, y: 40, width: 10, height: 10 }]
 }

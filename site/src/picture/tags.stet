@@ -49,7 +49,7 @@ pub fn draw_tags(
   painted
 }
 
-fn whole(pixels: F64) -> Size { pixels.to_int_clamped(0, Size.largest()) }
+pub fn whole(pixels: F64) -> Size { pixels.to_int_clamped(0, Size.largest()) }
 
 // This shows what a tag belongs to. Its edge keeps it from being lost among the stripes.
 fn draw_line(pen: Pen, tag: Tag, from: Point, to: Point) {
