@@ -48,11 +48,14 @@ pub fn draw(pen: Pen, scene: Scene, hides: [Hide]) -> List<Painted> {
   painted
 }
 
-// A group's rim is bold enough to see on a phone, so it goes under the herd, where it hides no seam.
+// A group's rim is bold enough to see on a phone, so it goes under the herd, where it hides no
+// seam.
 fn draw_rim(pen: Pen, scene: Scene, hides: [Hide]) {
   width = 2.0 + 5.0 * mark_scale(pen)
   for zebra, pose in scene.poses {
-    if scene.movers[zebra] { posed(pen, pose, () => stroke_path(pen, hides[zebra].shape, width, "white")) }
+    if scene.movers[zebra] {
+      posed(pen, pose, () => stroke_path(pen, hides[zebra].shape, width, "white"))
+    }
   }
 }
 

@@ -105,6 +105,18 @@ pub fn Rect.moved_clear(self, taken: [Rect], width: Size, height: Size) -> Rect 
 
 // As moved_clear, but it also keeps off those that are `shunned`, if there's any room for that.
 pub fn Rect.moved_off(self, taken: [Rect], shunned: [Rect], width: Size, height: Size) -> Rect {
+  claim result.width == @width and result.height == @height
+  claim if @width <= width { 0 <= result.x <= width - @width }
+  claim if @height <= height { 0 <= result.y <= height - @height }
+  claim every x in 0..=width - @width {
+    every y in 0..=height - @height {
+      if is_clear(self, x, y, taken) {
+        is_clear(self, result.x, result.y, taken)
+          and if is_clear(self, x, y, shunned) { is_clear(self, result.x, result.y, shunned) }
+      }
+    }
+  }
+
   both = taken + shunned
   free = @moved_clear(both, width, height)
   if both.any(other => other.overlaps(free)) { @moved_clear(taken, width, height) } else { free }

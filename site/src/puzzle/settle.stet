@@ -1,12 +1,12 @@
 // A stripe is only a few pixels wide, which is finer than a finger can aim. So a zebra that's put
 // down close to a match shuffles into it.
-import ../rules/board { Board }
+import ../rules/board { Board, is_slide }
 import ../rules/seam { fewest_matches }
 import ../rules/survey
 import ../rules/verdict { Verdict, judge }
 import ./group { Group }
 import ./puzzle { Puzzle }
-import ./turn { Turn }
+import ./turn { Turn, is_turned }
 
 const furthest_slide = 11
 const furthest_turn = 8
@@ -40,6 +40,13 @@ pub fn settle(puzzle: Puzzle, drop: Group) -> Board {
   // It's only a shuffle: it moves just what was dropped, and not far.
   claim is_shuffle_of(drop, result, 11, 8)
 
+  // A group slides as one piece, from where it was dropped or from an open angle, and stays whole.
+  claim drop.is_lone()
+    or is_slide(drop.board.poses, result.poses, drop.movers)
+    or (Turn(drop).to(puzzle, result.poses[drop.zebra].tilt) is :open(turned)
+      and is_slide(turned.poses, result.poses, drop.movers))
+  claim result == drop.board or drop.stays_whole(puzzle, result)
+
   before = puzzle.judge(drop.board.poses)
 
   // A group is only turned if sliding it won't do.
@@ -51,24 +58,17 @@ pub fn settle(puzzle: Puzzle, drop: Group) -> Board {
   search(puzzle, drop, before, stances(puzzle, drop)) else drop.board
 }
 
-// Whether the movers have slid as one by no more than `far` each way, and the rest haven't stirred.
-// Nobody is flipped, and only a zebra that's alone is tilted.
+// Whether the chosen zebra has gone no more than `far` each way, and the movers have all tilted by
+// the same amount, of no more than `steep`. Nobody is flipped, and the rest haven't stirred.
 spec fn is_shuffle_of(drop: Group, after: Board, far: Int, steep: Int) -> Bool {
   if after.plain != drop.board.plain or after.poses.size != drop.board.poses.size { return false }
-  dx = after.poses[drop.zebra].x - drop.board.poses[drop.zebra].x
-  dy = after.poses[drop.zebra].y - drop.board.poses[drop.zebra].y
-  most_tilt = if drop.movers.count(it => it) == 1 { steep } else { 0 }
-  dx.abs() <= far and dy.abs() <= far and every zebra, was in drop.board.poses {
-    now = after.poses[zebra]
-    if drop.movers[zebra] {
-      now.x == was.x + dx
-        and now.y == was.y + dy
-        and (now.tilt - was.tilt).abs() <= most_tilt
-        and now.is_flipped == was.is_flipped
-    } else {
-      now == was
-    }
-  }
+  degrees = after.poses[drop.zebra].tilt - drop.pose().tilt
+  is_near(drop, after, far) and degrees.abs() <= steep and is_turned(drop, after.poses, degrees)
+}
+
+spec fn is_near(drop: Group, after: Board, far: Int) -> Bool {
+  now = after.poses.get(drop.zebra) else return false
+  (now.x - drop.pose().x).abs() <= far and (now.y - drop.pose().y).abs() <= far
 }
 
 // The herd with what was dropped turned by `tilt`, and not yet slid.
@@ -76,6 +76,12 @@ data Stance { tilt: Int, board: Board }
 
 // Each turn that a shuffle may make.
 fn stances(puzzle: Puzzle, drop: Group) -> List<Stance> {
+  claim every stance in result {
+    is_shuffle_of(drop, stance.board, 2000, 8)
+      and (drop.is_lone()
+        or Turn(drop).to(puzzle, stance.board.poses[drop.zebra].tilt) == :open(stance.board))
+  }
+
   turn = Turn(drop)
   var found = List<Stance>()
   for tilt in -furthest_turn..=furthest_turn {
@@ -91,9 +97,19 @@ fn stances(puzzle: Puzzle, drop: Group) -> List<Stance> {
   found
 }
 
+spec fn is_slid_from(stance: Stance, drop: Group, after: Board) -> Bool {
+  after.plain == stance.board.plain
+    and is_slide(stance.board.poses, after.poses, drop.movers)
+    and is_near(drop, after, 11)
+}
+
 // It's none if the chosen zebra would go too far, as it can when a turn slides its group in.
-fn shuffled(drop: Group, stance: Stance, shuffle: Shuffle) -> Board? {
-  var board = stance.board
+fn shuffled(drop: Group, turns: [Stance], shuffle: Shuffle) -> Board? {
+  claim if result is some(board) {
+    any stance in turns { is_slid_from(stance, drop, board) }
+  }
+
+  var board = (try turns.first_where(turn => turn.tilt == shuffle.tilt)).board
   board.slide(drop.movers, shuffle.dx, shuffle.dy)
   (was, now) = (drop.pose(), board.poses[drop.zebra])
   if max((now.x - was.x).abs(), (now.y - was.y).abs()) > furthest_slide { none } else { board }
@@ -102,26 +118,30 @@ fn shuffled(drop: Group, stance: Stance, shuffle: Shuffle) -> Board? {
 // Tries a coarse grid of shuffles, and then finer ones around the best of those. Each takes the
 // nearest of these turns. It's none unless the best is real progress.
 fn search(puzzle: Puzzle, drop: Group, before: Verdict, turns: [Stance]) -> Board? {
-  var best = Shuffle {}, found = drop.board
+  claim if result is some(board) {
+    is_progress(before, puzzle.judge(board.poses))
+      and drop.stays_whole(puzzle, board)
+      and any stance in turns { is_slid_from(stance, drop, board) }
+  }
+
+  var best = Shuffle {}
   for choices in [coarse_shuffles(), fine_shuffles(2), fine_shuffles(1)] {
-    var tried = Map<Shuffle, Board>()
+    var tried = Set<Shuffle>()
     for choice in choices {
       wanted = best.plus(choice)
       stance = try turns.min_by(turn => (turn.tilt - wanted.tilt).abs())
-      if shuffled(drop, stance, wanted) is some(board) {
-        tried[Shuffle { ..wanted, tilt: stance.tilt }] = board
-      }
+      tried.add(Shuffle { ..wanted, tilt: stance.tilt })
     }
 
-    best = try tried.keys().max_by(shuffle => promise(puzzle, drop, before, tried[shuffle]))
-    found = tried[best]
+    best = try tried.into_list().max_by(shuffle => {
+      shuffled(drop, turns, shuffle).map(board => promise(puzzle, drop, before, board))
+        else (false, -1)
+    })
   }
 
-  if is_progress(before, puzzle.judge(found.poses)) and drop.stays_whole(puzzle, found) {
-    found
-  } else {
-    none
-  }
+  found = try shuffled(drop, turns, best)
+  is_better = is_progress(before, puzzle.judge(found.poses))
+  if is_better and drop.stays_whole(puzzle, found) { found } else { none }
 }
 
 fn coarse_shuffles() -> List<Shuffle> {

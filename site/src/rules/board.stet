@@ -90,12 +90,12 @@ pub fn Board.slide(edit self, is_chosen: [Bool], dx: Int, dy: Int) {
   }
 
   // They go the whole way if there's room for them all.
-  spec has_room = every i, pose in before {
+  spec all_fit = every i, pose in before {
     if is_chosen[i] { fits(old @plain, pose.x + dx, pose.y + dy) }
   }
 
   claim every i, pose in @poses {
-    if has_room and is_chosen[i] { pose.x == before[i].x + dx and pose.y == before[i].y + dy }
+    if all_fit and is_chosen[i] { pose.x == before[i].x + dx and pose.y == before[i].y + dy }
   }
 
   // Across and down alike, they stop short only when one of them is at the edge that lies ahead.
@@ -122,8 +122,23 @@ pub fn Board.slide(edit self, is_chosen: [Bool], dx: Int, dy: Int) {
 // Along a side that's `span` long, the least slide that leaves all these middles far enough from
 // both ends. It's none if they're spread too widely for that.
 fn way_in(middles: [Int], span: Int) -> Int? {
+  claim if result is some(way) {
+    every middle in middles { reach <= middle + way <= span - reach }
+  }
+
+  claim every other: i32 {
+    if every middle in middles { reach <= middle + other <= span - reach } {
+      result is some(way) and way.abs() <= Int(other).abs()
+    }
+  }
+
   var least = Int.min_value(), most = Int.max_value()
-  for middle in middles {
+  for done, middle in middles {
+    invariant every way: Int {
+      (least <= way <= most)
+        == every seen in middles[..done] { reach <= seen + way <= span - reach }
+    }
+
     least = max(least, reach - middle)
     most = min(most, span - reach - middle)
   }
@@ -131,13 +146,63 @@ fn way_in(middles: [Int], span: Int) -> Int? {
   if least > most { none } else { max(least, min(0, most)) }
 }
 
+// Whether the chosen zebras have all slid the same way, and the rest haven't stirred.
+pub spec fn is_slide(before: [Pose], after: [Pose], is_chosen: [Bool]) -> Bool {
+  after.size == before.size and is_chosen.size == before.size and every i, now in after {
+    if is_chosen[i] {
+      now == Pose { ..before[i], x: now.x, y: now.y } and every j, other in after {
+        if is_chosen[j] {
+          now.x - other.x == before[i].x - before[j].x
+            and now.y - other.y == before[i].y - before[j].y
+        }
+      }
+    } else {
+      now == before[i]
+    }
+  }
+}
+
+// Whether the herd would be on the plain if the chosen zebras slid this way.
+pub spec fn has_room(plain: Plain, poses: [Pose], is_chosen: [Bool], dx: Int, dy: Int) -> Bool {
+  is_chosen.size == poses.size and every i, pose in poses {
+    if is_chosen[i] { fits(plain, pose.x + dx, pose.y + dy) } else { fits(plain, pose.x, pose.y) }
+  }
+}
+
 // The herd in these poses, once the chosen zebras have slid in from the edges as one piece, by the
 // least that fits. It's none if nothing does.
 pub fn Board.slid_in(plain: Plain, poses: [Pose], is_chosen: [Bool]) -> Board? {
   require is_chosen.size == poses.size
+  claim if result is some(board) {
+    board.plain == plain and is_slide(poses, board.poses, is_chosen)
+  }
+
+  // If any slide would do, one is found that's no longer, either across or down.
+  claim every dx: i32 {
+    every dy: i32 {
+      if has_room(plain, poses, is_chosen, dx, dy) {
+        result is some(board) and every i, pose in board.poses {
+          (Int(pose.x) - poses[i].x).abs() <= Int(dx).abs()
+            and (Int(pose.y) - poses[i].y).abs() <= Int(dy).abs()
+        }
+      }
+    }
+  }
 
   var across = List<Int>(), down = List<Int>()
   for i, pose in poses {
+    invariant every x in across {
+      any j in 0..i { is_chosen[j] and poses[j].x == x }
+    }
+
+    invariant every y in down {
+      any j in 0..i { is_chosen[j] and poses[j].y == y }
+    }
+
+    invariant every j in 0..i {
+      if is_chosen[j] { across.has(poses[j].x) and down.has(poses[j].y) }
+    }
+
     if not is_chosen[i] { continue }
     across.push(pose.x)
     down.push(pose.y)
