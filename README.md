@@ -107,8 +107,17 @@ The brief, SPEC.md, leaves the figures open. These are the ones that were chosen
   at the nearest place, with the tilt and flip that were asked for. A group that slides keeps its
   shape and moves nobody else. Across and down alike, it goes the whole way, or until one of its
   zebras meets the edge.
-- A shuffle moves only what was dropped, as one piece, by at most 11 cm across and 11 cm down. It
-  flips nobody, and tilts only a zebra that's alone, by at most 8°.
+- A flip mirrors a group exactly, and always has room. A turn changes each of its tilts by the same
+  amount, and flips nobody. Neither stirs any other zebra, and no tilt is ever beyond 40°.
+- Given where a flip or a turn puts a group, it slides in as one piece by the least that fits, and
+  "no room" is only said if nothing does. The zebra that's named for tilting too far is the first
+  that would. If neither stops it, the move is refused exactly when the group, judged alone, would
+  make more animals or gain a flag.
+- The angle that a turn takes is open. Each that would suit the control better, as "Moving a group"
+  has it, is closed, or else is one that the page had already ruled out.
+- A shuffle moves only what was dropped, and the chosen zebra by at most 11 cm across and 11 cm
+  down. It flips nobody, and tilts them all alike, by at most 8°. A group slides as one piece, from
+  where it was dropped or from an open angle.
 - There's a hint for every position but a win, and it's a real move to a place on the plain.
 - Told whether a position is a win, and how many hints the page has counted, the saved progress
   gives an award for a win and for nothing else. A herd gains a star exactly when it's won with no
@@ -118,12 +127,14 @@ The brief, SPEC.md, leaves the figures open. These are the ones that were chosen
   It never forgets one of the seven, or the herd that's being played.
 - The page writes to the save in just one function.
 - Given its size and the places that are taken, a tag that fits in its picture is put inside it, and
-  clear of those places if there's any room.
+  clear of those places if there's any room. It's clear of the zebras' places too, if there's room
+  for that.
 - A herd's code reads back as that herd, and no two herds share one.
 
-Two more hold because the code checks its own answer on every call. A herd is only dealt with an
-arrangement that wins, and a shuffle is only made if it lowers the count and gets no zebra flagged
-that wasn't.
+Three more hold because the code checks its own answer on every call. A herd is only dealt with an
+arrangement that wins. A shuffle is only made if it lowers the count and gets no zebra flagged that
+wasn't. And a group is only flipped, turned or shuffled if, judged alone, it makes no more animals
+than it did and gains no flag.
 
 ## What's only tested
 
@@ -132,6 +143,14 @@ that wasn't.
   round zebras whose figures were worked out by hand. On the seven herds, solved and jumbled, it
   also has to equal a slow version that skips nothing, and come near to what's measured from a
   picture: within 2 points for what's hidden, and within 5 stitches and 5% for a seam.
+- That a turn puts each middle at the nearest centimeter, and that judging a group alone leaves out
+  just the other zebras. Every angle of groups from the seven herds is compared with a plain version.
+- That the page turns the right group, from where its run or drag began, rules out only that turn's
+  closed angles, and gives its reason just when it stops short. No test has a flip that's refused,
+  since a mirror keeps a seam as it is in all but exact ties.
+- Which zebras a hint is said to hide, and that a win's buttons are off the pictures.
+- That a tag is off the zebras themselves. Their places are upright strips about 15 cm wide, with a
+  margin of 4 cm, so a gap that's narrower than those, or under a belly, doesn't count as room.
 - That a zebra's body is within 1.4 m of its middle, and so stays in the picture.
 - That dealing finds a herd for a seed. It would give up after 100 tries, but never has in a test.
 - That a code deals the same herd from one version to the next. The seven herds, and wild ones of
@@ -157,7 +176,7 @@ that wasn't.
 |-|-|
 | rules/ | Seams, groups, the verdict and the board, with their claims, and the measuring |
 | zebra/ | Grows a body and a coat from a skeleton |
-| puzzle/ | Deals a herd by huddling it and growing the stripes together, and finds shuffles and hints |
+| puzzle/ | Deals a herd by huddling it and growing the stripes together, finds shuffles and hints, and flips and turns groups |
 | play/ | The page's state, the herds, what's saved and what the lion says |
 | picture/ | Paints the canvases |
 | views/ | The markup and its styles |
@@ -167,4 +186,6 @@ change the coats in saved games and shared links. play/herds.tests is there to c
 
 The page uses Stet's look, icons, dialog, menus, toasts, tooltips, shortcuts and extra/undo. It
 leaves extra/gestures and extra/zoomable, which pan and zoom a whole picture, where a drag here
-moves or turns one zebra. It leaves extra/panes too, since both pictures keep a fixed shape.
+moves or turns one zebra. It leaves extra/panes too, since both pictures keep a fixed shape. Its
+notices aren't toasts, since each has to last just as long as its cause, and a turning knob would
+pile them up.
