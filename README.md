@@ -61,8 +61,8 @@ It's written in Stet, whose pages are experimental, and it has only been tried i
   if, judged with no other zebra there, it would make more animals than it did or one would gain a
   flag. A flip that would do the last is refused.
 - The knob and the slider take the nearest open angle, or of two, the smaller turn from where the
-  run began. That goes for the slider's own arrow keys too. Q, E and the wheel take the first open
-  angle at or beyond the one asked for, or else the last before it.
+  run began. Q, E, the wheel, and the left and right arrows on the slider, take the first open angle
+  at or beyond the one asked for, or else the last before it.
 - A group that stops short of the angle asked for, or can't flip, says why until the next move. One
   that goes past that angle says nothing.
 - A group that's dropped, or whose knob is let go, **shuffles** as one. If no slide finds a match,
@@ -75,6 +75,26 @@ These must always hold:
   itself.
 - A group moves as one piece, to within the rounding, and no other zebra stirs.
 - No zebra leaves the plain or tilts beyond 40°.
+
+## The longest beast
+
+- A **beast** is any position that wins, and its length is the figure in the dialog, to a tenth of a
+  meter. Each herd keeps its longest, or the earlier of two that are equally long.
+- The dialog says "Your longest yet" when the zebras stand exactly as in the kept beast, and
+  otherwise gives that one's length.
+- **My longest**, or L, puts every zebra back as it stood, as one step to Undo. It's disabled if the
+  herd has no beast, if the zebras already stand that way, or in the middle of a drag.
+- A beast keeps the count of hints that it was won with, and My longest raises this try's to that if
+  it's lower. Otherwise Start over and then L would turn any hinted win into a star. The ticket left
+  this open. Like any hints, they stay through an Undo, and go at the next Start over.
+- The beast outlasts reloads and Start over, and tabs share it. It goes when its herd is forgotten.
+- In an older save, a herd that was left won has that position as its longest. Opening it doesn't
+  count as playing it. A saved beast that doesn't win, as after an edit by hand, counts as none.
+
+These must always hold:
+
+- While a herd is remembered, its longest beast never gets shorter.
+- My longest always brings back a win, of the length that the page gave.
 
 ## The rules
 
