@@ -106,6 +106,21 @@ test "a key jumps the angles that would break up a group" {
   expect player.poses()[1] == Pose { x: 414, y: 371, tilt: 8, is_flipped: true }
 }
 
+test "the slider's own arrow keys step as Q and E do, and slide nobody" {
+  player = only_just_merged()
+  player.tab.focus("Tilt")
+  for (key, tilt) in [("right", 1), ("right", 2), ("right", 17), ("left", 2)] {
+    player.press(key)
+    expect_tilt(player, tilt)
+    expect player.poses()[0] == fragile[0].tilted_to(tilt)
+  }
+
+  player.press("left", times: 5)
+  expect_tilt(player, -3, is_short: true)
+  player.tab.click("Undo")
+  expect player.poses() == fragile
+}
+
 test "the slider takes the nearest open angle, and a key stops at the last" {
   player = only_just_merged()
   for (asked, tilt) in [(9, 2), (10, 17)] {

@@ -3,6 +3,13 @@ import icons { Icon }
 import ../play/game
 import ../rules/pose { steepest_tilt }
 
+// Left to itself, the slider would point at the next degree, and so never get past a closed angle.
+fn step_tilt(event: KeyEvent, degrees: Int) {
+  event.prevent_default()
+  event.stop_propagation()
+  game.tilt_by(degrees)
+}
+
 pub view Toolbar() {
   live tilt = Int(game.session.pose().tilt)
 
@@ -16,8 +23,8 @@ pub view Toolbar() {
         max={steepest_tilt}
         value={@tilt}
         on.input={game.tilt_to(value)}
-        on.keydown.left={event.stop_propagation()}
-        on.keydown.right={event.stop_propagation()}
+        on.keydown.left={step_tilt(event, -1)}
+        on.keydown.right={step_tilt(event, 1)}
       />
       <span id="degrees" class="number">"{@tilt}°"</span>
     </label>
