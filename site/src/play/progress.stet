@@ -1,6 +1,8 @@
 // What's remembered of each herd between visits.
 import json { Json }
+import ../puzzle/puzzle { Puzzle }
 import ../rules/pose { Pose }
+import ./beast { Beast, is_beast, tenths_long }
 import ./herds { Chapter, Herd }
 
 const wild_herds_kept = 20
@@ -14,6 +16,7 @@ pub type Entry {
   // Those of the current try.
   pub readonly hints: Int = 0,
   pub readonly award: Award = :unsolved,
+  pub readonly longest: Beast? = none,
 }
   // The reader checks this too, so an entry that breaks it is unreadable.
   claim @hints >= 0
@@ -63,6 +66,24 @@ fn salvage(text: Str) -> Progress? {
 }
 
 pub fn Progress.of(self, herd: Herd) -> Entry { @entries.get(herd.code()) else Entry {} }
+
+// Keeps the position that the herd was left in as its longest, if it wins and is longer than the
+// one that's kept. This isn't playing the herd, so it has no bearing on which wild ones are
+// forgotten.
+pub fn Progress.note_beast(edit self, herd: Herd, puzzle: Puzzle) {
+  entry = @of(herd)
+  if not is_beast(puzzle, entry.poses) { return }
+  if entry.longest is some(kept)
+      and is_beast(puzzle, kept.poses)
+      and tenths_long(puzzle.bodies, kept.poses) >= tenths_long(puzzle.bodies, entry.poses) {
+    return
+  }
+
+  @entries[herd.code()] = Entry {
+    ..entry,
+    longest: Beast { poses: entry.poses, hints: entry.hints },
+  }
+}
 
 // `hints` are those that the mover knows this try to have had. That's more than are saved if it has
 // just undone a Start over, or if the herd was forgotten while it was open.

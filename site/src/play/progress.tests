@@ -1,3 +1,5 @@
+import ../puzzle/samples { dealt, with_zeke_at }
+
 const pair = Herd.chapter(:pair)
 
 test "a win earns a star unless a hint came first, and the award outlasts the win" {
@@ -92,3 +94,76 @@ test "a herd that's in the save twice costs no other" {
 }
 
 expect Progress.read(each("", "[]", `{"entries":7}`, `{"entries":{"1":`)) is none
+
+fn move_to(edit progress: Progress, puzzle: Puzzle, poses: [Pose], herd: Herd = pair) {
+  progress.note(herd, poses, puzzle.judge(poses).is_win)
+  progress.note_beast(herd, puzzle)
+}
+
+// Zeke's places in the first herd, and the tenths of a meter that the ticket gives for each win.
+// The last is longer than any, but doesn't win.
+const places: List<(i32, i32, Int?)> = [
+  (372, 180, 27), (371, 180, 27), (348, 184, 24), (216, 224, 33), (520, 140, none),
+]
+
+type Place = Int where 0 <= it < 5
+type Step = move(Place) | hint | start_over | win_elsewhere(Place)
+
+test "the longest beast is the first of the longest wins, with the hints that it took" (
+  steps: [Step],
+) {
+  (puzzle, elsewhere) = (dealt(:pair), Herd.wild(2, 19))
+  var progress = Progress {}, hints = 0, wins = List<(Int, Beast)>()
+  for step in steps {
+    match step {
+      :move(place) => {
+        (x, y, tenths) = places[place]
+        move_to(edit progress, puzzle, with_zeke_at(x, y))
+        if tenths is some(length) {
+          wins.push((length, Beast { poses: with_zeke_at(x, y), hints }))
+        }
+      }
+      :hint => {
+        progress.note_hint(pair)
+        hints += 1
+      }
+      :start_over => {
+        progress.start_over(pair, puzzle.start)
+        hints = 0
+      }
+      :win_elsewhere(place) => {
+        move_to(
+          edit progress,
+          puzzle,
+          with_zeke_at(places[place].0, places[place].1),
+          herd: elsewhere,
+        )
+      }
+    }
+
+    progress = json.decode<Progress>(json.encode(progress))
+    expect progress.of(pair).longest == wins.sorted_by(win => -win.0).first()?.1
+  }
+}
+
+test "a kept beast that doesn't win, or doesn't fit, gives way to any that does" {
+  (puzzle, shortest) = (dealt(:pair), with_zeke_at(348, 184))
+  longest = with_zeke_at(216, 224)
+  off_the_plain = longest.map(pose => Pose { ..pose, x: pose.x - 100 })
+  poses = each(with_zeke_at(520, 140), longest[..1].map(it => it), longest + longest, off_the_plain)
+  var progress = Progress {}
+  progress.entries["1"] = Entry { longest: Beast { poses, hints: 0 } }
+  move_to(edit progress, puzzle, shortest)
+  expect progress.of(pair).longest?.poses == shortest
+}
+
+test "noting a beast neither puts off forgetting a wild herd, nor brings one back" {
+  (puzzle, oldest) = (dealt(:pair), Herd.wild(3, 0))
+  var progress = Progress {}
+  for seed in 0..20 { progress.note(:wild(3, u32(seed)), puzzle.solution, true) }
+  progress.note_beast(oldest, puzzle)
+  expect progress.of(oldest).longest?.poses == puzzle.solution
+  progress.note_hint(:wild(3, 20))
+  progress.note_beast(oldest, puzzle)
+  expect wild_seeds(progress) == seeds(1, 21) and progress.of(oldest).longest is none
+}

@@ -4,6 +4,7 @@ import ../rules/pose { Pose }
 import ../rules/seam { Fit }
 import ../rules/verdict { Verdict }
 import ../zebra/body { Body }
+import ./beast { tenths_long }
 import ./progress { Award }
 
 const names: List<Text> = ["Zara", "Zeke", "Ziggy", "Zola", "Zuri", "Zed", "Zinnia", "Zorro"]
@@ -89,18 +90,12 @@ fn doubt(count: Int, size: Int) -> Text {
   }
 }
 
-const units_in_a_meter = 100.0
+fn meters(tenths: Int) -> Text { "{tenths / 10}.{tenths % 10} meters" }
 
 // Describes a whole herd as one animal.
 pub fn beast(bodies: [Body], poses: [Pose]) -> Text {
-  var across = List<F64>()
-  for zebra, pose in poses {
-    frame = pose.frame()
-    for points in bodies[zebra].outline { across.append(points.map(it => frame.to_plain(it).x)) }
-  }
-
-  meters = ((across.max() else 0.0) - (across.min() else 0.0)) / units_in_a_meter
-  "It has {poses.size} heads and {4 * poses.size} legs, and is {meters.to_fixed(1)} meters long."
+  length = meters(tenths_long(bodies, poses))
+  "It has {poses.size} heads and {4 * poses.size} legs, and is {length} long."
 }
 
 pub fn help_taken(hints: Int) -> Text {

@@ -34,3 +34,9 @@ pub const askew: List<Pose> = [
   Pose { x: 494, y: 230, tilt: 18 },
   Pose { x: 536, y: 322, tilt: 27, is_flipped: true },
 ]
+
+// The first herd, which wins with Zeke at (372, 180) and (371, 180), where it's 2.7 meters long, at
+// (348, 184), where it's 2.4, and at (216, 224), where it's 3.3.
+pub fn with_zeke_at(x: i32, y: i32) -> List<Pose> {
+  [Pose { x: 330, y: 240 }, Pose { x, y, tilt: -7 }]
+}

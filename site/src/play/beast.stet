@@ -1,0 +1,28 @@
+// A position that wins, and how long it is.
+import json { Json }
+import ../puzzle/puzzle { Puzzle }
+import ../rules/pose { Pose }
+import ../zebra/body { Body }
+
+const units_in_a_tenth = 10.0
+
+// `hints` are those that its try had taken. Its length isn't saved, so that it can't be wrong.
+pub data Beast { poses: List<Pose>, hints: Int } where hints >= 0
+pub Beast is Json
+
+// Whether the herd can stand in these poses, and wins there. A save may hold any poses at all.
+pub fn is_beast(puzzle: Puzzle, poses: [Pose]) -> Bool {
+  poses.size == puzzle.bodies.size and puzzle.plain.holds_all(poses) and puzzle.judge(poses).is_win
+}
+
+// From one end of the herd to the other, to the nearest tenth of a meter.
+pub fn tenths_long(bodies: [Body], poses: [Pose]) -> Int {
+  var across = List<F64>()
+  for zebra, pose in poses {
+    frame = pose.frame()
+    for points in bodies[zebra].outline { across.append(points.map(it => frame.to_plain(it).x)) }
+  }
+
+  length = (across.max() else 0.0) - (across.min() else 0.0)
+  (length / units_in_a_tenth).round().to_int_clamped()
+}
