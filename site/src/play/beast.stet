@@ -15,6 +15,11 @@ pub fn is_beast(puzzle: Puzzle, poses: [Pose]) -> Bool {
   poses.size == puzzle.bodies.size and puzzle.plain.holds_all(poses) and puzzle.judge(poses).is_win
 }
 
+// The beast that a save has kept, unless that was edited by hand and is no beast.
+pub fn checked(puzzle: Puzzle, kept: Beast?) -> Beast? {
+  if kept is some(beast) and is_beast(puzzle, beast.poses) { beast } else { none }
+}
+
 // From one end of the herd to the other, to the nearest tenth of a meter.
 pub fn tenths_long(bodies: [Body], poses: [Pose]) -> Int {
   var across = List<F64>()

@@ -11,6 +11,7 @@ import ../rules/board { Board }
 import ../rules/pose { Pose }
 import ../rules/survey
 import ../rules/verdict { judge }
+import ./beast { checked }
 import ./herds { Herd }
 import ./saved
 import ./session { Session }
@@ -41,6 +42,10 @@ pub live hidden_by_hint = flagged_by_hint()
 pub live poses = @session.board.poses
 pub live sighting = survey.look(@puzzle.bodies, @poses)
 pub live verdict = judge(@sighting, @puzzle.strictness)
+
+// These are apart, so that the beast isn't judged again at each save.
+live kept_beast = saved.progress.of(@herd).longest
+pub live longest = checked(@puzzle, @kept_beast)
 
 pub live scene = Scene {
   plain: @puzzle.plain,
@@ -111,10 +116,13 @@ fn take_up(board: Board) {
 // A drag isn't saved until it ends, since it may yet be canceled.
 task save {
   run while not @session.is_dragging()
-  restart on @poses
+  restart on @herd, @poses
 
   if @poses != as_left(@herd, @puzzle).poses {
-    saved.note(@herd, @poses, @verdict.is_win, @session.hints)
+    saved.note(@herd, @puzzle, @poses, @verdict.is_win, @session.hints)
+  } else if @verdict.is_win and @longest is none {
+    // It was left won in an older save.
+    saved.note_beast(@herd, @puzzle)
   }
 }
 

@@ -2,7 +2,7 @@
 import json { Json }
 import ../puzzle/puzzle { Puzzle }
 import ../rules/pose { Pose }
-import ./beast { Beast, is_beast, tenths_long }
+import ./beast { Beast, checked, is_beast, tenths_long }
 import ./herds { Chapter, Herd }
 
 const wild_herds_kept = 20
@@ -73,8 +73,7 @@ pub fn Progress.of(self, herd: Herd) -> Entry { @entries.get(herd.code()) else E
 pub fn Progress.note_beast(edit self, herd: Herd, puzzle: Puzzle) {
   entry = @of(herd)
   if not is_beast(puzzle, entry.poses) { return }
-  if entry.longest is some(kept)
-      and is_beast(puzzle, kept.poses)
+  if checked(puzzle, entry.longest) is some(kept)
       and tenths_long(puzzle.bodies, kept.poses) >= tenths_long(puzzle.bodies, entry.poses) {
     return
   }

@@ -1,5 +1,6 @@
 // Keeps the player's progress in the browser.
 import storage
+import ../puzzle/puzzle { Puzzle }
 import ../rules/pose { Pose }
 import ./herds { Herd }
 import ./progress { Progress }
@@ -7,20 +8,29 @@ import ./progress { Progress }
 live slot = storage.slot("progress", Progress(), from_text: Progress.read)
 pub live progress = @slot.value
 
-type Deed = move(poses: List<Pose>, is_win: Bool, hints: Int) | hint | start_over(List<Pose>)
+type Deed =
+  | move(puzzle: read Puzzle, poses: List<Pose>, is_win: Bool, hints: Int)
+  | beast(read Puzzle)
+  | hint
+  | start_over(List<Pose>)
 
 // All saving goes through here. Each deed is proved to spare the other herds, in progress.stet.
 fn save(which: Herd, deed: Deed) {
   @slot.change(it => match deed {
-    :move(poses, is_win, hints) => it.note(which, poses, is_win, hints: hints)
+    :move(puzzle, poses, is_win, hints) => {
+      it.note(which, poses, is_win, hints: hints)
+      if is_win { it.note_beast(which, puzzle) }
+    }
+    :beast(puzzle) => it.note_beast(which, puzzle)
     :hint => it.note_hint(which)
     :start_over(start) => it.start_over(which, start)
   })
 }
 
-pub fn note(which: Herd, poses: [Pose], is_win: Bool, hints: Int) {
-  save(which, :move(poses, is_win, hints))
+pub fn note(which: Herd, puzzle: Puzzle, poses: [Pose], is_win: Bool, hints: Int) {
+  save(which, :move(puzzle, poses, is_win, hints))
 }
 
+pub fn note_beast(which: Herd, puzzle: Puzzle) { save(which, :beast(puzzle)) }
 pub fn note_hint(which: Herd) { save(which, :hint) }
 pub fn start_over(which: Herd, start: [Pose]) { save(which, :start_over(start)) }

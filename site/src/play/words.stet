@@ -98,6 +98,11 @@ pub fn beast(bodies: [Body], poses: [Pose]) -> Text {
   "It has {poses.size} heads and {4 * poses.size} legs, and is {length} long."
 }
 
+pub fn longest(bodies: [Body], kept: [Pose], poses: [Pose]) -> Text {
+  if kept == poses { return "Your longest yet" }
+  "Your longest is {meters(tenths_long(bodies, kept))}"
+}
+
 pub fn help_taken(hints: Int) -> Text {
   if hints == 0 { return "★ Solved without a hint" }
   "Solved with {hints.with_noun("hint", "hints")}"

@@ -76,6 +76,9 @@ view Portrait() {
     </div>
     <h2>"One enormous animal"</h2>
     <p id="beast">"{words.beast(game.puzzle.bodies, game.poses)} The lion thinks better of it."</p>
+    if game.longest is some(kept) {
+      <p id="longest">{words.longest(game.puzzle.bodies, kept.poses, game.poses)}</p>
+    }
     <p id="help-taken" class="muted">{words.help_taken(game.session.hints)}</p>
     <footer>
       <button class="ghost" on.click={@is_open = false}>"Keep looking"</button>
