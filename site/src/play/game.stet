@@ -46,6 +46,7 @@ pub live verdict = judge(@sighting, @puzzle.strictness)
 // These are apart, so that the beast isn't judged again at each save.
 live kept_beast = saved.progress.of(@herd).longest
 pub live longest = checked(@puzzle, @kept_beast)
+pub live can_bring_back_longest = @longest is some(kept) and @session.can_bring_back(kept.poses)
 
 pub live scene = Scene {
   plain: @puzzle.plain,
@@ -217,6 +218,12 @@ pub fn start_over() {
   @session.start_over(start_of(@puzzle))
   @asked = none
   saved.start_over(@herd, @puzzle.start)
+}
+
+pub fn bring_back_longest() {
+  kept = @longest else return
+  win = Board.of(@puzzle.plain, kept.poses) else panic("a beast is on its plain")
+  @session.bring_back(win, kept.hints)
 }
 
 fn standing_hint() -> Hint? {

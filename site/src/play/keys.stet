@@ -11,6 +11,7 @@ pub type Order =
   | hint
   | undo
   | redo
+  | longest
   | cancel_drag
 
 fn command(keys: Keys, label: Str, id: Order) -> Command<Order> { Command { id, label, keys } }
@@ -29,6 +30,7 @@ pub const main_commands: List<Command<Order>> = [
   command("h", "Show a hint, and then follow it", :hint),
   command("mod+z", "Undo", :undo),
   command("mod+shift+z", "Redo", :redo),
+  command("l", "Bring back your longest beast", :longest),
   command("escape", "Cancel a drag", :cancel_drag),
 ]
 
@@ -54,6 +56,7 @@ pub fn press(event: KeyEvent) {
     :hint => game.take_hint()
     :undo => game.undo()
     :redo => game.redo()
+    :longest => game.bring_back_longest()
     :cancel_drag => game.cancel_drag()
   }
 }

@@ -50,6 +50,10 @@ pub fn Session.can_redo(self) -> Bool {
   not @is_dragging() and @run is none and @history.can_redo()
 }
 
+pub fn Session.can_bring_back(self, poses: [Pose]) -> Bool {
+  not @is_dragging() and poses != @board.poses
+}
+
 fn Session.checkpoint(self) -> Checkpoint { Checkpoint { board: @board, set_aside: @set_aside } }
 
 fn Session.record(edit self, take before: Board) {
@@ -153,6 +157,13 @@ pub fn Session.place(edit self, pose: Pose) {
 }
 
 pub fn Session.raise_hints_to(edit self, hints: Int) { @hints = max(@hints, hints) }
+
+// Goes back to an earlier win in one step. Its hints come too, or it would earn a new try the star.
+pub fn Session.bring_back(edit self, win: Board, hints: Int) {
+  if not @can_bring_back(win.poses) { return }
+  @change(it => it = win)
+  @raise_hints_to(hints)
+}
 
 // Begins a new try. If that moves no zebra it's no step, and it's undone with the step before it.
 pub fn Session.start_over(edit self, start: Board) {

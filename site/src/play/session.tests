@@ -10,6 +10,13 @@ fn start() -> Board {
   Board.of(Plain { width: 800, height: 500 }, [first, Pose { x: 500, y: 300 }]) else panic("no fit")
 }
 
+// One small step leads here from the start.
+fn nudged() -> Board {
+  var board = start()
+  board.slide(only_first, 1, 0)
+  board
+}
+
 // The first zebra is held 10 to the right of its middle, and has been dragged by (50, 30).
 fn mid_drag() -> Session {
   var session = Session(start())
@@ -88,6 +95,7 @@ type Step =
   | redo
   | start_over
   | hint
+  | bring_back
 
 fn take_step(edit session: Session, step: Step) {
   movers = [session.chosen == 0, session.chosen == 1]
@@ -104,6 +112,7 @@ fn take_step(edit session: Session, step: Step) {
     :redo => session.redo()
     :start_over => session.start_over(start())
     :hint => session.raise_hints_to(session.hints + 1)
+    :bring_back => session.bring_back(nudged(), 0)
   }
 }
 
@@ -144,6 +153,7 @@ test "undo and redo go through just the boards that a plain list has" (steps: Li
       :nudge(_, _) if not is_held => line.step_to(session.board, run: "nudges")
       :tilt(_) if not is_held => line.step_to(session.board, run: "tilts")
       :flip if not is_held => line.step_to(session.board)
+      :bring_back if not is_held => line.step_to(nudged())
       :release if is_held => line.step_to(session.board)
       :start_over => {
         line.step_to(start())
@@ -168,7 +178,7 @@ test "undo and redo go through just the boards that a plain list has" (steps: Li
 // These are few and small, so that one often takes back another.
 const small_steps: List<Step> = [
   :choose(false), :choose(true), :nudge(-1, 0), :nudge(1, 0), :tilt(0), :tilt(1), :flip, :grab,
-  :drag(200, 200), :drag(201, 200), :release, :cancel, :undo, :redo, :start_over,
+  :drag(200, 200), :drag(201, 200), :release, :cancel, :undo, :redo, :start_over, :bring_back,
 ]
 
 fn expect_true_buttons(session: Session) {

@@ -53,6 +53,11 @@ view Rules() {
       " A zebra that’s more than half hidden is flagged, and you can’t win until it comes out. A hint may hide one for a while, and says so."
     </li>
     <li>
+      "Each herd remembers your longest beast, so try for a longer one. "
+      <b>"My longest"</b>
+      ", the cup beside Start over, brings it back, along with any hints that it took."
+    </li>
+    <li>
       "Short, neat seams are the easiest. Try a rump against a shoulder, or a neck over a flank, and keep legs from crossing bodies."
     </li>
   </ul>

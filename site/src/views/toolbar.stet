@@ -66,6 +66,14 @@ pub view Toolbar() {
       >
         <Icon name={icons.rotate_ccw}/>
       </Tool>
+      <Tool
+        label="My longest"
+        data-tip-keys="L"
+        disabled={not game.can_bring_back_longest}
+        on.click={game.bring_back_longest()}
+      >
+        <Icon name={icons.trophy}/>
+      </Tool>
     </div>
   </div>
 }
