@@ -51,5 +51,9 @@ canvas { display: block; width: 100%; aspect-ratio: 3 / 2; border-radius: var(--
   .lion, .sight { order: -1 }
 
   /* His view takes the height that's left by the plain, its controls and all that's above. */
-  .sight { justify-self: center; width: clamp(60%, (100svh - 355px) * 1.5 - 100vw, 100%) }
+  .sight { justify-self: center; width: clamp(60%, (100svh - var(--taken)) * 1.5 - 100vw, 100%) }
 }
+
+/* The height of all but the two pictures, in one column. A touch screen has taller buttons. */
+.sight { --taken: 355px }
+@media (pointer: coarse) { .sight { --taken: 392px } }

@@ -232,6 +232,23 @@ test "a phone and a laptop show the count, both pictures and the controls, all t
   expect player.count() == "1"
 }
 
+test "so does a phone with a touch screen, whose buttons are larger" {
+  set_time_limit(120s)
+  tab = test_tabs.open_blank_tab()
+  tab.add_touch_screen()
+  tab.resize(390, 800)
+  tab.visit("/?herd=7")
+  player = Player(tab, :chapter(:dazzle))
+  while tab.is_enabled(css(".hint")) {
+    tab.press("h")
+    for part in ["#count", "#plain", "#sight", ".toolbar", ".history"] {
+      expect is_on_screen(player, part, 390.0, 800.0)
+    }
+  }
+
+  expect player.count() == "1" and tab.count(css(".history button")) == 4
+}
+
 // A zebra can stand anywhere in a picture, so a caption has to keep off all of it.
 test "no caption is over a picture, in a window of any size" {
   set_time_limit(120s)

@@ -9,6 +9,10 @@ button[aria-pressed="true"] { background: var(--match); color: #10302b }
 .hint { min-width: 8em }
 
 @media (max-width: 560px) {
-  .tilt { flex-basis: 55%; max-width: none }
+  /* This leaves room for the four icons, at the size that they have on a touch screen. */
+  .tilt { flex-basis: calc(100% - 190px); max-width: none }
   .toolbar > button { flex: 1 1 28%; order: 1 }
 }
+
+/* A touch screen's words are larger too, so Flip gives up some of its share of the row. */
+@media (max-width: 560px) and (pointer: coarse) { .toolbar > button { flex-basis: 20% } }
