@@ -1,6 +1,7 @@
 // A position that wins, and how long it is.
 import json { Json }
 import ../puzzle/puzzle { Puzzle }
+import ../rules/board { Board }
 import ../rules/pose { Pose }
 import ../zebra/body { Body }
 
@@ -12,11 +13,19 @@ pub Beast is Json
 
 // Whether the herd can stand in these poses, and wins there. A save may hold any poses at all.
 pub fn is_beast(puzzle: Puzzle, poses: [Pose]) -> Bool {
+  claim result
+    == (poses.size == puzzle.start.size
+      and Board.of(puzzle.plain, poses) is not none
+      and puzzle.judge(poses).is_win)
+
   poses.size == puzzle.bodies.size and puzzle.plain.holds_all(poses) and puzzle.judge(poses).is_win
 }
 
 // The beast that a save has kept, unless that was edited by hand and is no beast.
 pub fn checked(puzzle: Puzzle, kept: Beast?) -> Beast? {
+  claim result is none or result == kept
+  claim (result is not none) == (kept is some(beast) and is_beast(puzzle, beast.poses))
+
   if kept is some(beast) and is_beast(puzzle, beast.poses) { beast } else { none }
 }
 

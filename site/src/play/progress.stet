@@ -46,6 +46,11 @@ pub type Progress { entries: Map<Text, Entry> = Map() }
     }
   }
 
+  // No move, hint or Start over touches a longest beast. `note_beast` never takes a shorter one.
+  claim every method except [note_beast] {
+    every code, now in @entries { now.longest == (old self).entries.get(code)?.longest }
+  }
+
 pub Progress is Json { is_saved = true }
 
 pub fn Progress.new() -> Progress { Progress {} }
@@ -71,6 +76,27 @@ pub fn Progress.of(self, herd: Herd) -> Entry { @entries.get(herd.code()) else E
 // one that's kept. This isn't playing the herd, so it has no bearing on which wild ones are
 // forgotten.
 pub fn Progress.note_beast(edit self, herd: Herd, puzzle: Puzzle) {
+  spec was = old @of(herd)
+  spec best = checked(puzzle, was.longest)
+  spec is_record = is_beast(puzzle, was.poses)
+    and (best is none
+      or best is some(beast)
+        and tenths_long(puzzle.bodies, was.poses) > tenths_long(puzzle.bodies, beast.poses))
+  claim if is_record {
+    @of(herd) == Entry { ..was, longest: Beast { poses: was.poses, hints: was.hints } }
+  } else {
+    identical(self, old self)
+  }
+
+  // Whoever had a beast still has one, and it's no shorter.
+  claim if best is some(before) {
+    checked(puzzle, @of(herd).longest) is some(after)
+      and tenths_long(puzzle.bodies, after.poses) >= tenths_long(puzzle.bodies, before.poses)
+  }
+
+  claim @entries.keys() == old @entries.keys()
+  claim every code, now in @entries { code == herd.code() or (old self).entries.get(code) == now }
+
   entry = @of(herd)
   if not is_beast(puzzle, entry.poses) { return }
   if checked(puzzle, entry.longest) is some(kept)

@@ -160,6 +160,12 @@ pub fn Session.raise_hints_to(edit self, hints: Int) { @hints = max(@hints, hint
 
 // Goes back to an earlier win in one step. Its hints come too, or it would earn a new try the star.
 pub fn Session.bring_back(edit self, win: Board, hints: Int) {
+  claim if old @is_dragging() or win.poses == old @board.poses {
+    identical(self, old self)
+  } else {
+    @board == win and @hints == max(old @hints, hints)
+  }
+
   if not @can_bring_back(win.poses) { return }
   @change(it => it = win)
   @raise_hints_to(hints)
