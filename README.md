@@ -22,7 +22,7 @@ It's written in Stet, whose pages are experimental, and it has only been tried i
   move clear of each other and the knob wherever there's room. On a screen of any size, the plain's
   also keep off the zebras wherever there's room, each with a line to its place.
 - Captions, notices and a win's buttons are outside the pictures, and a phone of 390 by 800 shows
-  the count and both pictures at once.
+  the count, both pictures and the toolbar at once.
 - **Move groups** slides, flips and tilts merged zebras as one animal, as is set out below.
 - **Hint** outlines a place for one zebra, and a second press walks it there. If it's dropped by
   itself within 30 cm of the outline, it steps in, with the outline's tilt and flip. While a hint
@@ -41,8 +41,8 @@ It's written in Stet, whose pages are experimental, and it has only been tried i
   undone along with the step before it. Like any other, it leaves nothing to redo.
 - An address that names no herd leads to the first that was unsolved when the page was loaded.
 - The browser remembers how each of the seven was left, and the 20 wild ones that were played last.
-  A wild herd that's forgotten loses its award and its count of hints too, though a tab that still
-  has it open keeps its try.
+  A wild herd that's forgotten loses its award, its longest beast and its count of hints too, though
+  a tab that still has it open keeps its try.
 - If a herd's entry in the save can't be read, or has a negative count of hints, that herd alone
   starts afresh. A save that isn't JSON is set aside whole, under the key `progress.unread`.
 - Tabs that have the same herd open show the same moves. A move or a Start over in one clears Undo
@@ -81,7 +81,7 @@ These must always hold:
 - A **beast** is any position that wins, and its length is the figure in the dialog, to a tenth of a
   meter. Each herd keeps its longest, or the earlier of two that are equally long.
 - The dialog says "Your longest yet" when the zebras stand exactly as in the kept beast, and
-  otherwise gives that one's length.
+  otherwise gives that one's length. It says neither if the herd has just been forgotten.
 - **My longest**, or L, puts every zebra back as it stood, as one step to Undo. It's disabled if the
   herd has no beast, if the zebras already stand that way, or in the middle of a drag.
 - A beast keeps the count of hints that it was won with, and My longest raises this try's to that if
@@ -145,6 +145,12 @@ The brief, SPEC.md, leaves the figures open. These are the ones that were chosen
   hints only do at a Start over. No count of hints is negative.
 - Noting a move, a hint or a Start over changes no other herd, except to forget wild ones beyond 20.
   It never forgets one of the seven, or the herd that's being played.
+- Noting a beast keeps the herd's saved position, with its hints, exactly when that wins and is
+  longer than any that's kept. It never leaves a shorter one, changes no other herd and forgets none.
+  Nothing else changes the beast of a herd that's remembered.
+- A saved beast is accepted exactly when it has the whole herd, on the plain, and wins. Bringing it
+  back puts every zebra where it stood, and leaves the try with at least its hints. That does
+  nothing in the middle of a drag, or if they already stand that way.
 - The page writes to the save in just one function.
 - Given its size and the places that are taken, a tag that fits in its picture is put inside it, and
   clear of those places if there's any room. It's clear of the zebras' places too, if there's room
@@ -180,8 +186,12 @@ than it did and gains no flag.
   save only as is proved above. A test compares every other herd's entry after each kind of step.
 - Counting a try's hints through Start over, Undo and Redo, which is compared with a plain list of
   tries, and through reloads and other tabs.
+- Measuring a beast's length, which is compared with round zebras and the figures of a few wins.
+- That the page notes a beast for each win and for an older save, offers only one that was accepted,
+  and gives its length. Tests take it through reloads, Start over, Undo and two tabs. The browser
+  has no lock on the save, so of two tabs that write within a few milliseconds, one may be lost.
 - That a damaged entry costs only its own herd, for 17 kinds of damage.
-- That each Undo and Redo changes the board, after any four of 15 steps and in longer random games.
+- That each Undo and Redo changes the board, after any four of 16 steps and in longer random games.
 - That the wild herds that are forgotten are those that have gone longest without a move or a hint.
 - Dragging, the wheel, undo, saving, Back, and what the page shows. Undo is compared with a plain
   list of boards, and moves in three tabs with one board for each herd. Page tests read back the
@@ -197,7 +207,7 @@ than it did and gains no flag.
 | rules/ | Seams, groups, the verdict and the board, with their claims, and the measuring |
 | zebra/ | Grows a body and a coat from a skeleton |
 | puzzle/ | Deals a herd by huddling it and growing the stripes together, finds shuffles and hints, and flips and turns groups |
-| play/ | The page's state, the herds, what's saved and what the lion says |
+| play/ | The page's state, the herds, the beasts, what's saved and what the lion says |
 | picture/ | Paints the canvases |
 | views/ | The markup and its styles |
 
