@@ -112,55 +112,73 @@ The brief, SPEC.md, leaves the figures open. These are the ones that were chosen
 
 ## What's proved
 
-`stet prove` shows these for every input, in calls that return.
+`stet prove` shows these for every input, in calls that return. They share two gaps:
+
+- They're about the rules. Measuring the zebras, and that the page gives the rules the right facts
+  and shows their answers, are only tested, as the next section sets out.
+- Those on saving are about one change to a save that has been read. Reading it is only tested. And
+  the browser has no lock on it, so if two tabs save within a few milliseconds, one's move, award or
+  beast may be lost, even in another herd.
+
+**The lion**
 
 - Given the stripes along a seam, it merges exactly when rules 1 and 2 say. It never does if half of
   it or more is broken. Each herd is dealt with its own number of zebras, and the lion of rule 2.
-- Measuring a herd gives each zebra one figure for how much of it is hidden, and each pair one seam
-  at most, with the lower zebra in front. That it finds the right ones is only tested.
+- Each zebra gets one figure for how much of it is hidden, and each pair one seam at most, with the
+  lower zebra in front.
 - Given the seams, two zebras are in one group exactly when a chain of merged seams joins them, and
   the count is the number of groups.
 - Given how much of each zebra is hidden, the flags and the win are exactly as rule 4 says.
 - A seam's percentage is rounded down, so it never shows the lion's figure without reaching it. A
   hidden zebra's is rounded up, so it's over 50 exactly when the zebra is flagged.
+
+**Moves**
+
 - No move takes a zebra's middle within 1.4 m of the plain's edge. One that's put beyond that stops
-  at the nearest place, with the tilt and flip that were asked for. A group that slides keeps its
-  shape and moves nobody else. Across and down alike, it goes the whole way, or until one of its
-  zebras meets the edge.
+  at the nearest place, with the tilt and flip that were asked for.
+- A group that slides keeps its shape and moves nobody else. Across and down alike, it goes the
+  whole way, or until one of its zebras meets the edge.
 - A flip mirrors a group exactly, and always has room. A turn changes each of its tilts by the same
   amount, and flips nobody. Neither stirs any other zebra, and no tilt is ever beyond 40°.
-- Given where a flip or a turn puts a group, it slides in as one piece by the least that fits, and
-  "no room" is only said if nothing does. The zebra that's named for tilting too far is the first
-  that would. If neither stops it, the move is refused exactly when the group, judged alone, would
-  make more animals or gain a flag.
-- The angle that a turn takes is open. Each that would suit the control better, as "Moving a group"
-  has it, is closed, or else is one that the page had already ruled out.
+- A group that's flipped or turned over the edge slides in as one piece, by the least that fits.
+- A group's flip or angle is refused exactly when a zebra would tilt too far, or no slide makes
+  room, or the group, judged alone, would make more animals or gain a flag. The zebra that's named
+  for tilting too far is the first that would.
+- A turn takes the open angle that "Moving a group" calls for, provided that the angles that the
+  page remembers as closed really are.
 - A shuffle moves only what was dropped, and the chosen zebra by at most 11 cm across and 11 cm
   down. It flips nobody, and tilts them all alike, by at most 8°. A group slides as one piece, from
   where it was dropped or from an open angle.
 - There's a hint for every position but a win, and it's a real move to a place on the plain.
-- Told whether a position is a win, and how many hints the page has counted, the saved progress
-  gives an award for a win and for nothing else. A herd gains a star exactly when it's won with no
-  hint counted or saved for this try. While a herd is remembered, its award never goes down, and its
-  hints only do at a Start over. No count of hints is negative.
-- Noting a move, a hint or a Start over changes no other herd, except to forget wild ones beyond 20.
+
+**Saving**
+
+- A win brings an award, and nothing else does. A herd gains its star exactly when it's won with no
+  hint counted for this try. The counting itself is only tested.
+- While a herd is remembered, its award never goes down, and its saved count of hints only does at a
+  Start over. That count is never negative.
+- Saving a move, a hint or a Start over changes no other herd, except to forget wild ones beyond 20.
   It never forgets one of the seven, or the herd that's being played.
-- Noting a beast keeps the herd's saved position, with its hints, exactly when that wins and is
-  longer than any that's kept. It never leaves a shorter one, changes no other herd and forgets none.
-  Nothing else changes the beast of a herd that's remembered.
-- A saved beast is accepted exactly when it has the whole herd, on the plain, and wins. Bringing it
-  back puts every zebra where it stood, and leaves the try with at least its hints. That does
-  nothing in the middle of a drag, or if they already stand that way.
+- A position that's offered as a herd's longest beast is kept, with its count of hints, exactly when
+  it wins and is longer than any that's kept. That changes no other herd, and forgets none. Nothing
+  else changes a remembered herd's beast, so it never gets shorter.
+- A saved beast is accepted exactly when it has the whole herd, on the plain, and wins.
+- My longest puts every zebra where it stood in the beast, and leaves the try with at least the
+  beast's hints. It does nothing in the middle of a drag, or if they already stand that way.
 - The page writes to the save in just one function.
-- Given its size and the places that are taken, a tag that fits in its picture is put inside it, and
-  clear of those places if there's any room. It's clear of the zebras' places too, if there's room
-  for that.
+
+**Tags and links**
+
+- A tag that fits in its picture is put inside it. Given the places that are taken, it's clear of
+  them if there's any room, and of the zebras' places too if there's room for that.
 - A herd's code reads back as that herd, and no two herds share one.
 
-Three more hold because the code checks its own answer on every call. A herd is only dealt with an
-arrangement that wins. A shuffle is only made if it lowers the count and gets no zebra flagged that
-wasn't. And a group is only flipped, turned or shuffled if, judged alone, it makes no more animals
-than it did and gains no flag.
+**Checked on every call.** These three hold because the code tests its own answer.
+
+- A herd is only dealt with an arrangement that wins.
+- A shuffle is only made if it lowers the count and gets no zebra flagged that wasn't.
+- A group is only flipped, turned or shuffled if, judged alone, it makes no more animals than it did
+  and gains no flag.
 
 ## What's only tested
 
@@ -182,14 +200,14 @@ than it did and gains no flag.
 - That a code deals the same herd from one version to the next. The seven herds, and wild ones of
   each size, are held to fingerprints, and a save from the first version has to load as won.
 - That following the hints ends in a win, and that a shuffle finds a match that's near.
-- That the page calls that function for each move, hint, win and Start over, and that it changes the
-  save only as is proved above. A test compares every other herd's entry after each kind of step.
+- That the page saves each move, hint, win and Start over, and changes the save only as is proved
+  above. A test compares every other herd's entry after each kind of step.
 - Counting a try's hints through Start over, Undo and Redo, which is compared with a plain list of
-  tries, and through reloads and other tabs.
+  tries, and through reloads and other tabs. That list leaves out My longest, after which the count
+  can be too high, as REVIEWS.md shows.
 - Measuring a beast's length, which is compared with round zebras and the figures of a few wins.
-- That the page notes a beast for each win and for an older save, offers only one that was accepted,
-  and gives its length. Tests take it through reloads, Start over, Undo and two tabs. The browser
-  has no lock on the save, so of two tabs that write within a few milliseconds, one may be lost.
+- That the page offers each win as the longest beast, an older save's too, brings back only one that
+  was accepted, and gives its length. Tests take it through reloads, Start over, Undo and two tabs.
 - That a damaged entry costs only its own herd, for 17 kinds of damage.
 - That each Undo and Redo changes the board, after any four of 16 steps and in longer random games.
 - That the wild herds that are forgotten are those that have gone longest without a move or a hint.
