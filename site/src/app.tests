@@ -1,5 +1,5 @@
 import test_tabs { css }
-import ./helpers { Player, first_herd, play }
+import ./helpers { Player, first_herd, play, play_on_phone }
 import ./picture/scene { knob_place }
 import ./point { Point, point }
 import ./puzzle/hint { find }
@@ -234,11 +234,8 @@ test "a phone and a laptop show the count, both pictures and the controls, all t
 
 test "so does a phone with a touch screen, whose buttons are larger" {
   set_time_limit(120s)
-  tab = test_tabs.open_blank_tab()
-  tab.add_touch_screen()
-  tab.resize(390, 800)
-  tab.visit("/?herd=7")
-  player = Player(tab, :chapter(:dazzle))
+  player = play_on_phone(:chapter(:dazzle), 390, 800)
+  tab = player.tab
   while tab.is_enabled(css(".hint")) {
     tab.press("h")
     for part in ["#count", "#plain", "#sight", ".toolbar", ".history"] {

@@ -18,6 +18,14 @@ pub fn Player.new(tab: BrowserTab, herd: Herd) -> Player {
 
 pub fn play(herd: Herd) -> Player { Player(test_tabs.open_tab("/?herd={herd.code()}"), herd) }
 
+pub fn play_on_phone(herd: Herd, width: Int, height: Int) -> Player {
+  tab = test_tabs.open_blank_tab()
+  tab.add_touch_screen()
+  tab.resize(width, height)
+  tab.visit("/?herd={herd.code()}")
+  Player(tab, herd)
+}
+
 pub fn first_herd() -> Player { play(:chapter(:pair)) }
 
 pub fn Player.pixel(self, place: Point, canvas: Str = "#plain") -> Point {
