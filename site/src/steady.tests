@@ -1,6 +1,8 @@
 // The plain stays still under a hand.
-import test_tabs { css }
-import ./helpers { Player, play_on_phone }
+import random
+import test_tabs { css, wait }
+import ./helpers { Player, first_herd, play, play_on_phone }
+import ./play/herds { Herd }
 import ./point { Point, point }
 import ./rules/pose { Pose }
 
@@ -44,4 +46,58 @@ test "a slip of one pixel on a scrolled phone doesn't break a win" {
   expect (zinnia.x, zinnia.y, zinnia.tilt) == (322, 311, 13)
   slide_right(player, zinnia.center(), 1.0)
   expect player.poses()[6] == Pose { ..zinnia, x: 325 } and player.count() == "1"
+}
+
+// Picks up a zebra from a win, and carries it over the others and to the plain's corners, which
+// changes the seams, the flags, the remark and the win's buttons. Then it's put back.
+fn expect_still_in_a_drag(player: Player, zebra: Size) {
+  (tab, won) = (player.tab, player.puzzle.solution)
+  player.point_at(won[zebra].center())
+  before = tab.bounding_box(plain)
+  tab.pointer_down()
+  expect tab.bounding_box(plain) == before and tab.count(css(".grabbing")) == 1
+  for place in [point(0.0, 0.0), won[0].center(), won[1].center(), point(600.0, 400.0)] {
+    player.point_at(place)
+    expect tab.bounding_box(plain) == before
+  }
+
+  tab.press("escape")
+  expect tab.bounding_box(plain) == before
+  tab.pointer_up()
+}
+
+// At the narrowest of these, the lion's longer remarks take a third line.
+const screens: List<(Int, Int)> = [
+  (290, 600), (305, 640), (360, 740), (390, 800), (640, 360), (844, 390), (1280, 600), (1280, 800),
+]
+
+test "the plain stays still all through a drag, on any screen, however it's scrolled" {
+  set_time_limit(120s)
+  herd = each(Herd.chapter(:pair), Herd.chapter(:five))
+  player = if each(true, false) { play_on_phone(herd, 390, 800) } else { play(herd) }
+  player.arrange(player.puzzle.solution)
+  var rng = random.new(0)
+  for (width, height) in screens {
+    player.tab.resize(width, height)
+    for scroll in [5000, -rng.between(1, 150), -5000] {
+      player.tab.scroll_by(css(".toolbar"), 0.0, F64(scroll))
+      expect_still_in_a_drag(player, rng.below(player.puzzle.solution.size))
+    }
+  }
+}
+
+test "no key scrolls the plain from under a hand, and nor does the wheel" {
+  player = first_herd()
+  tab = player.tab
+  tab.resize(844, 390)
+  player.hold(point(490.0, 255.0), point(490.0, 200.0))
+  before = tab.bounding_box(plain)
+  for key in ["pagedown", "end", "space"] + List.filled(20, "tab") {
+    tab.press(key)
+    wait(300ms)
+    expect tab.bounding_box(plain) == before
+  }
+
+  tab.scroll_by(css(".lion"), 0.0, 100.0)
+  expect tab.bounding_box(plain) == before
 }
