@@ -15,6 +15,9 @@ It's written in Stet, whose pages are experimental, and it has only been tried i
 
 - **Drag** a zebra to slide it. Tilt it by its knob, the wheel or the slider, and double-click to
   flip it. The zebra whose middle is lower stands in front. The help lists keys for all of these.
+- The plain stays still from a press to its release, on any screen, however it's scrolled. The page
+  can't be scrolled in a drag, and Tab does nothing. If a press leaves fewer seams to list, a scrolled
+  page keeps the spare room at its foot until that's out of sight.
 - The chosen zebra's **seams** are green where the stripes match and red where they break. One
   that's dropped close to a match shuffles into it. A seam that's too short shows how many of the 20
   matching stitches it has, in place of a percentage.
@@ -214,6 +217,8 @@ The brief, SPEC.md, leaves the figures open. These are the ones that were chosen
 - Dragging, the wheel, undo, saving, Back, and what the page shows. Undo is compared with a plain
   list of boards, and moves in three tabs with one board for each herd. Page tests read back the
   figures, and pixels from both canvases.
+- That the plain stays still in a drag, on eight screens, with and without touch, scrolled or not.
+  The tests' browser has no scroll bars that take up room, so those were only tried by hand.
 - That the tags agree with the count and the lists, and can be read. Each canvas lists the tags that
   it painted in `data-tags`, where tests read their words and places. The lion's digits are also
   read from the pixels, but other tags' ink is only checked for its length.

@@ -22,8 +22,13 @@ html, body { background: var(--night) }
   background: none;
 }
 
+/* In a drag the page can't be scrolled, and keeps the measures that views/steady.stet took. */
+html:has(#plain.grabbing) { overflow: hidden; overflow-anchor: none }
+.game:has(#plain.grabbing) { width: var(--page-width); margin-left: var(--page-left) }
+
 main { display: grid; grid-template-columns: minmax(0, 2fr) minmax(0, 1fr); gap: 12px 18px }
 .field, .watch { display: grid; gap: 12px; align-content: start }
+.field { grid-template-columns: minmax(0, 1fr) }
 
 canvas { display: block; width: 100%; aspect-ratio: 3 / 2; border-radius: var(--radius) }
 #plain { touch-action: none; user-select: none }
@@ -33,8 +38,8 @@ canvas { display: block; width: 100%; aspect-ratio: 3 / 2; border-radius: var(--
 .stage { margin: 0 }
 .caption { margin: 0; padding: 0 4px; color: #ead9c3; font: 0.85rem / 1.4rem var(--font-sans) }
 
-/* The row above the plain keeps its height, so that the plain never moves under a dragging hand. */
-.arena { display: grid; grid-template: 2.25rem auto / auto 1fr auto; align-items: end }
+/* The row above the plain keeps its size, so that the plain never moves under a dragging hand. */
+.arena { display: grid; grid-template: 2.25rem auto / minmax(0, auto) minmax(0, 1fr) auto; align-items: end }
 .arena .caption { padding-bottom: 4px; line-height: 1rem }
 #plain { grid-area: 2 / 1 / auto / -1 }
 
@@ -49,6 +54,7 @@ canvas { display: block; width: 100%; aspect-ratio: 3 / 2; border-radius: var(--
   main { grid-template-columns: minmax(0, 1fr); gap: 10px }
   .watch { display: contents }
   .lion, .sight { order: -1 }
+  .game:has(#plain.grabbing) .lion { height: var(--lion-height); align-content: center }
 
   /* His view takes the height that's left by the plain, its controls and all that's above. */
   .sight { justify-self: center; width: clamp(60%, (100svh - var(--taken)) * 1.5 - 100vw, 100%) }

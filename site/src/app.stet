@@ -10,13 +10,21 @@ import ./views/lion { Lion }
 import ./views/lion_view { LionView }
 import ./views/notices { Notices }
 import ./views/plain_view { PlainView }
+import ./views/steady
 import ./views/toolbar { Toolbar }
 
 // No other code can write to the save, and so none can wipe it.
 claim never uses Storage.set except [saved.save]
 
 view Page() {
-  <div class="game dark" on.keydown={keys.press(event)}>
+  <div
+    class="game dark"
+    style.min-height="{steady.least_page_height}px"
+    style.--page-left="{steady.page_left}px"
+    style.--page-width="{steady.page_width}px"
+    style.--lion-height="{steady.lion_height}px"
+    on.keydown={keys.press(event)}
+  >
     <Header/>
     <main>
       <div class="field">

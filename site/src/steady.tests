@@ -101,3 +101,19 @@ test "no key scrolls the plain from under a hand, and nor does the wheel" {
   tab.scroll_by(css(".lion"), 0.0, 100.0)
   expect tab.bounding_box(plain) == before
 }
+
+test "the plain doesn't jump at the release either, and the room that takes is given back" {
+  set_time_limit(120s)
+  player = play_on_phone(:chapter(:dazzle), 390, 800)
+  tab = player.tab
+  for _ in 0..4 { tab.tap(css(".hint")) }
+  scroll_to_bottom(player)
+  before = tab.bounding_box(plain)
+  slide_right(player, point(169.0, 370.0), 0.0)
+  expect tab.bounding_box(plain) == before
+
+  tab.scroll_by(css(".seams"), 0.0, -5000.0)
+  scroll_to_bottom(player)
+  seams = tab.bounding_box(css(".seams"))
+  expect (seams.y + seams.height - 792.0).abs() < 1.0
+}

@@ -7,6 +7,7 @@ import ../picture/tags { Painted }
 import ../play/game
 import ../point { Point, point }
 import ../rules/pose { Pose }
+import ./steady
 
 // How far the wheel turns for each degree. A mouse's notch is about 100, and a trackpad's far less.
 const wheel_per_degree = 50.0
@@ -48,6 +49,12 @@ pub view PlainView() {
     @painted = plain_picture.draw(pen, game.scene, game.hides)
   }
 
+  fn press(event: PointerEvent) {
+    if event.button != 0 { return }
+    steady.hold()
+    game.grab(event.id, place_of(event), scale_of(event))
+  }
+
   fn follow(event: PointerEvent) {
     game.drag(event.id, place_of(event))
     @can_grab = game.zebra_at(place_of(event)) is not none
@@ -75,7 +82,7 @@ pub view PlainView() {
     class.can-grab={@can_grab}
     class.grabbing={game.session.is_dragging()}
     on.mount={ResizeObserver(_ => @width = element.client_width).observe(element)}
-    on.pointerdown={if event.button == 0 { game.grab(event.id, place_of(event), scale_of(event)) }}
+    on.pointerdown={press(event)}
     on.pointermove={follow(event)}
     on.pointerup={game.release(event.id)}
     on.pointercancel={game.lose_grip(event.id)}
