@@ -31,7 +31,8 @@ await withTab(async ({ send, evaluate, until }) => {
   // Where a place on the plain is on the screen.
   async function pixel(x, y) {
     const box = await evaluate(`document.querySelector("#plain").getBoundingClientRect().toJSON()`);
-    return { x: box.x + x * box.width / plainWidth, y: box.y + y * box.width / plainWidth };
+    const scale = box.width / plainWidth;
+    return { x: Math.round(box.x + x * scale), y: Math.round(box.y + y * scale) };
   }
 
   // Presses at the first pixel, and lets go at the last. A `clickCount` of 2 is how Chromium is told
@@ -57,4 +58,28 @@ await withTab(async ({ send, evaluate, until }) => {
   await press(1, to);
   await press(2, to);
   assert.deepEqual([await poses(), await count()], [[zara, pose(372, 180, 7, true)], "2"]);
+
+  // Zara is chosen, and her knob is over Zeke. Each start names the zebra that's under it.
+  const stacked = [pose(330, 290, 0), pose(330, 180, 0)];
+  const starts = { zara: [330, 290, 0], zeke: [290, 170, 1], knob: [330, 182, 1], grass: [170, 290] };
+
+  // Each path is in pixels from its start. README.md gives 5 as the most that a click may stray.
+  const shakes = [[[1, 0]], [[0, -5]], [[3, 4], [-4, -3]], [[5, 0], [-5, 0], [5, 0], [0, 0]]];
+  const drags = [[[6, 0]], [[-4, 4]], [[0, -20]], [[200, 0]], [[60, 0], [0, 0]], [[3, 0], [6, 0], [3, 0]]];
+
+  for (const [name, [x, y, under]] of Object.entries(starts)) {
+    for (const path of [...shakes, ...drags]) {
+      for (const moving of [1, 2]) {
+        await arrange(stacked);
+        const start = await pixel(x, y);
+        const moves = path.map(([dx, dy]) => ({ x: start.x + dx, y: start.y + dy }));
+        for (const click of [1, 2]) await press(click, start, ...(click == moving ? moves : []));
+        assert.deepEqual(
+          (await poses()).map((it) => it.is_flipped),
+          [0, 1].map((zebra) => shakes.includes(path) && zebra === under),
+          `press ${moving} on ${name} went by ${JSON.stringify(path)}`,
+        );
+      }
+    }
+  }
 });
