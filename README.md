@@ -7,7 +7,7 @@ and thinks better of it. A second view shows what he sees.
 It's written in Stet, whose pages are experimental, and it has only been tried in Chromium.
 
     stet run --watch    # serves it at http://127.0.0.1:8080
-    stet test           # needs Node 22.15 or later, and Chromium
+    stet test --scripts # needs Node 22.15 or later, and Chromium
     stet prove
     stet release        # writes the site to site/dist
 
@@ -15,6 +15,8 @@ It's written in Stet, whose pages are experimental, and it has only been tried i
 
 - **Drag** a zebra to slide it. Tilt it by its knob, the wheel or the slider, and double-click to
   flip it. The zebra whose middle is lower stands in front. The help lists keys for all of these.
+- A press that ever strays more than **5 pixels** on the screen from where it began is a drag. A
+  double click or a double tap only flips if neither of its presses was one.
 - The plain stays still from a press to its release, on any screen, however it's scrolled. The page
   can't be scrolled in a drag, and Tab does nothing. If a press leaves fewer seams to list, a scrolled
   page keeps the spare room at its foot until that's out of sight.
@@ -217,6 +219,8 @@ The brief, SPEC.md, leaves the figures open. These are the ones that were chosen
 - Dragging, the wheel, undo, saving, Back, and what the page shows. Undo is compared with a plain
   list of boards, and moves in three tabs with one board for each herd. Page tests read back the
   figures, and pixels from both canvases.
+- That a drag never flips a zebra, and a shaky double click does. test/double_click.mjs sends
+  Chromium the mouse's events, since a page test can't drag with the second press.
 - That the plain stays still in a drag, on eight screens, with and without touch, scrolled or not.
   The tests' browser has no scroll bars that take up room, so those were only tried by hand.
 - That the tags agree with the count and the lists, and can be read. Each canvas lists the tags that

@@ -8,14 +8,14 @@ const plainWidth = 660;
 const pose = (x, y, tilt, is_flipped = false) => ({ x, y, tilt, is_flipped });
 const zara = pose(330, 240, 0);
 
-await withTab(async ({ send, evaluate, until }) => {
+await withTab(async ({ send, evaluate, until, site }) => {
   await send("Emulation.setDeviceMetricsOverride", {
     width: 1280, height: 800, deviceScaleFactor: 1, mobile: false,
   });
 
   async function load() {
     await evaluate("window.isStale = true");
-    await send("Page.navigate", { url: `${process.env.URL}/?herd=1` });
+    await send("Page.navigate", { url: `${site}/?herd=1` });
     await until(`!window.isStale && document.querySelector("#plain")?.dataset.tags.length > 2`);
   }
 
@@ -23,6 +23,13 @@ await withTab(async ({ send, evaluate, until }) => {
     const save = JSON.stringify({ entries: { 1: { poses } } });
     await evaluate(`localStorage.progress = ${JSON.stringify(save)}`);
     await load();
+  }
+
+  // This is quicker than loading the page again. It leaves Zara chosen.
+  async function undoAll() {
+    const undo = `document.querySelector("[aria-label=Undo]")`;
+    await until(`${undo}.disabled || ${undo}.click()`);
+    await evaluate(`document.querySelector(".herd button").click()`);
   }
 
   const poses = () => evaluate(`JSON.parse(localStorage.progress).entries[1].poses`);
@@ -67,10 +74,12 @@ await withTab(async ({ send, evaluate, until }) => {
   const shakes = [[[1, 0]], [[0, -5]], [[3, 4], [-4, -3]], [[5, 0], [-5, 0], [5, 0], [0, 0]]];
   const drags = [[[6, 0]], [[-4, 4]], [[0, -20]], [[200, 0]], [[60, 0], [0, 0]], [[3, 0], [6, 0], [3, 0]]];
 
+  await arrange(stacked);
   for (const [name, [x, y, under]] of Object.entries(starts)) {
     for (const path of [...shakes, ...drags]) {
       for (const moving of [1, 2]) {
-        await arrange(stacked);
+        await undoAll();
+        assert.deepEqual(await poses(), stacked);
         const start = await pixel(x, y);
         const moves = path.map(([dx, dy]) => ({ x: start.x + dx, y: start.y + dy }));
         for (const click of [1, 2]) await press(click, start, ...(click == moving ? moves : []));

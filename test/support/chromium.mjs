@@ -9,7 +9,7 @@ import path from "node:path";
 const types = { ".html": "text/html", ".css": "text/css", ".js": "text/javascript" };
 
 function serveSite(request, response) {
-  const name = new URL(request.url, process.env.URL).pathname.replace(/\/$/, "/index.html");
+  const name = request.url.split("?")[0].replace(/\/$/, "/index.html");
   fs.readFile(path.join(process.env.SITE, name), (error, body) => {
     response.writeHead(error ? 404 : 200, { "content-type": types[path.extname(name)] ?? "" });
     response.end(body);
@@ -56,7 +56,9 @@ async function openTab(call) {
 }
 
 export async function withTab(use) {
-  const server = http.createServer(serveSite).listen(process.env.PORT, "127.0.0.1");
+  const server = http.createServer(serveSite).listen(0, "127.0.0.1");
+  await once(server, "listening");
+  const site = `http://127.0.0.1:${server.address().port}`;
   const profile = fs.mkdtempSync(path.join(os.tmpdir(), "zebras-"));
   const chromium = spawn(
     process.env.CHROME_PATH ?? process.env.CHROME ?? "chromium",
@@ -67,7 +69,7 @@ export async function withTab(use) {
   const exited = once(chromium, "exit");
   const crashed = exited.then(() => Promise.reject(Error("Chromium stopped")));
   try {
-    await Promise.race([openTab(call).then(use), crashed]);
+    await Promise.race([openTab(call).then((tab) => use({ ...tab, site })), crashed]);
   } finally {
     chromium.kill();
     await exited;

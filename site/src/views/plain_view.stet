@@ -15,6 +15,9 @@ const wheel_per_degree = 50.0
 // A hand that turns the wheel shakes the pointer by up to this many pixels.
 const wheel_shake = 4.0
 
+// A press that ever strays further than this many pixels is a drag, and not a click.
+const click_shake = 5.0
+
 // Where the pointer was at the wheel's last turn, and how that left the chosen zebra.
 data Spin { pixel: Point, pose: Pose }
 
@@ -23,6 +26,7 @@ fn Spin.goes_on(self, event: PointerEvent) -> Bool {
   (point(event.x, event.y) - @pixel).length() <= wheel_shake and @pose == game.session.pose()
 }
 
+fn on_screen(event: PointerEvent) -> Point { point(event.client_x, event.client_y) }
 fn scale_of(event: PointerEvent) -> F64 { F64(game.puzzle.plain.width) / event.width }
 fn place_of(event: PointerEvent) -> Point { point(event.x, event.y) * scale_of(event) }
 
@@ -39,6 +43,8 @@ pub view PlainView() {
   var can_grab = false
   var wheel_left_over = 0.0
   var spin: Spin? = none
+  var pressed_at: Point? = none
+  var presses_since_drag = 0
 
   task paint {
     restart on game.scene, @width
@@ -51,14 +57,30 @@ pub view PlainView() {
 
   fn press(event: PointerEvent) {
     if event.button != 0 { return }
+    @pressed_at = on_screen(event)
+    @presses_since_drag += 1
     steady.hold()
     game.grab(event.id, place_of(event), scale_of(event))
   }
 
   fn follow(event: PointerEvent) {
+    if @pressed_at is some(start) and (on_screen(event) - start).length() > click_shake {
+      @presses_since_drag = 0
+    }
+
     game.drag(event.id, place_of(event))
     @can_grab = game.zebra_at(place_of(event)) is not none
       or game.is_on_knob(place_of(event), scale_of(event))
+  }
+
+  fn let_go(event: PointerEvent) {
+    @pressed_at = none
+    game.release(event.id)
+  }
+
+  // The browser reports a double click even if one of its presses was a drag.
+  fn double_click(event: PointerEvent) {
+    if @presses_since_drag >= 2 and choose_at(event) { game.flip() }
   }
 
   // Over the grass, the wheel is left to scroll the page.
@@ -84,9 +106,9 @@ pub view PlainView() {
     on.mount={ResizeObserver(_ => @width = element.client_width).observe(element)}
     on.pointerdown={press(event)}
     on.pointermove={follow(event)}
-    on.pointerup={game.release(event.id)}
+    on.pointerup={let_go(event)}
     on.pointercancel={game.lose_grip(event.id)}
-    on.dblclick={if choose_at(event) { game.flip() }}
+    on.dblclick={double_click(event)}
     on.wheel={turn_wheel(event)}
   ></canvas>
 }
