@@ -1,6 +1,7 @@
 // Nothing runs off the side of the screen.
 import test_tabs { BrowserTab, css }
-import ./helpers { play_on_phone }
+import ./helpers { Player, play, play_on_phone }
+import ./play/herds { Herd }
 import ./rules/pose { Pose }
 
 with test_tabs
@@ -27,4 +28,49 @@ test "so it does when a large herd has been won by its hints" {
   player = play_on_phone(:chapter(:seven), 640, 360)
   player.follow_hints_to("1")
   expect_lion_on_screen(player.tab)
+}
+
+// The layout is tightest on either side of a width at which it changes.
+const widths = [360, 375, 480, 560, 561, 600, 601, 640, 700, 768, 800, 860, 861, 900, 1280, 2560]
+
+// The page fits the screen, and so does each of these parts, with all that's in it.
+fn expect_to_fit(tab: BrowserTab, parts: Str) {
+  for width in widths {
+    for height in [320, 1100] {
+      tab.resize(width, height)
+      expect not tab.overflows_horizontally(css("html, {parts}"))
+      expect tab.bounding_boxes(css(parts)).all(it => it.x >= 0.0 and it.x + it.width <= F64(width))
+    }
+  }
+}
+
+const page_parts = ".game > header, .stage, .toolbar, .herd, .panel, .seams li, #remark"
+
+fn with_or_without_touch(herd: Herd, has_touch: Bool) -> Player {
+  if has_touch { play_on_phone(herd, 640, 360) } else { play(herd) }
+}
+
+test "every kind of seam and a flag fit any width from 360 pixels up" {
+  set_time_limit(120s)
+  tab = with_or_without_touch(:chapter(:dazzle), each(true, false)).tab
+  for _ in 0..4 { tab.press("h") }
+  expect tab.texts(css(".seams li small")) == ["too short", "merged", "stripes break"]
+  expect tab.count(css(".flag")) == 1
+  expect_to_fit(tab, page_parts)
+}
+
+test "a win's buttons, a notice and the dialogs fit any width from 360 pixels up" {
+  set_time_limit(120s)
+  player = with_or_without_touch(:chapter(:seven), each(true, false))
+  tab = player.tab
+  player.arrange(player.puzzle.solution)
+  expect_to_fit(tab, page_parts)
+  for key in ["g"] + List.filled(10, "shift+e") { tab.press(key) }
+  expect player.notices().size == 1
+  expect_to_fit(tab, page_parts)
+  for opener in ["See the beast", "How to play"] {
+    tab.click(opener)
+    expect_to_fit(tab, "dialog")
+    tab.press("escape")
+  }
 }
