@@ -27,7 +27,7 @@ It's written in Stet, whose pages are experimental, and it has only been tried i
   move clear of each other and the knob wherever there's room. On a screen of any size, the plain's
   also keep off the zebras wherever there's room, each with a line to its place.
 - Captions, notices and a win's buttons are outside the pictures, and a phone of 390 by 800 shows
-  the count, both pictures and the toolbar at once.
+  the count, both pictures and the toolbar at once. From 360 pixels wide up, nothing runs off the side.
 - **Move groups** slides, flips and tilts merged zebras as one animal, as is set out below.
 - **Hint** outlines a place for one zebra, and a second press walks it there. If it's dropped by
   itself within 30 cm of the outline, it steps in, with the outline's tilt and flip. While a hint
@@ -223,6 +223,7 @@ The brief, SPEC.md, leaves the figures open. These are the ones that were chosen
   Chromium the mouse's events, since a page test can't drag with the second press.
 - That the plain stays still in a drag, on eight screens, with and without touch, scrolled or not.
   The tests' browser has no scroll bars that take up room, so those were only tried by hand.
+- That nothing runs off the side, at 16 widths from 360 to 2,560 pixels, with and without touch.
 - That the tags agree with the count and the lists, and can be read. Each canvas lists the tags that
   it painted in `data-tags`, where tests read their words and places. The lion's digits are also
   read from the pixels, but other tags' ink is only checked for its length.

@@ -27,8 +27,8 @@ html:has(#plain.grabbing) { overflow: hidden; overflow-anchor: none }
 .game:has(#plain.grabbing) { width: var(--page-width); margin-left: var(--page-left) }
 
 main { display: grid; grid-template-columns: minmax(0, 2fr) minmax(0, 1fr); gap: 12px 18px }
-.field, .watch { display: grid; gap: 12px; align-content: start }
-.field { grid-template-columns: minmax(0, 1fr) }
+.field, .watch { display: grid; grid-template-columns: minmax(0, 1fr); gap: 12px; align-content: start }
+.watch { container-type: inline-size }
 
 canvas { display: block; width: 100%; aspect-ratio: 3 / 2; border-radius: var(--radius) }
 #plain { touch-action: none; user-select: none }

@@ -13,6 +13,12 @@
 .stitches { grid-area: 2 / 2 / auto / 5; font-size: 0.85em }
 .seams li.merged, .seams li.merged small { color: var(--match) }
 
+/* In a narrow column, a row's words go under its bar. */
+@container (max-width: 17.5em) {
+  .seams li { grid-template-columns: 3.3em 1fr 2.8em }
+  .seams li small, .stitches { grid-area: auto / 2 / auto / -1 }
+}
+
 .bar { position: relative; height: 8px; border-radius: 4px; background: #ffffff1f }
 .filled { height: 100%; border-radius: 4px; background: var(--break) }
 .merged .filled { background: var(--match) }

@@ -41,4 +41,10 @@
   #remark { margin-top: 0; font-size: 0.9rem }
 }
 
+/* Beside the plain on a small phone, his face makes room for his words. */
+@container (max-width: 15.5em) {
+  .lion { gap: 8px; padding-inline: 10px }
+  .face { width: 44px }
+}
+
 @media (prefers-reduced-motion: reduce) { #count { animation: none } }
