@@ -56,3 +56,37 @@ test "the same hints are counted again if they're taken again" {
   click_all(player, ["Undo", "Undo", "Undo"])
   expect_dialog(player, "Solved with 4 hints")
 }
+
+// What's done after a win with two hints, and how many different hints the next beast then joins.
+const detours: List<(List<Text>, Int)> = [
+  ([], 2),
+  (["Start over", "My longest"], 2),
+  (["Start over", "Hint", "Walk there"], 3),
+  (["Start over", "Hint", "My longest"], 3),
+  (["Start over", "My longest", "Undo", "Hint", "Walk there"], 3),
+  (["Start over", "Hint", "Walk there", "Hint", "Walk there"], 4),
+]
+
+test "a beast's hints are told from the others after a reload, and in another tab" {
+  set_time_limit(120s)
+  (detour, hints) = detours[each(0..detours.size)]
+  (first, second) = (won_by_two_hints(), play(:chapter(:crowd)))
+  click_all(first, detour)
+  player = if each(true, false) { first } else { second }
+  first.tab.reload()
+  click_all(player, there_and_back)
+  player.press("l")
+  expect_dialog(player, "Solved with {hints} hints")
+}
+
+// A tab that's frozen hears only of the last save, which looks just as if two hints had been taken.
+test "a beast's hints aren't new ones if another tab brings it back and undoes that" {
+  set_time_limit(120s)
+  player = won_by_two_hints()
+  click_all(player, ["Start over", "My longest", "Undo"])
+  other_tabs_save = player.tab.stored(:local, "progress")
+  click_all(player, ["Undo", "Start over"])
+  player.tab.store(:local, "progress", other_tabs_save)
+  player.tab.click("Undo")
+  expect_dialog(player, "Solved with 2 hints")
+}

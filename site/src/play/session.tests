@@ -211,38 +211,74 @@ test "Undo and Redo are enabled just when they'd change the board, in a long gam
   }
 }
 
-type Play = flip | hint | undo | redo | start_over
+type Play = flip | hint | undo | redo | start_over | keep_beast | bring_back
 
 // The tries as a person would count them. Each but the first began at some place in the list of
-// boards, and is joined to the one before it when Undo goes back past that place.
-data Try { began_at: Int, hints: Int = 0 }
+// boards, and is joined to the one before it when Undo goes back past that place. The hints are
+// numbered in the order in which they were taken.
+data Try { began_at: Int, hints: List<Int> = [] }
 
-test "a try has its own hints, and those of each try that Undo has joined to it" (plays: [Play]) {
-  var session = Session(start()), at = 0
+// Adds the oldest of the other hints that it lacks, until it has this many.
+fn Try.fill_from(edit self, others: [Int], most: Int) {
+  for hint in others.sorted() {
+    if @hints.size < most and not @hints.has(hint) { @hints.push(hint) }
+  }
+}
+
+fn expect_each_hint_counted_once(plays: [Play]) {
+  var session = Session(start()), at = 0, taken = 0
   var tries: List<Try> = [Try { began_at: 0 }]
+  var beast = session.hints, beast_hints = List<Int>()
   for play in plays {
     before = session.board
-    take_step(edit session, match play {
-      :flip => :flip
-      :hint => :hint
-      :undo => :undo
-      :redo => :redo
-      :start_over => :start_over
-    })
+    match play {
+      :flip => take_step(edit session, :flip)
+      :hint => take_step(edit session, :hint)
+      :undo => session.undo()
+      :redo => session.redo()
+      :start_over => session.start_over(start())
+      :keep_beast => beast = session.hints
+      :bring_back => session.bring_back(nudged(), beast)
+    }
 
     if session.board != before {
       at += if play == :undo { -1 } else { 1 }
     }
 
-    if play == :hint { tries[tries.size - 1].hints += 1 }
-    if play == :start_over { tries.push(Try { began_at: at }) }
-    while tries[tries.size - 1].began_at > at {
-      joined = tries.remove(tries.size - 1)
-      tries[tries.size - 1].hints += joined.hints
+    edit current = tries[tries.size - 1]
+    match play {
+      :hint => {
+        current.hints.push(taken)
+        taken += 1
+      }
+      :keep_beast => beast_hints = current.hints
+      :bring_back if before != nudged() => current.fill_from(beast_hints, beast_hints.size)
+      :start_over => tries.push(Try { began_at: at })
+      else => {}
     }
 
-    expect session.hints == tries[tries.size - 1].hints
+    while tries[tries.size - 1].began_at > at {
+      joined = tries.remove(tries.size - 1)
+      tries[tries.size - 1].fill_from(joined.hints, taken)
+    }
+
+    expect session.hints <= taken
+    expect session.hints == tries[tries.size - 1].hints.size
     expect play != :start_over or not session.can_redo()
+  }
+}
+
+test "a try has its own hints, a beast's, and those of each try that's joined to it" (
+  plays: [Play],
+) {
+  expect_each_hint_counted_once(plays)
+}
+
+test "so it has in long games, which begin with a hinted beast" {
+  var rng = random.new(0)
+  for _ in 0..300 {
+    plays = List.filled_by(40, _ => Play.all[rng.below(Play.all.size)])
+    expect_each_hint_counted_once([Play.hint, :hint, :flip, :keep_beast] + plays)
   }
 }
 
