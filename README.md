@@ -41,7 +41,8 @@ It's written in Stet, whose pages are experimental, and it has only been tried i
   none if it ends where it began. In the middle of a drag, Undo puts it back and Redo is disabled.
 - The beast's dialog gives this try's hints. A try that's won with none earns the star, whatever
   earlier tries took. An award never goes down.
-- Undoing a Start over joins the two tries into one, with the hints of both. Redo doesn't part them.
+- Undoing a Start over joins the two tries into one, with the hints of both, each counted once.
+  Redo doesn't part them.
 - Start over also works at the start, if the try has had a hint. Since that moves no zebra, it's
   undone along with the step before it. Like any other, it leaves nothing to redo.
 - An address that names no herd leads to the first that was unsolved when the page was loaded.
@@ -52,6 +53,11 @@ It's written in Stet, whose pages are experimental, and it has only been tried i
   starts afresh. A save that isn't JSON is set aside whole, under the key `progress.unread`.
 - Tabs that have the same herd open show the same moves. A move or a Start over in one clears Undo
   in the others.
+
+This must always hold:
+
+- A drag moves a zebra only as the hand moves, apart from the shuffle and the step into a hint. The
+  plain never shifts under it, and letting go doesn't flip it by itself.
 
 ## Moving a group
 
@@ -92,6 +98,10 @@ These must always hold:
 - A beast keeps the count of hints that it was won with, and My longest raises this try's to that if
   it's lower. Otherwise Start over and then L would turn any hinted win into a star. The ticket left
   this open. Like any hints, they stay through an Undo, and go at the next Start over.
+- Those are the beast's own hints, and not new ones: the try gets the oldest that it lacks, until it
+  has as many. The save records which try each hint was taken in, so this holds after a reload and in
+  other tabs. An older save doesn't, so there a try and a beast share as many hints as they can, and
+  a count that was already too high stays so.
 - The beast outlasts reloads and Start over, and tabs share it. It goes when its herd is forgotten.
 - In an older save, a herd that was left won has that position as its longest. Opening it doesn't
   count as playing it. A saved beast that doesn't win, as after an edit by hand, counts as none.
@@ -100,6 +110,8 @@ These must always hold:
 
 - While a herd is remembered, its longest beast never gets shorter.
 - My longest always brings back a win, of the length that the page gave.
+- The dialog never gives more hints than were ever taken in that herd.
+- A beast that took a hint never earns a star by being brought back.
 
 ## The rules
 
@@ -172,6 +184,15 @@ The brief, SPEC.md, leaves the figures open. These are the ones that were chosen
   beast's hints. It does nothing in the middle of a drag, or if they already stand that way.
 - The page writes to the save in just one function.
 
+**Counting hints**
+
+- Joining two tries gives just the hints that either had, each once. Raising a try to a beast's count
+  gives exactly the larger count, keeps the try's hints, and adds only the beast's.
+- An Undo leaves the try with no fewer hints than it had, or than any try that it joins. It adds
+  only hints that those tries had. Neither it nor a raise can come to more than were taken, provided
+  that each hint was recorded once, which is only tested.
+- A try's hints read back from its count and its list as they were saved.
+
 **Tags and links**
 
 - A tag that fits in its picture is put inside it. Given the places that are taken, it's clear of
@@ -207,9 +228,9 @@ The brief, SPEC.md, leaves the figures open. These are the ones that were chosen
 - That following the hints ends in a win, and that a shuffle finds a match that's near.
 - That the page saves each move, hint, win and Start over, and changes the save only as is proved
   above. A test compares every other herd's entry after each kind of step.
-- Counting a try's hints through Start over, Undo and Redo, which is compared with a plain list of
-  tries, and through reloads and other tabs. That list leaves out My longest, after which the count
-  can be too high, as REVIEWS.md shows.
+- That each hint is recorded once, and which tries an Undo joins. The count through Start over, My
+  longest, Undo and Redo is compared with a plain list of tries and their numbered hints. Page tests
+  take it through reloads, other tabs and older saves.
 - Measuring a beast's length, which is compared with round zebras and the figures of a few wins.
 - That the page offers each win as the longest beast, an older save's too, brings back only one that
   was accepted, and gives its length. Tests take it through reloads, Start over, Undo and two tabs.
@@ -235,7 +256,7 @@ The brief, SPEC.md, leaves the figures open. These are the ones that were chosen
 | rules/ | Seams, groups, the verdict and the board, with their claims, and the measuring |
 | zebra/ | Grows a body and a coat from a skeleton |
 | puzzle/ | Deals a herd by huddling it and growing the stripes together, finds shuffles and hints, and flips and turns groups |
-| play/ | The page's state, the herds, the beasts, what's saved and what the lion says |
+| play/ | The page's state, the herds, the beasts, the hints, what's saved and what the lion says |
 | picture/ | Paints the canvases |
 | views/ | The markup and its styles |
 

@@ -1,6 +1,6 @@
 // How the page gives hints, and counts them.
-import test_tabs { css, wait }
-import ./helpers { Player, play }
+import test_tabs { css, open_tab, wait }
+import ./helpers { Player, first_herd, play }
 
 with test_tabs
 
@@ -69,14 +69,18 @@ const detours: List<(List<Text>, Int)> = [
 
 test "a beast's hints are told from the others after a reload, and in another tab" {
   set_time_limit(120s)
-  (detour, hints) = detours[each(0..detours.size)]
-  (first, second) = (won_by_two_hints(), play(:chapter(:crowd)))
-  click_all(first, detour)
-  player = if each(true, false) { first } else { second }
-  first.tab.reload()
-  click_all(player, there_and_back)
-  player.press("l")
-  expect_dialog(player, "Solved with {hints} hints")
+  first = won_by_two_hints()
+  won = first.tab.stored(:local, "progress")
+  player = if each(true, false) { first } else { Player { ..first, tab: open_tab("/?herd=2") } }
+  for (detour, hints) in detours {
+    first.tab.store(:local, "progress", won)
+    first.tab.reload()
+    click_all(first, detour)
+    first.tab.reload()
+    click_all(player, there_and_back)
+    player.press("l")
+    expect_dialog(player, "Solved with {hints} hints")
+  }
 }
 
 // A tab that's frozen hears only of the last save, which looks just as if two hints had been taken.
@@ -89,4 +93,27 @@ test "a beast's hints aren't new ones if another tab brings it back and undoes t
   player.tab.store(:local, "progress", other_tabs_save)
   player.tab.click("Undo")
   expect_dialog(player, "Solved with 2 hints")
+}
+
+// As the page wrote it before it told hints apart.
+const older_win = """
+  \{"hints":2,"poses":[\{"x":330,"y":240},\{"x":372,"y":180,"tilt":-7}]
+  """
+
+test "an older save's hints are counted once too, and so are those whose list doesn't add up" {
+  set_time_limit(120s)
+  player = first_herd()
+  for list in ["", "[]", "[2]", "[0,7]", "[9223372036854775807,9223372036854775807]"] {
+    entry = if list == "" { older_win } else { "{older_win},\"hints_by_try\":{list}" }
+    player.tab.store(
+      :local,
+      "progress",
+      "\{\"entries\":\{\"1\":{entry},\"longest\":{older_win}}}}}",
+    )
+    player.tab.reload()
+    click_all(player, there_and_back)
+    expect_dialog(player, "Solved with 2 hints")
+    click_all(player, ["Start over", "Hint", "My longest", "Undo", "Undo"])
+    expect_dialog(player, "Solved with 3 hints")
+  }
 }

@@ -13,6 +13,7 @@ import ../rules/survey
 import ../rules/verdict { judge }
 import ./beast { checked }
 import ./herds { Herd }
+import ./hints { Hints }
 import ./saved
 import ./session { Session }
 
@@ -29,7 +30,7 @@ var default_herd = Herd.chapter(saved.progress.first_unsolved())
 pub var herd = wanted_herd()
 pub var puzzle = deal(@herd.recipe())
 pub var hides = @puzzle.bodies.map(body => Hide(body))
-pub var session = Session(as_left(@herd, @puzzle), hints: saved.progress.of(@herd).hints)
+pub var session = Session(as_left(@herd, @puzzle), hints: saved_hints())
 pub var moves_groups = false
 
 // A hint is only good while the other zebras stay where they were when it was asked for.
@@ -74,7 +75,7 @@ fn open(wanted: Herd) {
   @herd = wanted
   @puzzle = deal(wanted.recipe())
   @hides = @puzzle.bodies.map(body => Hide(body))
-  @session = Session(as_left(@herd, @puzzle), hints: saved.progress.of(@herd).hints)
+  @session = Session(as_left(@herd, @puzzle), hints: saved_hints())
   @asked = none
 }
 
@@ -85,6 +86,8 @@ fn as_saved(which: Herd, dealt: Puzzle) -> Board? {
 }
 
 fn as_left(which: Herd, dealt: Puzzle) -> Board { as_saved(which, dealt) else start_of(dealt) }
+
+fn saved_hints() -> Hints { saved.progress.of(@herd).which_hints() }
 
 // Another tab may be playing this herd too. Its moves replace the board here, along with any drag
 // and all that could be undone, since each of those would be saved over them.
@@ -98,10 +101,10 @@ task follow_other_tabs {
 // The hints go down at another tab's Start over, which may move no zebra. They also go if the herd
 // is forgotten, but then there's no board to take up, and this one keeps its hints.
 task follow_other_hints {
-  restart on saved.progress.of(@herd).hints
+  restart on saved_hints()
 
-  hints = saved.progress.of(@herd).hints
-  if hints >= @session.hints {
+  hints = saved_hints()
+  if hints.count >= @session.hints.count {
     @session.raise_hints_to(hints)
   } else if as_saved(@herd, @puzzle) is some(board) {
     take_up(board)
@@ -109,8 +112,8 @@ task follow_other_hints {
 }
 
 fn take_up(board: Board) {
-  hints = saved.progress.of(@herd).hints
-  if hints < @session.hints { @asked = none }
+  hints = saved_hints()
+  if hints.count < @session.hints.count { @asked = none }
   @session = Session(board, hints: hints)
 }
 
@@ -223,7 +226,7 @@ pub fn start_over() {
 pub fn bring_back_longest() {
   kept = @longest else return
   win = Board.of(@puzzle.plain, kept.poses) else panic("a beast is on its plain")
-  @session.bring_back(win, kept.hints)
+  @session.bring_back(win, kept.which_hints())
 }
 
 fn standing_hint() -> Hint? {
@@ -252,7 +255,9 @@ pub fn take_hint() {
     goal = followed(@poses, found)
     (flags_before, flags_after) = (@verdict.flagged, @puzzle.judge(goal).flagged)
     @asked = Asked { hint: found, goal, flags_before, flags_after }
-    @session.raise_hints_to(@session.hints + 1)
-    saved.note_hint(@herd)
+
+    // The save has the last word on which try this is, since another tab may have begun one.
+    saved.note_hint(@herd, @session.hints)
+    @session.raise_hints_to(saved_hints())
   }
 }

@@ -4,6 +4,7 @@ import ../puzzle/puzzle { Puzzle }
 import ../rules/pose { Pose }
 import ./beast { Beast, checked, is_beast, tenths_long }
 import ./herds { Chapter, Herd }
+import ./hints { Count, Hints }
 
 const wild_herds_kept = 20
 
@@ -15,6 +16,7 @@ pub type Entry {
   pub readonly poses: List<Pose> = [],
   // Those of the current try.
   pub readonly hints: Int = 0,
+  hints_by_try: List<Count>? = none,
   pub readonly award: Award = :unsolved,
   pub readonly longest: Beast? = none,
 }
@@ -22,6 +24,12 @@ pub type Entry {
   claim @hints >= 0
 
 pub Entry is Json
+
+pub fn Entry.which_hints(self) -> Hints { Hints(@hints, by_try: @hints_by_try) }
+
+fn Entry.with_hints(self, hints: Hints) -> Entry {
+  Entry { ..self, hints: hints.count, hints_by_try: hints.list_to_save() }
+}
 
 // The keys are the herds' codes. The wild ones are in the order in which they were last played.
 pub type Progress { entries: Map<Text, Entry> = Map() }
@@ -83,7 +91,10 @@ pub fn Progress.note_beast(edit self, herd: Herd, puzzle: Puzzle) {
       or best is some(beast)
         and tenths_long(puzzle.bodies, was.poses) > tenths_long(puzzle.bodies, beast.poses))
   claim if is_record {
-    @of(herd) == Entry { ..was, longest: Beast { poses: was.poses, hints: was.hints } }
+    @of(herd) == Entry {
+      ..was,
+      longest: Beast { poses: was.poses, hints: was.hints, hints_by_try: was.hints_by_try },
+    }
   } else {
     identical(self, old self)
   }
@@ -106,26 +117,26 @@ pub fn Progress.note_beast(edit self, herd: Herd, puzzle: Puzzle) {
 
   @entries[herd.code()] = Entry {
     ..entry,
-    longest: Beast { poses: entry.poses, hints: entry.hints },
+    longest: Beast { poses: entry.poses, hints: entry.hints, hints_by_try: entry.hints_by_try },
   }
 }
 
 // `hints` are those that the mover knows this try to have had. That's more than are saved if it has
 // just undone a Start over, or if the herd was forgotten while it was open.
-pub fn Progress.note(edit self, herd: Herd, poses: [Pose], is_win: Bool, hints: Int = 0) {
+pub fn Progress.note(edit self, herd: Herd, poses: [Pose], is_win: Bool, hints: Hints = Hints()) {
   spec was = old @of(herd)
-  claim @of(herd).poses == poses and @of(herd).hints == max(was.hints, hints)
+  claim @of(herd).poses == poses and @of(herd).hints == max(was.hints, hints.count)
+  claim @of(herd).which_hints() == was.which_hints().raised_to(hints)
 
   // A win brings an award, and nothing else does. A new star takes a try that had no hint.
   claim if is_win { @of(herd).award != :unsolved } else { @of(herd).award == was.award }
   claim (@of(herd).award == :star)
-    == (was.award == :star or (is_win and was.hints == 0 and hints <= 0))
+    == (was.award == :star or (is_win and was.hints == 0 and hints.count == 0))
 
   claim spares_others(old @entries, @entries, herd.code())
 
-  var entry = @of(herd)
+  var entry = @of(herd).with_hints(@of(herd).which_hints().raised_to(hints))
   entry.poses = poses
-  entry.hints = max(entry.hints, hints)
   if is_win and entry.award != :star {
     entry.award = if entry.hints == 0 { :star } else { :solved }
   }
@@ -140,17 +151,20 @@ pub fn Progress.start_over(edit self, herd: Herd, start: [Pose]) {
   claim @of(herd).award == old @of(herd).award
   claim spares_others(old @entries, @entries, herd.code())
 
-  keep(edit @entries, herd.code(), Entry { ..@of(herd), poses: start, hints: 0 })
+  entry = Entry { ..@of(herd), poses: start }
+  keep(edit @entries, herd.code(), entry.with_hints(entry.which_hints().next_try()))
 }
 
-pub fn Progress.note_hint(edit self, herd: Herd) {
+// `before` are the hints that the taker knows this try to have had already, as for `note`.
+pub fn Progress.note_hint(edit self, herd: Herd, before: Hints = Hints()) {
   spec was = old @of(herd)
-  claim @of(herd).hints == was.hints + 1
+  claim @of(herd).hints == max(was.hints, before.count) + 1
   claim @of(herd).award == was.award and @of(herd).poses == was.poses
   claim spares_others(old @entries, @entries, herd.code())
 
   entry = @of(herd)
-  keep(edit @entries, herd.code(), Entry { ..entry, hints: entry.hints + 1 })
+  hints = entry.which_hints().raised_to(before).with_one_more()
+  keep(edit @entries, herd.code(), entry.with_hints(hints))
 }
 
 // Whether every herd but this one is as it was, apart from any wild ones beyond the 20 that are

@@ -19,11 +19,17 @@ test "a win earns a star unless a hint came first, and the award outlasts the wi
 
 test "a new try can earn the star, and can't lose it" {
   var progress = Progress {}
-  for (hints, award) in [(2, Award.solved), (0, Award.star), (1, Award.star)] {
+  tries: List<(Int, List<Count>, Award)> = [
+    (2, [0, 2], :solved),
+    (0, [0, 0, 0], :star),
+    (1, [0, 0, 1], :star),
+  ]
+
+  for (hints, hints_by_try, award) in tries {
     progress.start_over(pair, [])
     for _ in 0..hints { progress.note_hint(pair) }
     progress.note(pair, [], true)
-    expect progress.of(pair) == Entry { hints, award }
+    expect progress.of(pair) == Entry { hints, hints_by_try, award }
   }
 }
 
@@ -69,7 +75,8 @@ test "a wild herd that was played a moment ago isn't the one that's forgotten" {
   for seed in 0..20 { progress.note_hint(:wild(3, u32(seed))) }
   progress.note(:wild(3, 0), [Pose { x: 200, y: 200 }], false)
   progress.note_hint(:wild(3, 20))
-  expect progress.of(:wild(3, 0)) == Entry { poses: [Pose { x: 200, y: 200 }], hints: 1 }
+  expect progress.of(:wild(3, 0))
+    == Entry { poses: [Pose { x: 200, y: 200 }], hints: 1, hints_by_try: [0, 1] }
 }
 
 type Seed = u32 where it < 30
@@ -120,7 +127,8 @@ test "the longest beast is the first of the longest wins, with the hints that it
         (x, y, tenths) = places[place]
         move_to(edit progress, puzzle, with_zeke_at(x, y))
         if tenths is some(length) {
-          wins.push((length, Beast { poses: with_zeke_at(x, y), hints }))
+          hints_by_try = progress.of(pair).hints_by_try
+          wins.push((length, Beast { poses: with_zeke_at(x, y), hints, hints_by_try }))
         }
       }
       :hint => {

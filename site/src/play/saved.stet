@@ -3,15 +3,16 @@ import storage
 import ../puzzle/puzzle { Puzzle }
 import ../rules/pose { Pose }
 import ./herds { Herd }
+import ./hints { Hints }
 import ./progress { Progress }
 
 live slot = storage.slot("progress", Progress(), from_text: Progress.read)
 pub live progress = @slot.value
 
 type Deed =
-  | move(puzzle: read Puzzle, poses: List<Pose>, is_win: Bool, hints: Int)
+  | move(puzzle: read Puzzle, poses: List<Pose>, is_win: Bool, hints: Hints)
   | beast(read Puzzle)
-  | hint
+  | hint(before: Hints)
   | start_over(List<Pose>)
 
 // All saving goes through here. Each deed is proved to spare the other herds, in progress.stet.
@@ -22,15 +23,15 @@ fn save(which: Herd, deed: Deed) {
       if is_win { it.note_beast(which, puzzle) }
     }
     :beast(puzzle) => it.note_beast(which, puzzle)
-    :hint => it.note_hint(which)
+    :hint(before) => it.note_hint(which, before: before)
     :start_over(start) => it.start_over(which, start)
   })
 }
 
-pub fn note(which: Herd, puzzle: Puzzle, poses: [Pose], is_win: Bool, hints: Int) {
+pub fn note(which: Herd, puzzle: Puzzle, poses: [Pose], is_win: Bool, hints: Hints) {
   save(which, :move(puzzle, poses, is_win, hints))
 }
 
 pub fn note_beast(which: Herd, puzzle: Puzzle) { save(which, :beast(puzzle)) }
-pub fn note_hint(which: Herd) { save(which, :hint) }
+pub fn note_hint(which: Herd, before: Hints) { save(which, :hint(before)) }
 pub fn start_over(which: Herd, start: [Pose]) { save(which, :start_over(start)) }

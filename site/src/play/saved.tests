@@ -3,6 +3,7 @@ import random
 import test_tabs { BrowserTab, css, open_blank_tab }
 import ../helpers { first_herd }
 import ./herds { Chapter }
+import ./hints { Hints }
 
 with test_tabs
 
@@ -109,7 +110,7 @@ fn full_save() -> Text {
   var played = Progress()
   wild = List.filled_by(20, seed => Herd.wild(2, u32(seed)))
   for i, herd in Chapter.all.map(it => Herd.chapter(it)) + wild {
-    played.note(herd, [Pose { x: i32(200 + i), y: 200 }], i % 3 > 0, hints: i % 2)
+    played.note(herd, [Pose { x: i32(200 + i), y: 200 }], i % 3 > 0, hints: Hints(i % 2))
   }
 
   json.encode(played)

@@ -7,6 +7,7 @@ import ../puzzle/puzzle { Puzzle }
 import ../puzzle/turn { Aim, Control, Turn }
 import ../rules/board { Board }
 import ../rules/pose { Pose }
+import ./hints { Hints }
 
 // `offset` goes from the pointer to the middle of the zebra, or of its knob.
 pub type Hold = body(offset: Point) | knob(offset: Point)
@@ -20,16 +21,16 @@ type RunKind = sliding | tilting(movers: List<Bool>)
 data Run { kind: RunKind, before: Board }
 
 // What an Undo goes back to.
-data Checkpoint { board: Board, set_aside: Int }
+data Checkpoint { board: Board, tries_ended: Size }
 
 pub type Session {
   pub readonly board: Board,
   pub readonly chosen: Size = 0,
-  pub readonly hints: Int,
+  pub readonly hints: Hints,
   // Why the last flip or tilt stopped short.
   pub readonly obstacle: Obstacle? = none,
-  // The hints of the tries that were ended here. Undoing a Start over brings its share back.
-  set_aside: Int = 0,
+  // The hints of each try that was ended here. Undoing a Start over brings its share back.
+  set_aside: List<Hints> = [],
   grip: Grip? = none,
   run: Run? = none,
   // The last turn that was tried, and the tilts that were found to be closed to it.
@@ -37,7 +38,9 @@ pub type Session {
   history: History<Checkpoint> = History.new(),
 }
 
-pub fn Session.new(take board: Board, hints: Int = 0) -> Session { Session { board, hints } }
+pub fn Session.new(take board: Board, hints: Hints = Hints()) -> Session {
+  Session { board, hints }
+}
 
 pub fn Session.pose(self) -> Pose { @board.poses[@chosen] }
 pub fn Session.is_dragging(self) -> Bool { @grip is not none }
@@ -54,10 +57,12 @@ pub fn Session.can_bring_back(self, poses: [Pose]) -> Bool {
   not @is_dragging() and poses != @board.poses
 }
 
-fn Session.checkpoint(self) -> Checkpoint { Checkpoint { board: @board, set_aside: @set_aside } }
+fn Session.checkpoint(self) -> Checkpoint {
+  Checkpoint { board: @board, tries_ended: @set_aside.size }
+}
 
 fn Session.record(edit self, take before: Board) {
-  @history.record(Checkpoint { board: before, set_aside: @set_aside })
+  @history.record(Checkpoint { board: before, tries_ended: @set_aside.size })
 }
 
 fn Session.end_run(edit self) {
@@ -156,14 +161,14 @@ pub fn Session.place(edit self, pose: Pose) {
   @change(it => it.place(zebra, pose))
 }
 
-pub fn Session.raise_hints_to(edit self, hints: Int) { @hints = max(@hints, hints) }
+pub fn Session.raise_hints_to(edit self, hints: Hints) { @hints = @hints.raised_to(hints) }
 
 // Goes back to an earlier win in one step. Its hints come too, or it would earn a new try the star.
-pub fn Session.bring_back(edit self, win: Board, hints: Int) {
+pub fn Session.bring_back(edit self, win: Board, hints: Hints) {
   claim if old @is_dragging() or win.poses == old @board.poses {
     identical(self, old self)
   } else {
-    @board == win and @hints == max(old @hints, hints)
+    @board == win and @hints.count == max(old @hints.count, hints.count)
   }
 
   if not @can_bring_back(win.poses) { return }
@@ -176,8 +181,8 @@ pub fn Session.start_over(edit self, start: Board) {
   @cancel()
   @end_run()
   if @board == start { @forget_redo() } else { @change(it => it = start) }
-  @set_aside += @hints
-  @hints = 0
+  @set_aside.push(@hints)
+  @hints = @hints.next_try()
 }
 
 // A History forgets what could be redone when it records a step, so this records the last again.
@@ -239,14 +244,23 @@ pub fn Session.cancel(edit self) {
 
 // In the middle of a drag, it's that drag which is undone, unless it has moved nothing.
 pub fn Session.undo(edit self) {
+  // Joined tries have no fewer hints than any of them had, and none that was never taken.
+  claim @hints.count >= old @hints.count
+  claim every ended in (old @set_aside)[@set_aside.size..] { @hints.count >= ended.count }
+  claim every taken: Hints {
+    if (old @hints).are_among(taken) and every ended in old @set_aside { ended.are_among(taken) } {
+      @hints.are_among(taken)
+    }
+  }
+
   has_dragged = @dragged() is not none
   @cancel()
   @end_run()
   if has_dragged { return }
   var back = @checkpoint()
   @history.undo(edit back)
-  @hints += @set_aside - back.set_aside
-  @set_aside = back.set_aside
+  for ended in @set_aside[back.tries_ended..] { @hints = @hints.joined(ended) }
+  @set_aside.truncate(back.tries_ended)
   @board = back.board
 }
 

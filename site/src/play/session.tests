@@ -111,8 +111,8 @@ fn take_step(edit session: Session, step: Step) {
     :undo => session.undo()
     :redo => session.redo()
     :start_over => session.start_over(start())
-    :hint => session.raise_hints_to(session.hints + 1)
-    :bring_back => session.bring_back(nudged(), 0)
+    :hint => session.raise_hints_to(session.hints.with_one_more())
+    :bring_back => session.bring_back(nudged(), Hints())
   }
 }
 
@@ -262,8 +262,8 @@ fn expect_each_hint_counted_once(plays: [Play]) {
       tries[tries.size - 1].fill_from(joined.hints, taken)
     }
 
-    expect session.hints <= taken
-    expect session.hints == tries[tries.size - 1].hints.size
+    expect session.hints.count <= taken
+    expect session.hints.count == tries[tries.size - 1].hints.size
     expect play != :start_over or not session.can_redo()
   }
 }
