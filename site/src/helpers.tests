@@ -3,7 +3,7 @@ import json
 import test_tabs { BrowserTab, TestColor, css }
 import ./picture/tags { Painted }
 import ./play/herds { Herd }
-import ./play/progress { Progress }
+import ./play/progress { Entry, Progress }
 import ./point { Point, point }
 import ./puzzle/puzzle { Puzzle, deal }
 import ./rules/pose { Pose }
@@ -109,15 +109,25 @@ pub fn Player.arrange(self, poses: [Pose]) {
   @tab.click(css(".herd button:last-child"))
 }
 
+pub fn Player.entry(self) -> Entry {
+  progress = json.try_decode<Progress>(@tab.stored(:local, "progress") else "") else Progress()
+  progress.of(@herd)
+}
+
 // Where the herd stands, going by the save.
 pub fn Player.poses(self) -> List<Pose> {
-  progress = json.try_decode<Progress>(@tab.stored(:local, "progress") else "") else Progress()
-  left = progress.of(@herd).poses
+  left = @entry().poses
   if left.is_empty() { @puzzle.start } else { left }
 }
 
 pub fn Player.press(self, key: Str, times: Int = 1) {
   for _ in 0..times { @tab.press(key) }
+}
+
+pub fn Player.hold_key(self, key: Str, repeats: Int) {
+  @tab.key_down(key)
+  for _ in 0..repeats { @tab.key_repeat(key) }
+  @tab.key_up(key)
 }
 
 // The middles of the stitches between a pair of zebras that match, or else of those that don't.

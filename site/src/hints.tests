@@ -1,6 +1,8 @@
 // How the page gives hints, and counts them.
 import test_tabs { css, open_tab, wait }
 import ./helpers { Player, first_herd, play }
+import ./point { point }
+import ./rules/pose { Pose }
 
 with test_tabs
 
@@ -116,4 +118,25 @@ test "an older save's hints are counted once too, and so are those whose list do
     click_all(player, ["Start over", "Hint", "My longest", "Undo", "Undo"])
     expect_dialog(player, "Solved with 3 hints")
   }
+}
+
+test "holding H shows one hint, and holding it again walks one zebra" {
+  set_time_limit(120s)
+  player = play(:chapter(:dazzle))
+  var poses = copy player.puzzle.start
+  player.hold_key("h", 30)
+  expect player.entry().hints == 1 and player.poses() == poses
+  expect player.tab.is_visible("Walk there")
+
+  player.hold_key("h", 30)
+  poses[0] = Pose { ..player.poses()[0], x: 540, y: 380, tilt: 0 }
+  expect player.entry().hints == 1 and player.poses() == poses
+  expect not player.tab.is_visible("Walk there")
+}
+
+test "a held arrow still slides" {
+  player = first_herd()
+  expect player.poses()[0].center() == point(490.0, 255.0)
+  player.hold_key("left", 9)
+  expect player.poses()[0] == Pose { ..player.puzzle.start[0], x: 480 }
 }
