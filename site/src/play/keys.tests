@@ -1,0 +1,47 @@
+import test_tabs { css }
+import ../helpers { Player, first_herd, play }
+
+with test_tabs
+
+// Holds the keys of a shortcut such as "shift+left", of which the last repeats.
+fn hold(player: Player, keys: Str) {
+  names = keys.replace("mod", "ctrl")
+  var held = names.split('+').list()
+  last = held.pop() else panic("a shortcut has a key")
+  for key in held { player.tab.key_down(key) }
+  player.hold_key(last, 5)
+  for key in held { player.tab.key_up(key) }
+}
+
+// The hint's button has the focus, so Enter and Space press it.
+test "no key that's held gives more than one step of a hint" {
+  set_time_limit(120s)
+  player = play(:chapter(:crowd))
+  (tab, start) = (player.tab, player.puzzle.start)
+  hint_keys: List<Text> = ["h", "enter", "shift+enter", "space"]
+  for keys in hint_keys + (main_commands + larger_steps).map(it => it.keys) {
+    if tab.is_enabled("Start over") { tab.click("Start over") }
+    tab.focus(css(".hint"))
+    hold(player, keys)
+    expect player.entry().hints == if hint_keys.has(keys) { 1 } else { 0 }
+    if not hint_keys.has(keys) { continue }
+    expect player.poses() == start and tab.is_visible("Walk there")
+
+    hold(player, keys)
+    expect player.entry().hints == 1 and not tab.is_visible("Walk there")
+    expect player.poses().count(pose => not start.has(pose)) == 1
+  }
+}
+
+test "each key that slides or tilts goes as far when it's held as with that many presses" {
+  set_time_limit(120s)
+  player = first_herd()
+  for command in (main_commands + larger_steps).filter(it => it.id is :nudge(_, _) | :tilt(_)) {
+    player.press(command.keys, times: 6)
+    pressed = player.poses()
+    player.tab.click("Start over")
+    hold(player, command.keys)
+    expect player.poses() == pressed
+    player.tab.click("Start over")
+  }
+}
