@@ -31,7 +31,8 @@ It's written in Stet, whose pages are experimental, and it has only been tried i
 - **Move groups** slides, flips and tilts merged zebras as one animal, as is set out below.
 - **Hint** outlines a place for one zebra, and a second press walks it there. If it's dropped by
   itself within 30 cm of the outline, it steps in, with the outline's tilt and flip. While a hint
-  stands, the page names each zebra that it would get flagged: "This hides Zed for now".
+  stands, the page names each zebra that it would get flagged: "This hides Zed for now". A key
+  that's held counts as one press here, though the other shortcuts repeat.
 - There are seven herds, of two to eight zebras, and any number of wild ones, which a link shares.
   A drag wins only where it ends, but each step of a key, the wheel or the slider counts.
 - A **try** begins when a herd is first opened, and at each Start over, which also clears a hint's
@@ -244,6 +245,7 @@ The brief, SPEC.md, leaves the figures open. These are the ones that were chosen
   Chromium the mouse's events, since a page test can't drag with the second press.
 - That the plain stays still in a drag, on eight screens, with and without touch, scrolled or not.
   The tests' browser has no scroll bars that take up room, so those were only tried by hand.
+- That no key that's held gives more than one step of a hint, and that those that slide and tilt repeat.
 - That nothing runs off the side, at 16 widths from 360 to 2,560 pixels, with and without touch.
 - That the tags agree with the count and the lists, and can be read. Each canvas lists the tags that
   it painted in `data-tags`, where tests read their words and places. The lion's digits are also

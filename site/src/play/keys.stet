@@ -56,7 +56,7 @@ pub fn press(event: KeyEvent) {
     :tilt(degrees) => game.tilt_by(degrees)
     :flip => game.flip()
     :toggle_groups => game.toggle_groups()
-    :hint => game.take_hint()
+    :hint => if not event.repeat { game.take_hint() }
     :undo => game.undo()
     :redo => game.redo()
     :longest => game.bring_back_longest()

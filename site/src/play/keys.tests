@@ -18,13 +18,17 @@ test "no key that's held gives more than one step of a hint" {
   set_time_limit(120s)
   player = play(:chapter(:crowd))
   (tab, start) = (player.tab, player.puzzle.start)
-  hint_keys: List<Text> = ["h", "enter", "shift+enter", "space"]
-  for keys in hint_keys + (main_commands + larger_steps).map(it => it.keys) {
+  for command in (main_commands + larger_steps).filter(it => it.keys != "h") {
+    tab.focus(css(".hint"))
+    hold(player, command.keys)
+    expect player.entry().hints == 0
+  }
+
+  for keys in ["h", "enter", "shift+enter", "space"] {
     if tab.is_enabled("Start over") { tab.click("Start over") }
     tab.focus(css(".hint"))
     hold(player, keys)
-    expect player.entry().hints == if hint_keys.has(keys) { 1 } else { 0 }
-    if not hint_keys.has(keys) { continue }
+    expect player.entry().hints == 1
     expect player.poses() == start and tab.is_visible("Walk there")
 
     hold(player, keys)
