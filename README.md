@@ -18,8 +18,8 @@ It's written in Stet, whose pages are experimental, and it has only been tried i
 - A press that ever strays more than **5 pixels** on the screen from where it began is a drag. A
   double click or a double tap only flips if neither of its presses was one.
 - The plain stays still from a press to its release, on any screen, however it's scrolled. The page
-  can't be scrolled in a drag, and Tab does nothing. If a press leaves fewer seams to list, a scrolled
-  page keeps the spare room at its foot until that's out of sight.
+  can't be scrolled in a drag, and Tab does nothing then. If a press leaves fewer seams to list, a
+  scrolled page keeps the spare room at its foot until that's out of sight.
 - The chosen zebra's **seams** are green where the stripes match and red where they break. One
   that's dropped close to a match shuffles into it. A seam that's too short shows how many of the 20
   matching stitches it has, in place of a percentage.
@@ -27,12 +27,13 @@ It's written in Stet, whose pages are experimental, and it has only been tried i
   move clear of each other and the knob wherever there's room. On a screen of any size, the plain's
   also keep off the zebras wherever there's room, each with a line to its place.
 - Captions, notices and a win's buttons are outside the pictures, and a phone of 390 by 800 shows
-  the count, both pictures and the toolbar at once. From 360 pixels wide up, nothing runs off the side.
+  the count, both pictures and the toolbar at once.
+- At any width from 360 pixels up, nothing runs off the side.
 - **Move groups** slides, flips and tilts merged zebras as one animal, as is set out below.
 - **Hint** outlines a place for one zebra, and a second press walks it there. If it's dropped by
   itself within 30 cm of the outline, it steps in, with the outline's tilt and flip. While a hint
-  stands, the page names each zebra that it would get flagged: "This hides Zed for now". A key
-  that's held counts as one press here, though the other shortcuts repeat.
+  stands, the page names each zebra that it would get flagged: "This hides Zed for now".
+- H counts as one press, however long it's held. The other shortcuts repeat.
 - There are seven herds, of two to eight zebras, and any number of wild ones, which a link shares.
   A drag wins only where it ends, but each step of a key, the wheel or the slider counts.
 - A **try** begins when a herd is first opened, and at each Start over, which also clears a hint's
@@ -100,9 +101,9 @@ These must always hold:
   it's lower. Otherwise Start over and then L would turn any hinted win into a star. The ticket left
   this open. Like any hints, they stay through an Undo, and go at the next Start over.
 - Those are the beast's own hints, and not new ones: the try gets the oldest that it lacks, until it
-  has as many. The save records which try each hint was taken in, so this holds after a reload and in
-  other tabs. An older save doesn't, so there a try and a beast share as many hints as they can, and
-  a count that was already too high stays so.
+  has as many. The save records which try each hint was taken in, so this holds after a reload and
+  in other tabs. An older save doesn't, so there a try and a beast share as many hints as they can,
+  and a count that was already too high stays so.
 - The beast outlasts reloads and Start over, and tabs share it. It goes when its herd is forgotten.
 - In an older save, a herd that was left won has that position as its longest. Opening it doesn't
   count as playing it. A saved beast that doesn't win, as after an edit by hand, counts as none.
@@ -187,12 +188,11 @@ The brief, SPEC.md, leaves the figures open. These are the ones that were chosen
 
 **Counting hints**
 
-- Joining two tries gives just the hints that either had, each once. Raising a try to a beast's count
-  gives exactly the larger count, keeps the try's hints, and adds only the beast's.
-- An Undo leaves the try with no fewer hints than it had, or than any try that it joins. It adds
-  only hints that those tries had. Neither it nor a raise can come to more than were taken, provided
-  that each hint was recorded once, which is only tested.
-- A try's hints read back from its count and its list as they were saved.
+- Joining two tries gives just the hints that either had, each once. Raising a try to a beast's
+  count gives exactly the larger count, keeps the try's hints, and adds only the beast's.
+- An Undo leaves the try with no fewer hints than it had, or than any try that it joins.
+- Neither an Undo nor that raise comes to more hints than were taken, provided that each was
+  recorded just once. That recording is only tested.
 
 **Tags and links**
 
@@ -242,10 +242,11 @@ The brief, SPEC.md, leaves the figures open. These are the ones that were chosen
   list of boards, and moves in three tabs with one board for each herd. Page tests read back the
   figures, and pixels from both canvases.
 - That a drag never flips a zebra, and a shaky double click does. test/double_click.mjs sends
-  Chromium the mouse's events, since a page test can't drag with the second press.
+  Chromium the mouse's events, since a page test can't drag with the second press. A double tap was
+  only tried by hand.
 - That the plain stays still in a drag, on eight screens, with and without touch, scrolled or not.
   The tests' browser has no scroll bars that take up room, so those were only tried by hand.
-- That no key that's held gives more than one step of a hint, and that those that slide and tilt repeat.
+- That no held key gives more than one step of a hint, and that those that slide and tilt repeat.
 - That nothing runs off the side, at 16 widths from 360 to 2,560 pixels, with and without touch.
 - That the tags agree with the count and the lists, and can be read. Each canvas lists the tags that
   it painted in `data-tags`, where tests read their words and places. The lion's digits are also
@@ -260,7 +261,7 @@ The brief, SPEC.md, leaves the figures open. These are the ones that were chosen
 | puzzle/ | Deals a herd by huddling it and growing the stripes together, finds shuffles and hints, and flips and turns groups |
 | play/ | The page's state, the herds, the beasts, the hints, what's saved and what the lion says |
 | picture/ | Paints the canvases |
-| views/ | The markup and its styles |
+| views/ | The markup and its styles, and what keeps the plain still in a drag |
 
 A herd is dealt again from its seed on each visit, so a change to zebra/ or to the dealing would
 change the coats in saved games and shared links. play/herds.tests is there to catch that.
