@@ -3,6 +3,7 @@ import ./helpers { Player, first_herd, play, play_on_phone }
 import ./picture/scene { knob_place }
 import ./point { Point, point }
 import ./puzzle/hint { find }
+import ./puzzle/samples { shifted }
 import ./rules/pose { Pose, back_to_front }
 
 with test_tabs
@@ -265,8 +266,6 @@ test "random clicks and keys break nothing" {
   first_herd().tab.run_random_steps(60)
 }
 
-fn shifted(pose: Pose, dx: i32, dy: i32) -> Pose { Pose { ..pose, x: pose.x + dx, y: pose.y + dy } }
-
 test "a group slides without the zebras that it hasn't merged with" {
   player = play(:chapter(:crowd))
   huddle = player.puzzle.solution
@@ -329,7 +328,7 @@ fn turn_wheel(player: Player, notches: Int) {
 
 fn tilts(player: Player) -> List<Text> {
   List.filled_by(2, zebra => {
-    player.tab.click(css(".herd button:nth-child({zebra + 1})"))
+    player.choose(zebra)
     player.tab.value("Tilt")
   })
 }

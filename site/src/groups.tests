@@ -3,7 +3,7 @@ import test_tabs { css }
 import ./helpers { Player, first_herd, play }
 import ./picture/scene { knob_place }
 import ./point { point }
-import ./puzzle/samples { askew, fragile, hinted }
+import ./puzzle/samples { askew, fragile, hinted, shifted, stacked }
 import ./rules/pose { Pose }
 
 with test_tabs
@@ -244,16 +244,14 @@ test "a zebra that tilts into a merge turns alone, and is named alone, until tha
 
 test "a flagged zebra's group is counted too" {
   player = first_herd()
-  player.arrange([Pose { x: 330, y: 240 }, Pose { x: 338, y: 261, tilt: -3 }])
+  player.arrange(stacked)
   for control in ["Move groups", css(".herd button:first-child")] { player.tab.click(control) }
   expect player.tags().map(tag => tag.text) == ["Zara + 1", "⚑ Zara hidden", "✓ 56%"]
 }
 
-fn lowered(pose: Pose, dy: i32) -> Pose { Pose { ..pose, y: pose.y + dy } }
-
 test "a dropped group turns into a match, and one Undo takes back the drag and the shuffle" {
   player = play(:chapter(:crowd))
-  apart = [lowered(askew[0], 90), askew[1], lowered(askew[2], 90)]
+  apart = [shifted(askew[0], 0, 90), askew[1], shifted(askew[2], 0, 90)]
   player.arrange(apart)
   player.press("g")
   player.hold(apart[2].center(), askew[2].center())

@@ -1,6 +1,6 @@
 // Steps that the page tests share. They work in the plain's own units.
 import json
-import test_tabs { BrowserTab, TestColor, css }
+import test_tabs { BrowserTab, TestColor, css, role, wait }
 import ./picture/tags { Painted }
 import ./play/herds { Herd }
 import ./play/progress { Entry, Progress }
@@ -12,7 +12,7 @@ import ./rules/survey
 // A page that's open, and a puzzle that has been dealt as that page's was.
 pub data Player { tab: BrowserTab, herd: Herd, puzzle: Puzzle }
 
-pub fn Player.new(tab: BrowserTab, herd: Herd) -> Player {
+pub fn Player.new(tab: BrowserTab, herd: Herd = :chapter(:pair)) -> Player {
   Player { tab, herd, puzzle: deal(herd.recipe()) }
 }
 
@@ -27,6 +27,14 @@ pub fn play_on_phone(herd: Herd, width: Int, height: Int) -> Player {
 }
 
 pub fn first_herd() -> Player { play(:chapter(:pair)) }
+
+// Opens the page in a browser that has this text as its save.
+pub fn open_with(save: Str, address: Str = "/?herd=1") -> BrowserTab {
+  tab = test_tabs.open_blank_tab()
+  tab.store(:local, "progress", save)
+  tab.visit(address)
+  tab
+}
 
 pub fn Player.pixel(self, place: Point, canvas: Str = "#plain") -> Point {
   place * (@tab.bounding_box(css(canvas)).width / F64(@puzzle.plain.width))
@@ -71,6 +79,36 @@ pub fn Player.tags(self, canvas: Str = "#plain") -> List<Painted> {
   json.decode<List<Painted>>(@tab.attribute(css(canvas), "data-tags") else "")
 }
 
+// Waits out the pause that follows a win, and says whether the beast's dialog is then open.
+pub fn Player.is_celebrating(self) -> Bool {
+  wait(1100ms)
+  @tab.count(role(:dialog)) == 1
+}
+
+// The lines of the beast's dialog. One that's missing is empty.
+pub data DialogLines { beast: Text, longest: Text, help_taken: Text }
+
+// Reads the beast's dialog, which has to be open or to open by itself, and closes it again.
+pub fn Player.read_dialog(self) -> DialogLines {
+  expect @is_celebrating()
+  lines = DialogLines {
+    beast: @tab.texts(css("#beast")).join(""),
+    longest: @tab.texts(css("#longest")).join(""),
+    help_taken: @tab.texts(css("#help-taken")).join(""),
+  }
+
+  @tab.click("Keep looking")
+  lines
+}
+
+// Opens the dialog, if it doesn't open by itself, and reads it.
+pub fn Player.see_the_beast(self) -> DialogLines {
+  if not @is_celebrating() { @tab.click("See the beast") }
+  @read_dialog()
+}
+
+pub fn Player.choose(self, zebra: Size) { @tab.click(css(".herd button:nth-child({zebra + 1})")) }
+
 pub fn Player.follow_hints_to(self, count: Str) {
   for _ in 0..32 {
     if @count() == count { break }
@@ -82,7 +120,7 @@ pub fn Player.follow_hints_to(self, count: Str) {
 
 // Takes a zebra from one pose to another by the keyboard, which is exact.
 pub fn Player.steer(self, zebra: Size, from: Pose, to: Pose) {
-  @tab.click(css(".herd button:nth-child({zebra + 1})"))
+  @choose(zebra)
   if from.is_flipped != to.is_flipped { @tab.press("f") }
   for (way, back, forth) in [(to.x - from.x, "left", "right"), (to.y - from.y, "up", "down")] {
     key = if way < 0 { back } else { forth }

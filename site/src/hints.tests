@@ -1,5 +1,5 @@
 // How the page gives hints, and counts them.
-import test_tabs { css, open_tab, wait }
+import test_tabs { open_tab }
 import ./helpers { Player, first_herd, play }
 import ./point { point }
 import ./rules/pose { Pose }
@@ -11,7 +11,7 @@ const there_and_back: List<Text> = ["Start over", "My longest", "Undo", "Undo"]
 fn won_by_two_hints() -> Player {
   player = play(:chapter(:crowd))
   player.follow_hints_to("1")
-  expect_dialog(player, "Solved with 2 hints")
+  expect player.see_the_beast().help_taken == "Solved with 2 hints"
   player
 }
 
@@ -19,25 +19,16 @@ fn click_all(player: Player, controls: [Text]) {
   for control in controls { player.tab.click(control) }
 }
 
-// Reads the dialog, whether or not it opens by itself, and closes it again.
-fn expect_dialog(player: Player, line: Str) {
-  tab = player.tab
-  wait(1100ms)
-  if tab.count(css("dialog")) == 0 { tab.click("See the beast") }
-  expect tab.texts(css("#help-taken")) == [line]
-  tab.click("Keep looking")
-}
-
 test "the hints that come back with a beast aren't new ones" {
   set_time_limit(120s)
   player = won_by_two_hints()
   for _ in 0..2 {
     click_all(player, there_and_back)
-    expect_dialog(player, "Solved with 2 hints")
+    expect player.see_the_beast().help_taken == "Solved with 2 hints"
   }
 
   player.tab.reload()
-  expect_dialog(player, "Solved with 2 hints")
+  expect player.see_the_beast().help_taken == "Solved with 2 hints"
   expect player.tab.is_visible("Herd 2, solved")
 }
 
@@ -45,9 +36,9 @@ test "a new hint is counted beside a beast's once their tries are joined" {
   set_time_limit(120s)
   player = won_by_two_hints()
   click_all(player, ["Start over", "Hint", "My longest"])
-  expect_dialog(player, "Solved with 2 hints")
+  expect player.see_the_beast().help_taken == "Solved with 2 hints"
   click_all(player, ["Undo", "Undo"])
-  expect_dialog(player, "Solved with 3 hints")
+  expect player.see_the_beast().help_taken == "Solved with 3 hints"
 }
 
 test "the same hints are counted again if they're taken again" {
@@ -56,7 +47,7 @@ test "the same hints are counted again if they're taken again" {
   player.tab.click("Start over")
   player.follow_hints_to("1")
   click_all(player, ["Undo", "Undo", "Undo"])
-  expect_dialog(player, "Solved with 4 hints")
+  expect player.see_the_beast().help_taken == "Solved with 4 hints"
 }
 
 // What's done after a win with two hints, and how many different hints the next beast then joins.
@@ -81,7 +72,7 @@ test "a beast's hints are told from the others after a reload, and in another ta
     first.tab.reload()
     click_all(player, there_and_back)
     player.press("l")
-    expect_dialog(player, "Solved with {hints} hints")
+    expect player.see_the_beast().help_taken == "Solved with {hints} hints"
   }
 }
 
@@ -94,7 +85,7 @@ test "a beast's hints aren't new ones if another tab brings it back and undoes t
   click_all(player, ["Undo", "Start over"])
   player.tab.store(:local, "progress", other_tabs_save)
   player.tab.click("Undo")
-  expect_dialog(player, "Solved with 2 hints")
+  expect player.see_the_beast().help_taken == "Solved with 2 hints"
 }
 
 // As the page wrote it before it told hints apart.
@@ -114,9 +105,9 @@ test "an older save's hints are counted once too, and so are those whose list do
     )
     player.tab.reload()
     click_all(player, there_and_back)
-    expect_dialog(player, "Solved with 2 hints")
+    expect player.see_the_beast().help_taken == "Solved with 2 hints"
     click_all(player, ["Start over", "Hint", "My longest", "Undo", "Undo"])
-    expect_dialog(player, "Solved with 3 hints")
+    expect player.see_the_beast().help_taken == "Solved with 3 hints"
   }
 }
 

@@ -1,6 +1,6 @@
 // How the page keeps each herd's longest beast.
-import test_tabs { css, open_blank_tab, wait }
-import ./helpers { Player, first_herd, play }
+import test_tabs { css }
+import ./helpers { Player, first_herd, open_with, play }
 import ./play/herds { Herd }
 import ./point { point }
 import ./puzzle/samples { with_zeke_at }
@@ -10,7 +10,7 @@ with test_tabs
 
 const longest_yet = "Your longest yet"
 
-// The ticket's first herd, with Zeke chosen and yet to win.
+// The first herd, with Zeke chosen and yet to win.
 fn before_a_win() -> Player {
   player = first_herd()
   player.arrange(with_zeke_at(520, 140))
@@ -37,14 +37,10 @@ fn drop_zeke_at(player: Player, x: i32, y: i32) {
   expect player.poses() == with_zeke_at(x, y)
 }
 
-// Reads the dialog, whether or not it opens by itself, and closes it again.
-fn expect_dialog(player: Player, meters: Str, line: Str) {
-  tab = player.tab
-  wait(1100ms)
-  if tab.count(css("dialog")) == 0 { tab.click("See the beast") }
-  expect tab.has_text(css("#beast"), "is {meters} meters long")
-  expect tab.texts(css("#longest")).join("") == line
-  tab.click("Keep looking")
+// What the dialog gives as this beast's length, and its line about the longest.
+fn expect_lengths(player: Player, meters: Str, longest: Str) {
+  lines = player.see_the_beast()
+  expect lines.beast.contains("is {meters} meters long") and lines.longest == longest
 }
 
 fn expect_nothing_to_bring_back(player: Player) {
@@ -59,12 +55,12 @@ test "a herd keeps the first of its longest beasts through reloads and Start ove
   player = before_a_win()
   expect_nothing_to_bring_back(player)
   drop_zeke_at(player, 372, 180)
-  expect_dialog(player, "2.7", longest_yet)
+  expect_lengths(player, "2.7", longest_yet)
   expect_nothing_to_bring_back(player)
 
   player.press("left")
   expect player.poses() == with_zeke_at(371, 180)
-  expect_dialog(player, "2.7", "Your longest is 2.7 meters")
+  expect_lengths(player, "2.7", "Your longest is 2.7 meters")
   player.press("l")
   expect player.poses() == with_zeke_at(372, 180)
 
@@ -73,17 +69,17 @@ test "a herd keeps the first of its longest beasts through reloads and Start ove
   expect player.count() == "1"
   carry_zeke_to(player, 348, 184)
   player.tab.pointer_up()
-  expect_dialog(player, "2.4", "Your longest is 2.7 meters")
+  expect_lengths(player, "2.4", "Your longest is 2.7 meters")
   drop_zeke_at(player, 216, 224)
-  expect_dialog(player, "3.3", longest_yet)
+  expect_lengths(player, "3.3", longest_yet)
 
   player.tab.click("Undo")
   player.tab.reload()
   expect player.poses() == with_zeke_at(348, 184)
-  expect_dialog(player, "2.4", "Your longest is 3.3 meters")
+  expect_lengths(player, "2.4", "Your longest is 3.3 meters")
   player.tab.click("My longest")
   expect player.poses() == with_zeke_at(216, 224)
-  expect_dialog(player, "3.3", longest_yet)
+  expect_lengths(player, "3.3", longest_yet)
   player.tab.click("Undo")
   expect player.poses() == with_zeke_at(348, 184)
 
@@ -93,7 +89,7 @@ test "a herd keeps the first of its longest beasts through reloads and Start ove
   expect other.poses() == with_zeke_at(216, 224)
   for one in [player, other] {
     expect one.count() == "1" and one.shows(0, with_zeke_at(216, 224)[0], height: 10.0)
-    expect_dialog(one, "3.3", longest_yet)
+    expect_lengths(one, "3.3", longest_yet)
   }
 
   other.tab.click("Herd 2")
@@ -104,7 +100,7 @@ test "My longest puts back the flips too, after a win by hints and a reload" {
   set_time_limit(120s)
   player = play(:chapter(:crowd))
   player.follow_hints_to("1")
-  expect_dialog(player, "3.5", longest_yet)
+  expect_lengths(player, "3.5", longest_yet)
   for control in ["Zeke", "Flip"] { player.tab.click(control) }
   expect player.count() == "2"
   player.tab.reload()
@@ -116,15 +112,14 @@ test "My longest puts back the flips too, after a win by hints and a reload" {
       Pose { x: 357, y: 418, tilt: -6, is_flipped: true },
     ]
 
-  wait(1100ms)
-  expect player.tab.texts(css("#help-taken")) == ["Solved with 2 hints"]
+  expect player.read_dialog().help_taken == "Solved with 2 hints"
 }
 
 test "My longest waits for a drag to end, and is a step apart from the nudges before it" {
   set_time_limit(120s)
   player = before_a_win()
   drop_zeke_at(player, 372, 180)
-  expect_dialog(player, "2.7", longest_yet)
+  expect_lengths(player, "2.7", longest_yet)
   player.press("shift+up", times: 3)
   pick_up_zeke(player)
   expect player.tab.is_disabled("My longest")
@@ -161,14 +156,14 @@ test "two tabs that take turns keep the longest that either has made" {
   set_time_limit(120s)
   (player, other) = (before_a_win(), first_herd())
   drop_zeke_at(player, 372, 180)
-  expect_dialog(player, "2.7", longest_yet)
-  expect_dialog(other, "2.7", longest_yet)
+  expect_lengths(player, "2.7", longest_yet)
+  expect_lengths(other, "2.7", longest_yet)
   pick_up_zeke(player)
   carry_zeke_to(player, 348, 184)
   drop_zeke_at(other, 216, 224)
   player.tab.pointer_up()
   drop_zeke_at(player, 348, 184)
-  for one in [player, other] { expect_dialog(one, "2.4", "Your longest is 3.3 meters") }
+  for one in [player, other] { expect_lengths(one, "2.4", "Your longest is 3.3 meters") }
 }
 
 test "a browser that can't save keeps the longest beast for the visit" {
@@ -176,9 +171,9 @@ test "a browser that can't save keeps the longest beast for the visit" {
   player = before_a_win()
   player.tab.set_storage_full(true)
   player.steer(1, with_zeke_at(520, 140)[1], with_zeke_at(372, 180)[1])
-  expect_dialog(player, "2.7", longest_yet)
+  expect_lengths(player, "2.7", longest_yet)
   player.steer(1, with_zeke_at(372, 180)[1], with_zeke_at(348, 184)[1])
-  expect_dialog(player, "2.4", "Your longest is 2.7 meters")
+  expect_lengths(player, "2.4", "Your longest is 2.7 meters")
 }
 
 // As the page wrote it before it kept beasts.
@@ -188,16 +183,11 @@ const left_won = """
     \{"x":372,"y":180,"tilt":-7,"is_flipped":false}]}
   """
 
-fn first_herd_with(entries: Str) -> Player {
-  tab = open_blank_tab()
-  tab.store(:local, "progress", "\{\"entries\":\{{entries}}}")
-  tab.visit("/?herd=1")
-  Player(tab, :chapter(:pair))
-}
+fn save_of(entries: Str) -> Text { "\{\"entries\":\{{entries}}}" }
 
 test "a win in an older save outlasts the first thing that's done to it" {
   set_time_limit(120s)
-  player = first_herd_with("\"1\":{left_won}")
+  player = Player(open_with(save_of("\"1\":{left_won}")))
   for control in ["Zeke", each("Flip", "Start over")] { player.tab.click(control) }
   player.tab.reload()
   player.tab.click("My longest")
@@ -205,7 +195,7 @@ test "a win in an older save outlasts the first thing that's done to it" {
 }
 
 test "a herd that wasn't left won in an older save has no beast, whatever its award" {
-  player = first_herd_with("\"1\":{left_won.replace("372", "500")}")
+  player = Player(open_with(save_of("\"1\":{left_won.replace("372", "500")}")))
   expect player.tab.is_visible("Herd 1, solved without a hint")
   expect_nothing_to_bring_back(player)
 }
@@ -214,7 +204,7 @@ test "a saved beast that doesn't win, or doesn't fit, isn't brought back" {
   set_time_limit(120s)
   zeke = each("", `,{"x":520,"y":140}`, `,{"x":9000,"y":180}`)
   longest = "\{\"hints\":0,\"poses\":[\{\"x\":330,\"y\":240}{zeke}]}"
-  player = first_herd_with("\"1\":\{\"award\":\"solved\",\"longest\":{longest}}")
+  player = Player(open_with(save_of("\"1\":\{\"award\":\"solved\",\"longest\":{longest}}")))
   expect player.tab.is_visible("Herd 1, solved")
   expect_nothing_to_bring_back(player)
 }
@@ -222,10 +212,10 @@ test "a saved beast that doesn't win, or doesn't fit, isn't brought back" {
 // These two herds have the same zebras, so none of them moves on the way from one to the other.
 test "each herd that was left won in an older save has that as its longest" {
   set_time_limit(120s)
-  player = first_herd_with("\"1\":{left_won},\"wild-2-19\":{left_won}")
+  player = Player(open_with(save_of("\"1\":{left_won},\"wild-2-19\":{left_won}")))
   player.tab.visit("/?herd=wild-2-19")
-  expect_dialog(player, "2.7", longest_yet)
+  expect_lengths(player, "2.7", longest_yet)
   player.tab.click("Herd 1, solved without a hint")
   drop_zeke_at(player, 348, 184)
-  expect_dialog(player, "2.4", "Your longest is 2.7 meters")
+  expect_lengths(player, "2.4", "Your longest is 2.7 meters")
 }

@@ -1,8 +1,9 @@
 import random
-import test_tabs { BoundingBox, TestColor, css, wait }
+import test_tabs { BoundingBox, TestColor, css }
 import ../helpers { Player, first_herd, play }
 import ../play/herds { Herd }
 import ../point { point }
+import ../puzzle/samples { stacked }
 import ../rules/pose { Pose }
 import ../rules/survey
 import ./marks { flag_color }
@@ -66,7 +67,7 @@ test "the lion's tags count the zebras from left to right, in their very pixels"
 test "a seam's tag gives its percentage, and each tag's ink is as long as its words" {
   player = first_herd()
   player.tab.resize(1280, 800, pixel_ratio: 3.0)
-  player.arrange([Pose { x: 330, y: 240 }, Pose { x: 338, y: 261, tilt: -3 }])
+  player.arrange(stacked)
   expect texts(player.tags()) == ["Zeke", "⚑ Zara hidden", "✓ 56%"]
   for tag in player.tags() {
     for side in [-1.0, 1.0] {
@@ -123,7 +124,7 @@ test "the tags agree with the count and the lists, whichever zebra is chosen" {
     count = player.count().to_int() else panic("no count")
     expect texts(player.tags(canvas: "#sight")) == List.filled_by(count, i => "{i + 1}")
     for zebra in 0..poses.size {
-      player.tab.click(css(".herd button:nth-child({zebra + 1})"))
+      player.choose(zebra)
       expect texts(player.tags()).sorted() == listed(player, poses, zebra).sorted()
       seen.append(texts(player.tags()))
     }
@@ -229,7 +230,7 @@ test "tags are inside the picture and clear of each other and the knob, however 
   for poses in heaps + [jumbled(player, 0), jumbled(player, 1)] {
     player.arrange(poses)
     for zebra in [0, 3, 7] {
-      player.tab.click(css(".herd button:nth-child({zebra + 1})"))
+      player.choose(zebra)
       expect_readable(player, poses[zebra])
     }
   }
@@ -245,7 +246,7 @@ test "on a phone, no tag covers a zebra all through the largest herd, nor do the
     expect not player.tags().any(tag => covers_a_zebra(player, tag))
   }
 
-  wait(1100ms)
+  expect player.is_celebrating()
   tab.click("Keep looking")
   pictures = tab.bounding_boxes(css("canvas"))
   expect not pictures.any(picture => picture.overlaps(tab.bounding_box(css(".banner"))))

@@ -1,5 +1,5 @@
 import random
-import test_tabs { css, wait }
+import test_tabs { css }
 import ../helpers { Player, first_herd, play }
 import ../point { point }
 
@@ -19,7 +19,7 @@ type Deed = flip | tilt | nudge | click | cancel_a_drag | reload
 // Does something to a zebra that stands in this pose, and returns the pose that it should end in.
 fn act(player: Player, zebra: Size, pose: Pose, deed: Deed) -> Pose {
   tab = player.tab
-  tab.click(css(".herd button:nth-child({zebra + 1})"))
+  player.choose(zebra)
   match deed {
     :flip => tab.press("f")
     :tilt => tab.press("e")
@@ -85,8 +85,7 @@ test "the board stays as it is when its save is cleared, or can't be written" {
 test "the beast goes when another tab breaks up the herd" {
   player = first_herd()
   player.follow_hints_to("1")
-  wait(1100ms)
-  expect player.tab.count(css("#beast")) == 1
+  expect player.is_celebrating() and player.tab.count(css("#beast")) == 1
   first_herd().tab.click("Start over")
   expect player.count() == "2" and player.tab.count(css("#beast")) == 0
 }

@@ -107,7 +107,7 @@ fn move_to(edit progress: Progress, puzzle: Puzzle, poses: [Pose], herd: Herd = 
   progress.note_beast(herd, puzzle)
 }
 
-// Zeke's places in the first herd, and the tenths of a meter that the ticket gives for each win.
+// Zeke's places in the first herd, and the length of each win in tenths of a meter.
 // The last is longer than any, but doesn't win.
 const places: List<(i32, i32, Int?)> = [
   (372, 180, 27), (371, 180, 27), (348, 184, 24), (216, 224, 33), (520, 140, none),

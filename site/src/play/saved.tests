@@ -1,18 +1,11 @@
 import json
 import random
-import test_tabs { BrowserTab, css, open_blank_tab }
-import ../helpers { first_herd }
+import test_tabs { BrowserTab, open_blank_tab }
+import ../helpers { Player, first_herd, open_with }
 import ./herds { Chapter }
 import ./hints { Hints }
 
 with test_tabs
-
-fn open_with(save: Str, address: Str) -> BrowserTab {
-  tab = open_blank_tab()
-  tab.store(:local, "progress", save)
-  tab.visit(address)
-  tab
-}
 
 const damaged_save = """
   \{"entries":\{
@@ -22,7 +15,7 @@ const damaged_save = """
   """
 
 test "a herd keeps its star when other entries can't be read, and those start afresh" {
-  tab = open_with(damaged_save, "/?herd=3")
+  tab = open_with(damaged_save, address: "/?herd=3")
   awards = ["Herd 1, solved without a hint", "Herd 2", "Herd 4"]
   expect awards.all(label => tab.is_visible(label))
   tab.press("left")
@@ -31,10 +24,9 @@ test "a herd keeps its star when other entries can't be read, and those start af
 }
 
 test "a negative count of hints isn't counted on from" {
-  tab = open_with(`{"entries":{"1":{"hints":-3}}}`, "/?herd=1")
-  for key in ["h", "h"] { tab.press(key) }
-  test_tabs.wait(1100ms)
-  expect tab.texts(css("#help-taken")) == ["Solved with 1 hint"]
+  player = Player(open_with(`{"entries":{"1":{"hints":-3}}}`))
+  player.press("h", times: 2)
+  expect player.read_dialog().help_taken == "Solved with 1 hint"
 }
 
 // The text of each entry in the browser's save, by its herd's code.
@@ -120,7 +112,7 @@ fn full_save() -> Text {
 test "nothing that's done in one herd changes another's entry" {
   set_time_limit(120s)
   (code, forgotten) = each(("1", ""), ("wild-2-7", ""), ("wild-2-20", "wild-2-0"))
-  tab = open_with(full_save(), "/?herd=0")
+  tab = open_with(full_save(), address: "/?herd=0")
   var others = stored_entries(tab)
   others.retain((other, _) => other != code and other != forgotten)
   tab.visit("/?herd={code}")
@@ -134,7 +126,7 @@ test "nothing that's done in one herd changes another's entry" {
 
 test "a save that isn't JSON is set aside, and not just written over" {
   cut_short = `{"entries":{"1":{"award":"star"},"2":{"aw`
-  tab = open_with(cut_short, "/?herd=1")
+  tab = open_with(cut_short)
   tab.press("left")
   expect tab.stored(:local, "progress.unread") == cut_short
 }

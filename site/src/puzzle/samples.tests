@@ -1,4 +1,4 @@
-// Herds with a group in them, for the tests of flips, tilts and shuffles.
+// Herds and positions that several files of tests share.
 import ../play/herds { Chapter, Herd }
 import ../rules/board { Board }
 import ../rules/pose { Pose }
@@ -6,6 +6,10 @@ import ./group { Group }
 import ./puzzle { Puzzle, deal }
 
 pub fn dealt(chapter: Chapter) -> Puzzle { deal(Herd.chapter(chapter).recipe()) }
+
+pub fn shifted(pose: Pose, dx: i32, dy: i32) -> Pose {
+  Pose { ..pose, x: pose.x + dx, y: pose.y + dy }
+}
 
 // The zebras that have merged with this one.
 pub fn group_of(puzzle: Puzzle, poses: [Pose], zebra: Size) -> Group {
@@ -40,3 +44,7 @@ pub const askew: List<Pose> = [
 pub fn with_zeke_at(x: i32, y: i32) -> List<Pose> {
   [Pose { x: 330, y: 240 }, Pose { x, y, tilt: -7 }]
 }
+
+// The first herd, with a seam of 56% that just fools its lion. Zeke is almost on top of Zara, so
+// she's flagged.
+pub const stacked: List<Pose> = [Pose { x: 330, y: 240 }, Pose { x: 338, y: 261, tilt: -3 }]

@@ -2,6 +2,7 @@ import test_tabs { BrowserTab, css }
 import ../helpers { first_herd, play }
 import ../picture/marks { break_color, flag_color, match_color }
 import ../point { point }
+import ../puzzle/samples { stacked }
 import ../rules/pose { Pose }
 import ../rules/survey
 
@@ -51,7 +52,7 @@ test "a zebra that's behind another is flagged, until it comes out" {
 test "a seam's bar is filled to its percentage, with a mark at the lion's" {
   player = first_herd()
   tab = player.tab
-  player.arrange([Pose { x: 330, y: 240 }, Pose { x: 338, y: 261, tilt: -3 }])
+  player.arrange(stacked)
   expect tab.texts(css(".seams li")) == ["Zara 56% merged"]
   bar = tab.bounding_box(css(".bar"))
   expect (100.0 * tab.bounding_box(css(".filled")).width / bar.width - 56.0).abs() < 0.3
@@ -60,9 +61,8 @@ test "a seam's bar is filled to its percentage, with a mark at the lion's" {
 
 // This wild herd has the first herd's seed, and so its zebras.
 test "a seam that fools the first lion doesn't fool a wild herd's" {
-  poses = [Pose { x: 330, y: 240 }, Pose { x: 338, y: 261, tilt: -3 }]
   player = play(:wild(2, 19))
-  player.arrange(poses)
+  player.arrange(stacked)
   expect player.tab.texts(css("#needed")) == ["60% fools this lion"]
   expect player.tab.texts(css(".seams li")) == ["Zara 56% stripes break"] and player.count() == "2"
 }

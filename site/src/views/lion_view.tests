@@ -4,6 +4,7 @@ import ../picture/lion_picture { Gaze }
 import ../picture/marks { break_color, group_colors }
 import ../play/herds { Herd }
 import ../point { Point, point }
+import ../puzzle/samples { stacked }
 import ../rules/pose { Pose }
 
 with test_tabs
@@ -50,9 +51,8 @@ test "a seam melts only for a lion that it fools" {
   (herd, is_fooled) = each((Herd.chapter(:pair), true), (Herd.wild(2, 19), false))
   player = play(herd)
   player.tab.resize(1500, 900, pixel_ratio: 2.0)
-  poses = [Pose { x: 330, y: 240 }, Pose { x: 338, y: 261, tilt: -3 }]
-  player.arrange(poses)
-  expect sees(player, poses, player.stitches(poses, is_match: false), break_color) != is_fooled
+  player.arrange(stacked)
+  expect sees(player, stacked, player.stitches(stacked, is_match: false), break_color) != is_fooled
 }
 
 test "zebras that have merged share one tag, on the nearest of them" {
@@ -89,7 +89,6 @@ test "he imagines a face on a winning herd, but not on one where a zebra is hidi
   player.arrange(player.puzzle.solution)
   expect sees_mouth(player, player.puzzle.solution)
 
-  stack = [Pose { x: 330, y: 240 }, Pose { x: 338, y: 261, tilt: -3 }]
-  player.arrange(stack)
-  expect player.count() == "1" and not sees_mouth(player, stack)
+  player.arrange(stacked)
+  expect player.count() == "1" and not sees_mouth(player, stacked)
 }

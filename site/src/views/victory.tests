@@ -1,7 +1,8 @@
-import test_tabs { css, role, wait }
+import test_tabs { css }
 import ../helpers { Player, first_herd, play }
 import ../play/words
 import ../point { point }
+import ../puzzle/samples { shifted, stacked }
 import ../rules/pose { Pose }
 import ../play/herds
 
@@ -15,64 +16,57 @@ fn nearly_won() -> Player {
   player
 }
 
-fn is_celebrating(player: Player) -> Bool {
-  wait(1100ms)
-  player.tab.count(role(:dialog)) == 1
-}
-
 test "a win shows the beast, which can be shared, and leads on to the next herd" {
   player = nearly_won()
   tab = player.tab
-  expect not is_celebrating(player)
+  expect not player.is_celebrating()
   tab.press("shift+left")
-  expect is_celebrating(player)
+  expect player.is_celebrating()
   expect tab.has_text(css("#beast"), words.beast(player.puzzle.bodies, player.puzzle.solution))
   expect tab.texts(css("#help-taken")) == ["★ Solved without a hint"]
 
   tab.click("Copy a link")
   expect (tab.copied() else "").ends_with("/?herd=1")
   tab.click(css("dialog button", text: "Next herd"))
-  expect not is_celebrating(player) and player.count() == "3"
+  expect not player.is_celebrating() and player.count() == "3"
 }
 
 test "the beast comes once for each try, and counts the hints" {
   player = first_herd()
   tab = player.tab
   for key in ["h", "h"] { tab.press(key) }
-  expect is_celebrating(player) and tab.texts(css("#help-taken")) == ["Solved with 1 hint"]
+  expect player.is_celebrating() and tab.texts(css("#help-taken")) == ["Solved with 1 hint"]
   tab.click("Keep looking")
   for button in ["Flip", "Undo"] { tab.click(button) }
-  expect not is_celebrating(player)
+  expect not player.is_celebrating()
   tab.reload()
-  expect not is_celebrating(player)
+  expect not player.is_celebrating()
   tab.click("See the beast")
-  expect is_celebrating(player)
+  expect player.is_celebrating()
 
   tab.press("escape")
   tab.click("Start over")
   for key in ["h", "h"] { tab.press(key) }
-  expect is_celebrating(player) and tab.texts(css("#help-taken")) == ["Solved with 1 hint"]
+  expect player.is_celebrating() and tab.texts(css("#help-taken")) == ["Solved with 1 hint"]
 }
 
 test "dragging through a win and out again wins nothing" {
   player = nearly_won()
   grip = player.puzzle.solution[1].frame().to_plain(point(60.0, -38.0))
   player.hold(grip + point(10.0, 0.0), grip)
-  expect player.count() == "1" and not is_celebrating(player)
+  expect player.count() == "1" and not player.is_celebrating()
   player.point_at(grip + point(0.0, -150.0))
   player.tab.pointer_up()
-  expect not is_celebrating(player) and player.tab.count(css(".award")) == 0
+  expect not player.is_celebrating() and player.tab.count(css(".award")) == 0
 }
 
 test "a count of one with a hidden zebra is no win" {
   player = first_herd()
-
-  // A search found that these two merge with the second at 338, almost on top of the first.
-  player.arrange([Pose { x: 330, y: 240 }, Pose { x: 348, y: 261, tilt: -3 }])
+  player.arrange([stacked[0], shifted(stacked[1], 10, 0)])
   player.tab.press("shift+left")
   expect player.count() == "1" and player.tab.count(css(".flag")) == 1
   expect player.tab.name_of(css(".lion svg")) == "The lion looks suspicious"
-  expect not is_celebrating(player) and player.tab.count(css(".award")) == 0
+  expect not player.is_celebrating() and player.tab.count(css(".award")) == 0
 }
 
 test "after the last herd comes a wild one of the same size" {
@@ -87,7 +81,7 @@ test "the game can be won in a browser that can't save" {
   player = first_herd()
   player.tab.set_storage_full(true)
   for key in ["h", "h"] { player.tab.press(key) }
-  expect is_celebrating(player)
+  expect player.is_celebrating()
   expect player.tab.texts(css("#help-taken")) == ["Solved with 1 hint"]
   expect player.tab.has_text(css("body"), "Your changes couldn't be saved on this device.")
 }
@@ -151,23 +145,16 @@ fn win_by_hint(player: Player) {
   for key in ["h", "h"] { player.tab.press(key) }
 }
 
-// Waits for the beast, and closes it again.
-fn help_taken(player: Player) -> Text {
-  expect is_celebrating(player)
-  said = player.tab.texts(css("#help-taken")).join("")
-  player.tab.click("Keep looking")
-  said
-}
-
 test "the beast gives this try's hints, and the herd keeps its star" {
   set_time_limit(120s)
   player = first_herd()
   player.win_by_hand()
-  expect help_taken(player) == no_hint
+  expect player.read_dialog().help_taken == no_hint
   for _ in 0..2 {
     player.tab.click("Start over")
     win_by_hint(player)
-    expect help_taken(player) == "Solved with 1 hint" and player.tab.is_visible(starred)
+    expect player.read_dialog().help_taken == "Solved with 1 hint"
+      and player.tab.is_visible(starred)
   }
 }
 
@@ -176,24 +163,27 @@ test "a try with no hint earns the star, after one that had a hint and a reload"
   player = first_herd()
   expect player.puzzle.solution == [Pose { x: 330, y: 240 }, Pose { x: 372, y: 180, tilt: -7 }]
   win_by_hint(player)
-  expect help_taken(player) == "Solved with 1 hint" and player.tab.is_visible("Herd 1, solved")
+  expect player.read_dialog().help_taken == "Solved with 1 hint"
+    and player.tab.is_visible("Herd 1, solved")
   player.tab.click("Start over")
   player.tab.reload()
   player.win_by_hand()
-  expect help_taken(player) == no_hint and player.tab.is_visible(starred)
+  expect player.read_dialog().help_taken == no_hint and player.tab.is_visible(starred)
 }
 
 test "undoing a Start over joins two tries, and Redo doesn't part them" {
   set_time_limit(120s)
   player = first_herd()
   win_by_hint(player)
-  _ = help_taken(player)
+  _ = player.read_dialog()
   for button in ["Start over", "Undo"] { player.tab.click(button) }
-  expect help_taken(player) == "Solved with 1 hint" and player.tab.is_visible("Herd 1, solved")
+  expect player.read_dialog().help_taken == "Solved with 1 hint"
+    and player.tab.is_visible("Herd 1, solved")
   player.tab.click("Redo")
   if each(false, true) { player.tab.reload() }
   player.win_by_hand()
-  expect help_taken(player) == "Solved with 1 hint" and player.tab.is_visible("Herd 1, solved")
+  expect player.read_dialog().help_taken == "Solved with 1 hint"
+    and player.tab.is_visible("Herd 1, solved")
 }
 
 test "joined tries have the hints of both, in every tab" {
@@ -202,7 +192,7 @@ test "joined tries have the hints of both, in every tab" {
   player.tab.click("Start over")
   other.tab.click("Hint")
   player.tab.click("Undo")
-  expect [player, other].all(one => help_taken(one) == "Solved with 2 hints")
+  expect [player, other].all(one => one.read_dialog().help_taken == "Solved with 2 hints")
 }
 
 test "Start over clears a hint's outline in every tab, even if no zebra has moved" {
@@ -229,5 +219,6 @@ test "a try keeps its hints if its herd is forgotten while it's open" {
   player.tab.click("Hint")
   player.tab.store(:local, "progress", none)
   player.tab.click("Walk there")
-  expect help_taken(player) == "Solved with 1 hint" and player.tab.is_visible("Herd 1, solved")
+  expect player.read_dialog().help_taken == "Solved with 1 hint"
+    and player.tab.is_visible("Herd 1, solved")
 }
