@@ -4,9 +4,33 @@ import ./helpers { Player, first_herd, play }
 import ./picture/scene { knob_place }
 import ./point { point }
 import ./puzzle/samples { askew, fragile, hinted, shifted, stacked }
-import ./rules/pose { Pose }
+import ./rules/pose { Pose, back_to_front }
 
 with test_tabs
+
+test "with Move groups on, merged zebras move together" {
+  player = first_herd()
+  solution = player.puzzle.solution
+  player.arrange(solution)
+  player.tab.click("Move groups")
+  front = back_to_front(solution)[1]
+  player.drag(solution[front].center(), solution[front].center() + point(30.0, -20.0))
+  moved = Pose { ..solution[front], x: solution[front].x + 30, y: solution[front].y - 20 }
+  expect player.count() == "1" and player.shows(front, moved)
+
+  for key in ["g", "shift+left"] { player.tab.press(key) }
+  expect player.count() == "2"
+}
+
+test "a group slides without the zebras that it hasn't merged with" {
+  player = play(:chapter(:crowd))
+  huddle = player.puzzle.solution
+  loner = Pose { x: 140, y: 420 }
+  player.arrange([huddle[0], huddle[1], loner])
+  for key in ["n", "g", "shift+right", "shift+right"] { player.tab.press(key) }
+  expect player.count() == "2" and player.shows(0, shifted(huddle[0], 20, 0))
+  expect player.shows(2, loner)
+}
 
 // The second herd with Zara and Ziggy merged, Ziggy chosen, and Move groups on.
 fn after_a_hint() -> Player {
@@ -247,6 +271,19 @@ test "a flagged zebra's group is counted too" {
   player.arrange(stacked)
   for control in ["Move groups", css(".herd button:first-child")] { player.tab.click(control) }
   expect player.tags().map(tag => tag.text) == ["Zara + 1", "⚑ Zara hidden", "✓ 56%"]
+}
+
+test "a group that's dropped near a match shuffles into it as one" {
+  player = play(:chapter(:crowd))
+  huddle = player.puzzle.solution
+  player.arrange([shifted(huddle[0], -200, 0), shifted(huddle[1], -200, 0), huddle[2]])
+  player.tab.click("Move groups")
+  player.hold(shifted(huddle[0], -200, 0).center(), shifted(huddle[0], 8, 4).center())
+  expect player.count() == "2"
+  player.tab.pointer_up()
+  expect player.count() == "1"
+  player.tab.click("Zeke")
+  expect player.tab.texts(css(".seams li")).has("Zara 100% merged")
 }
 
 test "a dropped group turns into a match, and one Undo takes back the drag and the shuffle" {

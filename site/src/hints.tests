@@ -1,10 +1,70 @@
 // How the page gives hints, and counts them.
-import test_tabs { open_tab }
+import test_tabs { css, open_tab }
 import ./helpers { Player, first_herd, play }
 import ./point { point }
+import ./puzzle/hint { find }
 import ./rules/pose { Pose }
 
 with test_tabs
+
+test "a hint shows an outline, and a second press walks the zebra there" {
+  player = first_herd()
+  hint = find(player.puzzle, player.puzzle.start) else panic("no hint")
+  head = hint.pose.frame().to_plain(player.puzzle.bodies[hint.zebra].skeleton.muzzle())
+  expect player.color_at(head).b < player.color_at(head).r
+  player.tab.click("Hint")
+  expect player.color_at(head).b > player.color_at(head).r and player.count() == "2"
+  player.tab.click("Walk there")
+  expect player.count() == "1" and player.tab.is_disabled("Hint")
+}
+
+test "a zebra that's dropped on its outline turns to fit it" {
+  player = first_herd()
+  hint = find(player.puzzle, player.puzzle.start) else panic("no hint")
+  player.tab.click("Hint")
+  player.tab.click("Flip")
+  player.drag(player.puzzle.start[hint.zebra].center(), hint.pose.center() + point(-15.0, 20.0))
+  expect player.count() == "1" and player.tab.value("Tilt") == "{hint.pose.tilt}"
+}
+
+test "a hint goes away once another zebra has moved" {
+  player = first_herd()
+  for key in ["h", "up"] { player.tab.press(key) }
+  expect player.tab.is_visible("Walk there")
+  for key in ["n", "up"] { player.tab.press(key) }
+  expect not player.tab.is_visible("Walk there")
+}
+
+test "there's no hint in the middle of a drag" {
+  player = first_herd()
+  start = player.puzzle.start[0].center()
+  player.hold(start, start - point(0.0, 30.0))
+  player.tab.press("h")
+  expect player.tab.is_visible("Hint") and not player.tab.is_visible("Walk there")
+}
+
+// These two herds have the same zebras in the same places, so the hint would fit, and cost no star.
+test "a hint doesn't follow the player to another herd" {
+  tab = play(:wild(2, 19)).tab
+  for control in ["Herd 1", "Hint"] { tab.click(control) }
+  expect tab.is_visible("Walk there")
+  tab.back()
+  expect tab.texts(css("#title")) == ["A Wild Herd of 2"] and not tab.is_visible("Walk there")
+}
+
+test "holding H shows one hint, and holding it again walks one zebra" {
+  set_time_limit(120s)
+  player = play(:chapter(:dazzle))
+  var poses = copy player.puzzle.start
+  player.hold_key("h", 30)
+  expect player.entry().hints == 1 and player.poses() == poses
+  expect player.tab.is_visible("Walk there")
+
+  player.hold_key("h", 30)
+  poses[0] = Pose { ..player.poses()[0], x: 540, y: 380, tilt: 0 }
+  expect player.entry().hints == 1 and player.poses() == poses
+  expect not player.tab.is_visible("Walk there")
+}
 
 const there_and_back: List<Text> = ["Start over", "My longest", "Undo", "Undo"]
 
@@ -109,25 +169,4 @@ test "an older save's hints are counted once too, and so are those whose list do
     click_all(player, ["Start over", "Hint", "My longest", "Undo", "Undo"])
     expect player.see_the_beast().help_taken == "Solved with 3 hints"
   }
-}
-
-test "holding H shows one hint, and holding it again walks one zebra" {
-  set_time_limit(120s)
-  player = play(:chapter(:dazzle))
-  var poses = copy player.puzzle.start
-  player.hold_key("h", 30)
-  expect player.entry().hints == 1 and player.poses() == poses
-  expect player.tab.is_visible("Walk there")
-
-  player.hold_key("h", 30)
-  poses[0] = Pose { ..player.poses()[0], x: 540, y: 380, tilt: 0 }
-  expect player.entry().hints == 1 and player.poses() == poses
-  expect not player.tab.is_visible("Walk there")
-}
-
-test "a held arrow still slides" {
-  player = first_herd()
-  expect player.poses()[0].center() == point(490.0, 255.0)
-  player.hold_key("left", 9)
-  expect player.poses()[0] == Pose { ..player.puzzle.start[0], x: 480 }
 }

@@ -1,5 +1,7 @@
 import test_tabs { css }
 import ../helpers { Player, first_herd, play }
+import ../point { point }
+import ../rules/pose { Pose }
 
 with test_tabs
 
@@ -48,4 +50,11 @@ test "each key that slides or tilts goes as far when it's held as with that many
     expect player.poses() == pressed
     player.tab.click("Start over")
   }
+}
+
+test "a held arrow still slides" {
+  player = first_herd()
+  expect player.poses()[0].center() == point(490.0, 255.0)
+  player.hold_key("left", 9)
+  expect player.poses()[0] == Pose { ..player.puzzle.start[0], x: 480 }
 }

@@ -1,10 +1,70 @@
-// Nothing runs off the side of the screen.
+// The page fits the screen, and nothing runs off its side.
 import test_tabs { BrowserTab, css }
 import ./helpers { Player, play, play_on_phone }
 import ./play/herds { Herd }
 import ./rules/pose { Pose }
 
 with test_tabs
+
+test "the page fits a phone, and a laptop shows the plain with all its controls" {
+  tab = play(:chapter(:dazzle)).tab
+  tab.resize(360, 740)
+  expect not tab.overflows_horizontally(css("html"))
+  tab.resize(1366, 650)
+  herd = tab.bounding_box(css(".herd"))
+  expect herd.y + herd.height <= 650.0
+}
+
+fn is_on_screen(player: Player, part: Str, width: F64, height: F64) -> Bool {
+  box = player.tab.bounding_box(css(part))
+  box.x >= 0.0 and box.y >= 0.0 and box.x + box.width <= width and box.y + box.height <= height
+}
+
+test "a phone and a laptop show the count, both pictures and the controls, all through a game" {
+  set_time_limit(120s)
+  player = play(:chapter(:dazzle))
+  width = each(390, 1280)
+  player.tab.resize(width, 800)
+  plain = player.tab.bounding_box(css("#plain"))
+  while player.tab.is_enabled(css(".hint")) {
+    for _ in 0..2 { player.tab.press("h") }
+    for part in ["#count", "#plain", "#sight", ".toolbar"] {
+      expect is_on_screen(player, part, F64(width), 800.0)
+    }
+
+    expect player.tab.bounding_box(css("#plain")) == plain
+  }
+
+  expect player.count() == "1"
+}
+
+test "so does a phone with a touch screen, whose buttons are larger" {
+  set_time_limit(120s)
+  player = play_on_phone(:chapter(:dazzle), 390, 800)
+  tab = player.tab
+  while tab.is_enabled(css(".hint")) {
+    tab.press("h")
+    for part in ["#count", "#plain", "#sight", ".toolbar", ".history"] {
+      expect is_on_screen(player, part, 390.0, 800.0)
+    }
+  }
+
+  expect player.count() == "1" and tab.count(css(".history button")) == 4
+}
+
+// A zebra can stand anywhere in a picture, so a caption has to keep off all of it.
+test "no caption is over a picture, in a window of any size" {
+  set_time_limit(120s)
+  tab = play(:chapter(:dazzle)).tab
+  for (width, height) in [(1280, 800), (390, 800), (320, 640), (640, 360), (820, 1180)] {
+    tab.resize(width, height)
+    captions = tab.bounding_boxes(css(".caption"))
+    expect captions.size == 2
+    for picture in tab.bounding_boxes(css("canvas")) {
+      expect not captions.any(caption => caption.overlaps(picture))
+    }
+  }
+}
 
 fn expect_lion_on_screen(tab: BrowserTab) {
   for (width, height) in [(640, 360), (667, 375), (740, 360)] {
