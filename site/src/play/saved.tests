@@ -1,11 +1,71 @@
 import json
 import random
-import test_tabs { BrowserTab, open_blank_tab }
-import ../helpers { Player, first_herd, open_with }
+import test_tabs { BrowserTab, css, open_blank_tab, open_tab }
+import ../helpers { Player, first_herd, open_with, play }
+import ../point { point }
 import ./herds { Chapter }
 import ./hints { Hints }
 
 with test_tabs
+
+test "a herd is found as it was left, but without a drag that hadn't ended" {
+  player = first_herd()
+  start = player.puzzle.start
+  player.tab.click("Flip")
+  player.hold(start[1].center(), start[1].center() - point(0.0, 60.0))
+  player.tab.reload()
+  expect player.shows(0, start[0].flipped()) and player.shows(1, start[1])
+}
+
+test "saved poses that don't fit the herd are ignored" {
+  player = first_herd()
+  on_plain = Pose { x: 300, y: 200 }
+  for poses in [[on_plain].map(it => it), [on_plain, Pose { x: 9000, y: 200 }].map(it => it)] {
+    player.arrange(poses)
+    for zebra, pose in player.puzzle.start { expect player.shows(zebra, pose) }
+  }
+}
+
+test "two tabs keep each other's herds" {
+  (first, second) = (first_herd(), play(:chapter(:crowd)))
+  first.tab.click("Flip")
+  second.tab.click("Flip")
+  first.tab.reload()
+  second.tab.reload()
+  for player in [first, second] { expect player.shows(0, player.puzzle.start[0].flipped()) }
+}
+
+test "the game can be won in a browser that can't save" {
+  player = first_herd()
+  player.tab.set_storage_full(true)
+  for key in ["h", "h"] { player.tab.press(key) }
+  expect player.is_celebrating()
+  expect player.tab.texts(css("#help-taken")) == ["Solved with 1 hint"]
+  expect player.tab.has_text(css("body"), "Your changes couldn't be saved on this device.")
+}
+
+// What the first version of the page saved, with lines broken to be read.
+const first_save = """
+  \{"entries":\{
+    "1":\{"hints":0,"award":"star","poses":[
+      \{"x":330,"y":240,"tilt":0,"is_flipped":false},
+      \{"x":372,"y":180,"tilt":-7,"is_flipped":false}]},
+    "wild-3-77":\{"hints":1,"award":"solved","poses":[
+      \{"x":420,"y":300,"tilt":0,"is_flipped":false},
+      \{"x":314,"y":259,"tilt":17,"is_flipped":true},
+      \{"x":443,"y":354,"tilt":22,"is_flipped":true}]}}}
+  """
+
+test "herds that were won in the first version are still won" {
+  set_time_limit(120s)
+  tab = open_tab("/")
+  tab.store(:local, "progress", first_save)
+  for (code, help) in [("1", "★ Solved without a hint"), ("wild-3-77", "Solved with 1 hint")] {
+    tab.visit("/?herd={code}")
+    tab.click("See the beast")
+    expect tab.texts(css("#count")) == ["1"] and tab.texts(css("#help-taken")) == [help]
+  }
+}
 
 const damaged_save = """
   \{"entries":\{

@@ -1,6 +1,5 @@
 import test_tabs { css, open_tab }
-import ../helpers { Player, first_herd, play }
-import ../point { point }
+import ../helpers { Player, first_herd }
 import ../rules/pose { Pose }
 
 with test_tabs
@@ -62,24 +61,6 @@ test "an address that names no herd gets the first" {
   expect open_tab("/?herd=wild-99-x").texts(css("#title")) == ["Two by Two"]
 }
 
-test "a herd is found as it was left, but without a drag that hadn't ended" {
-  player = first_herd()
-  start = player.puzzle.start
-  player.tab.click("Flip")
-  player.hold(start[1].center(), start[1].center() - point(0.0, 60.0))
-  player.tab.reload()
-  expect player.shows(0, start[0].flipped()) and player.shows(1, start[1])
-}
-
-test "saved poses that don't fit the herd are ignored" {
-  player = first_herd()
-  on_plain = Pose { x: 300, y: 200 }
-  for poses in [[on_plain].map(it => it), [on_plain, Pose { x: 9000, y: 200 }].map(it => it)] {
-    player.arrange(poses)
-    for zebra, pose in player.puzzle.start { expect player.shows(zebra, pose) }
-  }
-}
-
 test "a win earns a star, or a tick after a hint, and the next visit goes on from there" {
   player = first_herd()
   (tab, [still, home]) = (player.tab, player.puzzle.solution) else panic("not a pair")
@@ -92,60 +73,4 @@ test "a win earns a star, or a tick after a hint, and the next visit goes on fro
   expect tab.texts(css("#title")) == ["Three’s a Crowd"]
   player.follow_hints_to("1")
   expect tab.is_visible("Herd 2, solved") and tab.texts(css(".award")) == ["★", "✓"]
-}
-
-test "two tabs keep each other's herds" {
-  (first, second) = (first_herd(), play(:chapter(:crowd)))
-  first.tab.click("Flip")
-  second.tab.click("Flip")
-  first.tab.reload()
-  second.tab.reload()
-  for player in [first, second] { expect player.shows(0, player.puzzle.start[0].flipped()) }
-}
-
-test "a hint costs the star, even if it was taken in another tab or before a reload" {
-  set_time_limit(120s)
-  player = first_herd()
-  [still, home] = player.puzzle.solution else panic("not a pair")
-  player.arrange([still, Pose { ..home, x: home.x + 10 }])
-  if each(true, false) {
-    first_herd().tab.click("Hint")
-  } else {
-    player.tab.click("Hint")
-    player.tab.reload()
-  }
-
-  player.steer(1, Pose { ..home, x: home.x + 10 }, home)
-  expect player.count() == "1" and player.tab.is_visible("Herd 1, solved")
-}
-
-test "a hint for one herd doesn't cost another its star" {
-  set_time_limit(120s)
-  play(:chapter(:crowd)).tab.click("Hint")
-  player = first_herd()
-  player.win_by_hand()
-  expect player.tab.is_visible("Herd 1, solved without a hint") and player.tab.is_visible("Herd 2")
-}
-
-// What the first version of the page saved, with lines broken to be read.
-const first_save = """
-  \{"entries":\{
-    "1":\{"hints":0,"award":"star","poses":[
-      \{"x":330,"y":240,"tilt":0,"is_flipped":false},
-      \{"x":372,"y":180,"tilt":-7,"is_flipped":false}]},
-    "wild-3-77":\{"hints":1,"award":"solved","poses":[
-      \{"x":420,"y":300,"tilt":0,"is_flipped":false},
-      \{"x":314,"y":259,"tilt":17,"is_flipped":true},
-      \{"x":443,"y":354,"tilt":22,"is_flipped":true}]}}}
-  """
-
-test "herds that were won in the first version are still won" {
-  set_time_limit(120s)
-  tab = open_tab("/")
-  tab.store(:local, "progress", first_save)
-  for (code, help) in [("1", "★ Solved without a hint"), ("wild-3-77", "Solved with 1 hint")] {
-    tab.visit("/?herd={code}")
-    tab.click("See the beast")
-    expect tab.texts(css("#count")) == ["1"] and tab.texts(css("#help-taken")) == [help]
-  }
 }

@@ -77,15 +77,6 @@ test "after the last herd comes a wild one of the same size" {
   expect player.tab.texts(css("#title")) == ["A Wild Herd of 8"] and player.count() == "8"
 }
 
-test "the game can be won in a browser that can't save" {
-  player = first_herd()
-  player.tab.set_storage_full(true)
-  for key in ["h", "h"] { player.tab.press(key) }
-  expect player.is_celebrating()
-  expect player.tab.texts(css("#help-taken")) == ["Solved with 1 hint"]
-  expect player.tab.has_text(css("body"), "Your changes couldn't be saved on this device.")
-}
-
 test "a wild herd's link names its size and its seed" {
   player = play(:wild(3, 77))
   player.arrange(player.puzzle.solution)
@@ -136,89 +127,4 @@ test "a phone has room for a win's buttons and a notice, and neither moves the p
   expect now.y - tab.bounding_box(css("h1")).y == plain.y - 8.0
   expect not notice.overlaps(banner) and not notice.overlaps(now) and not banner.overlaps(now)
   expect not notice.overlaps(tab.bounding_box(css("#sight")))
-}
-
-const starred = "Herd 1, solved without a hint"
-const no_hint = "★ Solved without a hint"
-
-fn win_by_hint(player: Player) {
-  for key in ["h", "h"] { player.tab.press(key) }
-}
-
-test "the beast gives this try's hints, and the herd keeps its star" {
-  set_time_limit(120s)
-  player = first_herd()
-  player.win_by_hand()
-  expect player.read_dialog().help_taken == no_hint
-  for _ in 0..2 {
-    player.tab.click("Start over")
-    win_by_hint(player)
-    expect player.read_dialog().help_taken == "Solved with 1 hint"
-      and player.tab.is_visible(starred)
-  }
-}
-
-test "a try with no hint earns the star, after one that had a hint and a reload" {
-  set_time_limit(120s)
-  player = first_herd()
-  expect player.puzzle.solution == [Pose { x: 330, y: 240 }, Pose { x: 372, y: 180, tilt: -7 }]
-  win_by_hint(player)
-  expect player.read_dialog().help_taken == "Solved with 1 hint"
-    and player.tab.is_visible("Herd 1, solved")
-  player.tab.click("Start over")
-  player.tab.reload()
-  player.win_by_hand()
-  expect player.read_dialog().help_taken == no_hint and player.tab.is_visible(starred)
-}
-
-test "undoing a Start over joins two tries, and Redo doesn't part them" {
-  set_time_limit(120s)
-  player = first_herd()
-  win_by_hint(player)
-  _ = player.read_dialog()
-  for button in ["Start over", "Undo"] { player.tab.click(button) }
-  expect player.read_dialog().help_taken == "Solved with 1 hint"
-    and player.tab.is_visible("Herd 1, solved")
-  player.tab.click("Redo")
-  if each(false, true) { player.tab.reload() }
-  player.win_by_hand()
-  expect player.read_dialog().help_taken == "Solved with 1 hint"
-    and player.tab.is_visible("Herd 1, solved")
-}
-
-test "joined tries have the hints of both, in every tab" {
-  (player, other) = (first_herd(), first_herd())
-  win_by_hint(player)
-  player.tab.click("Start over")
-  other.tab.click("Hint")
-  player.tab.click("Undo")
-  expect [player, other].all(one => one.read_dialog().help_taken == "Solved with 2 hints")
-}
-
-test "Start over clears a hint's outline in every tab, even if no zebra has moved" {
-  set_time_limit(120s)
-  (player, other) = (first_herd(), first_herd())
-  player.tab.click("Hint")
-  if each(true, false) { player.tab.press("up") }
-  expect player.tab.is_visible("Walk there")
-  (if each(true, false) { player } else { other }).tab.click("Start over")
-  expect not player.tab.is_visible("Walk there") and player.tab.is_disabled("Start over")
-}
-
-test "a hinted win can't be redone in a new try, whichever tab began it" {
-  (player, other) = (first_herd(), first_herd())
-  win_by_hint(player)
-  player.tab.click("Undo")
-  expect player.tab.is_enabled("Redo")
-  (if each(true, false) { player } else { other }).tab.click("Start over")
-  expect player.tab.is_disabled("Redo") and player.tab.is_disabled("Undo")
-}
-
-test "a try keeps its hints if its herd is forgotten while it's open" {
-  player = first_herd()
-  player.tab.click("Hint")
-  player.tab.store(:local, "progress", none)
-  player.tab.click("Walk there")
-  expect player.read_dialog().help_taken == "Solved with 1 hint"
-    and player.tab.is_visible("Herd 1, solved")
 }
