@@ -21,6 +21,18 @@ test "a drag on the grass moves nothing" {
   for zebra, pose in player.puzzle.start { expect player.shows(zebra, pose) }
 }
 
+test "a press 12 cm above a zebra's back picks it up, and one 17 cm above doesn't" {
+  player = first_herd()
+  (tab, start) = (player.tab, player.puzzle.start)
+  player.drag(point(183.0, 200.0), point(183.0, 160.0))
+  expect player.poses() == start and tab.is_disabled("Undo")
+  expect tab.attribute("Zara", "aria-pressed") == "true"
+
+  player.drag(point(183.0, 205.0), point(183.0, 165.0))
+  expect player.poses() == [start[0], Pose { x: 163, y: 215, is_flipped: true }]
+  expect tab.attribute("Zeke", "aria-pressed") == "true"
+}
+
 test "a second finger can't take over a drag, and an interrupted one is put back" {
   player = first_herd()
   (start, plain) = (player.puzzle.start, css("#plain"))

@@ -28,6 +28,9 @@ pub fn play_on_phone(herd: Herd, width: Int, height: Int) -> Player {
 
 pub fn first_herd() -> Player { play(:chapter(:pair)) }
 
+// A save's text, given that of its entries.
+pub fn save_of(entries: Str) -> Text { "\{\"entries\":\{{entries}}}" }
+
 // Opens the page in a browser that has this text as its save.
 pub fn open_with(save: Str, address: Str = "/?herd=1") -> BrowserTab {
   tab = test_tabs.open_blank_tab()

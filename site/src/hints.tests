@@ -27,6 +27,20 @@ test "a zebra that's dropped on its outline turns to fit it" {
   expect player.count() == "1" and player.tab.value("Tilt") == "{hint.pose.tilt}"
 }
 
+// Zeke's outline is at (448, 195).
+test "a zebra steps into its outline from 30 cm away, but not from 31" {
+  player = first_herd()
+  (x, ending, count, button) = each(
+    (418.0, Pose { x: 448, y: 195, tilt: 7, is_flipped: true }, "1", "Hint"),
+    (417.0, Pose { x: 417, y: 195, is_flipped: true }, "2", "Walk there"),
+  )
+
+  player.press("h")
+  player.drag(point(163.0, 255.0), point(x, 195.0))
+  expect player.poses()[1] == ending and player.count() == count
+  expect player.tab.texts(css(".hint")) == [button]
+}
+
 test "a hint goes away once another zebra has moved" {
   player = first_herd()
   for key in ["h", "up"] { player.tab.press(key) }

@@ -1,6 +1,6 @@
 // How the page keeps each herd's longest beast.
 import test_tabs { css }
-import ./helpers { Player, first_herd, open_with, play }
+import ./helpers { Player, first_herd, open_with, play, save_of }
 import ./play/herds { Herd }
 import ./point { point }
 import ./puzzle/samples { with_zeke_at }
@@ -182,8 +182,6 @@ const left_won = """
     \{"x":330,"y":240,"tilt":0,"is_flipped":false},
     \{"x":372,"y":180,"tilt":-7,"is_flipped":false}]}
   """
-
-fn save_of(entries: Str) -> Text { "\{\"entries\":\{{entries}}}" }
 
 test "a win in an older save outlasts the first thing that's done to it" {
   set_time_limit(120s)

@@ -1,7 +1,7 @@
 import json
 import random
 import test_tabs { BrowserTab, css, open_blank_tab, open_tab }
-import ../helpers { Player, first_herd, open_with, play }
+import ../helpers { Player, first_herd, open_with, play, save_of }
 import ../point { point }
 import ./herds { Chapter }
 import ./hints { Hints }
@@ -65,6 +65,30 @@ test "herds that were won in the first version are still won" {
     tab.click("See the beast")
     expect tab.texts(css("#count")) == ["1"] and tab.texts(css("#help-taken")) == [help]
   }
+}
+
+// Herd 1 was won with one hint, and its next try has had another.
+const two_tries = `{"entries":{"1":{"poses":[`
+  + `{"x":490,"y":255,"tilt":0,"is_flipped":true},{"x":163,"y":255,"tilt":0,"is_flipped":true}],`
+  + `"hints":1,"hints_by_try":[0,0,1],"award":"solved","longest":{"poses":[`
+  + `{"x":490,"y":255,"tilt":0,"is_flipped":true},{"x":448,"y":195,"tilt":7,"is_flipped":true}],`
+  + `"hints":1,"hints_by_try":[0,1]}}}}`
+
+test "the save's text says which try each hint was taken in" {
+  player = first_herd()
+  player.press("h", times: 2)
+  _ = player.read_dialog()
+  player.tab.click("Start over")
+  player.press("h")
+  expect player.tab.stored(:local, "progress") == two_tries
+}
+
+test "a page that opens on that text tells the beast's hint from the try's" {
+  player = Player(open_with(two_tries))
+  for control in ["Flip", "Start over", "My longest"] { player.tab.click(control) }
+  expect player.see_the_beast().help_taken == "Solved with 1 hint"
+  for control in ["Undo", "Undo", "My longest"] { player.tab.click(control) }
+  expect player.see_the_beast().help_taken == "Solved with 2 hints"
 }
 
 const damaged_save = """
@@ -135,7 +159,7 @@ test "whichever entries are damaged, and however, just the others are kept" {
     }
 
     rng.shuffle(edit members)
-    tab.store(:local, "progress", "\{\"entries\":\{{members.join(",")}}}")
+    tab.store(:local, "progress", save_of(members.join(",")))
     tab.visit("/?herd=1")
     tab.press("left")
     var kept = stored_entries(tab)

@@ -1,5 +1,5 @@
 import test_tabs { css, open_tab }
-import ../helpers { Player, first_herd }
+import ../helpers { Player, first_herd, open_with, save_of }
 import ../rules/pose { Pose }
 
 with test_tabs
@@ -59,6 +59,15 @@ test "a wild herd's address gives a friend the same zebras" {
 
 test "an address that names no herd gets the first" {
   expect open_tab("/?herd=wild-99-x").texts(css("#title")) == ["Two by Two"]
+}
+
+test "it gets the first that's unsolved, or the first of all once all seven are solved" {
+  (solved, address, title) =
+    each(("124", "/?herd=9", "A Square Meal"), ("1234567", "/", "Two by Two"))
+  var entries = List<Text>()
+  for code in solved.chars { entries.push("\"{code}\":\{\"award\":\"solved\"}") }
+  tab = open_with(save_of(entries.join(",")), address: address)
+  expect tab.texts(css("#title")) == [title]
 }
 
 test "a win earns a star, or a tick after a hint, and the next visit goes on from there" {

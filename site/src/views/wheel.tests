@@ -24,6 +24,21 @@ fn tilts(player: Player) -> List<Text> {
   })
 }
 
+test "small turns of the wheel add up to a degree, and a huge one tilts by only ten" {
+  player = first_herd()
+  (tab, poses) = (player.tab, [Pose { x: 330, y: 230 }, Pose { x: 520, y: 140 }])
+  player.arrange(poses)
+  for _ in 0..4 { tab.scroll_by(css("#plain"), 0.0, 12.0) }
+  expect player.poses() == poses and tab.is_disabled("Undo")
+  for (pixels, tilt) in [(12.0, 1), (2000.0, 11)] {
+    tab.scroll_by(css("#plain"), 0.0, pixels)
+    expect player.poses() == [poses[0].tilted_to(tilt), poses[1]]
+  }
+
+  tab.click("Undo")
+  expect player.poses() == poses
+}
+
 test "the wheel goes on tilting a zebra whose nose has swung out from under the pointer" {
   player = first_herd()
   player.arrange([under_wheel(player.puzzle.bodies[0].skeleton.muzzle()), Pose { x: 330, y: 215 }])
