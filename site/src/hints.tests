@@ -49,6 +49,31 @@ test "a hint goes away once another zebra has moved" {
   expect not player.tab.is_visible("Walk there")
 }
 
+// Zeke has an outline, which is out of sight since Zara has moved.
+test "an outline comes back with the other zebras, unless one was put down meanwhile" {
+  player = first_herd()
+  for key in ["h", "n", "up"] { player.press(key) }
+  is_canceled = each(true, false)
+  player.hold(point(490.0, 254.0), point(490.0, 254.0))
+  if is_canceled { player.press("escape") }
+  player.tab.pointer_up()
+  player.press("down")
+  expect player.poses() == player.puzzle.start
+  expect player.tab.is_visible("Walk there") == is_canceled
+}
+
+test "an outline outlasts its own zebra's drag and another tab's hint, but not the walk to it" {
+  (player, other) = (first_herd(), first_herd())
+  player.press("h")
+  player.drag(point(163.0, 255.0), point(163.0, 200.0))
+  other.press("h")
+  other.choose(1)
+  other.press("up")
+  expect player.poses()[1].y == 199 and player.tab.is_visible("Walk there")
+  for control in ["Walk there", "Undo"] { player.tab.click(control) }
+  expect player.poses()[1].y == 199 and not player.tab.is_visible("Walk there")
+}
+
 test "there's no hint in the middle of a drag" {
   player = first_herd()
   start = player.puzzle.start[0].center()

@@ -100,6 +100,27 @@ test "a herd that's in the save twice costs no other" {
   expect progress?.of(pair).award == :star and progress?.of(:chapter(:crowd)).hints == 2
 }
 
+test "an entry is written back as it was read, even if its list of hints doesn't add up" {
+  list = each("[]", "[2]", "[2,0]", "[1,1]", "[0,7]")
+  hints = "\"poses\":[],\"hints\":2,\"hints_by_try\":{list}"
+  entry = "\"2\":\{{hints},\"award\":\"solved\",\"longest\":\{{hints}}}"
+  var progress = Progress.read("\{\"entries\":\{{entry}}}") else panic("it's a save")
+  progress.note_hint(pair)
+  expect json.encode(progress).contains(entry)
+}
+
+test "an entry can't be read if its beast has no count of hints, or any count is negative" {
+  damage = each(
+    `"longest":{"poses":[]}`,
+    `"longest":{"poses":[],"hints":-1}`,
+    `"longest":{"poses":[],"hints":0,"hints_by_try":[1,-1]}`,
+    `"hints_by_try":[1,-1]`,
+  )
+
+  save = "\{\"entries\":\{\"1\":\{\"award\":\"star\",{damage}}}}"
+  expect Progress.read(save) == Progress {}
+}
+
 expect Progress.read(each("", "[]", `{"entries":7}`, `{"entries":{"1":`)) is none
 
 fn move_to(edit progress: Progress, puzzle: Puzzle, poses: [Pose], herd: Herd = pair) {
