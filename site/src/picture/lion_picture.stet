@@ -3,7 +3,7 @@
 import browser
 import ../point { Point, point }
 import ../rules/pose { Plain, Pose, back_to_front }
-import ./beast
+import ./beast_face
 import ./hide { Hide }
 import ./marks { break_color, draw_stitches, group_colors }
 import ./pen { Pen, posed, stroke_path }
@@ -50,7 +50,7 @@ pub fn draw(pen: Pen, scene: Scene, hides: [Hide]) -> List<Painted> {
   }
 
   if not scene.verdict.is_win { return draw_numbers(pen, scene) }
-  beast.draw_face(pen, scene.poses)
+  beast_face.draw(pen, scene.poses)
   []
 }
 

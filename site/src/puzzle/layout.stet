@@ -1,12 +1,12 @@
 // Places for a herd: spread out to begin with, or huddled into one shape.
 import random { Rng }
-import ../point { point, turned }
+import ../chance { random_offset }
+import ../point { point }
 import ../rules/groups
 import ../rules/pose { Plain, Pose, reach }
 import ../rules/seam
 import ../rules/survey
 import ../zebra/body { Body }
-import ../zebra/skeleton { between }
 
 // A huddle leaves some room to spare, so that it still wins when it's a little out.
 const shortest_seam = 2 * seam.fewest_matches
@@ -54,7 +54,7 @@ fn find_room(bodies: [Body], poses: [Pose], plain: Plain, edit rng: Rng) -> Pose
 }
 
 fn beside(neighbor: Pose, plain: Plain, edit rng: Rng) -> Pose {
-  offset = turned(point(between(edit rng, 70.0, 160.0), 0.0), between(edit rng, 0.0, 360.0))
+  offset = random_offset(edit rng, 70.0, 160.0)
 
   // Zebras are longer than they're tall, and so is the plain.
   place = neighbor.center() + offset.times(point(1.0, 0.55))

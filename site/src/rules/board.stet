@@ -39,28 +39,28 @@ spec fn is_at_edge(at: Int, way: Int, span: Int) -> Bool {
   (way < 0 and at == reach) or (way > 0 and at == span - reach)
 }
 
-// How far the chosen zebras can all go of this way, before one of them meets an edge.
-fn Board.room(self, is_chosen: [Bool], dx: Int, dy: Int) -> (Int, Int) {
-  require is_chosen.size == @poses.size
+// How far the movers can all go of this way, before one of them meets an edge.
+fn Board.room(self, movers: [Bool], dx: Int, dy: Int) -> (Int, Int) {
+  require movers.size == @poses.size
   claim every i, pose in @poses {
-    if is_chosen[i] { fits(@plain, pose.x + result.0, pose.y + result.1) }
+    if movers[i] { fits(@plain, pose.x + result.0, pose.y + result.1) }
   }
 
   claim result == (dx, dy)
-    or any i, pose in @poses { is_chosen[i] and not fits(@plain, pose.x + dx, pose.y + dy) }
+    or any i, pose in @poses { movers[i] and not fits(@plain, pose.x + dx, pose.y + dy) }
 
   claim is_part_of(result.0, dx) and is_part_of(result.1, dy)
   claim result.0 == dx or any i, pose in @poses {
-    is_chosen[i] and is_at_edge(pose.x + result.0, dx, @plain.width)
+    movers[i] and is_at_edge(pose.x + result.0, dx, @plain.width)
   }
 
   claim result.1 == dy or any i, pose in @poses {
-    is_chosen[i] and is_at_edge(pose.y + result.1, dy, @plain.height)
+    movers[i] and is_at_edge(pose.y + result.1, dy, @plain.height)
   }
 
   var across = dx, down = dy
   for i, pose in @poses {
-    if not is_chosen[i] { continue }
+    if not movers[i] { continue }
     across = across.clamp(reach - pose.x, @plain.width - reach - pose.x)
     down = down.clamp(reach - pose.y, @plain.height - reach - pose.y)
   }
@@ -68,22 +68,19 @@ fn Board.room(self, is_chosen: [Bool], dx: Int, dy: Int) -> (Int, Int) {
   (across, down)
 }
 
-// Slides the chosen zebras as one piece. When any of them meets an edge, they all stop.
-pub fn Board.slide(edit self, is_chosen: [Bool], dx: Int, dy: Int) {
-  require is_chosen.size == @poses.size
+// Slides the zebras that `movers` marks, as one piece. When any of them meets an edge, they all
+// stop.
+pub fn Board.slide(edit self, movers: [Bool], dx: Int, dy: Int) {
+  require movers.size == @poses.size
   spec before = old @poses
   claim @plain == old @plain and @poses.size == before.size
   claim every i, pose in @poses {
-    if is_chosen[i] {
-      pose == Pose { ..before[i], x: pose.x, y: pose.y }
-    } else {
-      pose == before[i]
-    }
+    if movers[i] { pose == Pose { ..before[i], x: pose.x, y: pose.y } } else { pose == before[i] }
   }
 
   claim every i, a in @poses {
     every j, b in @poses {
-      if is_chosen[i] and is_chosen[j] {
+      if movers[i] and movers[j] {
         a.x - b.x == before[i].x - before[j].x and a.y - b.y == before[i].y - before[j].y
       }
     }
@@ -91,11 +88,11 @@ pub fn Board.slide(edit self, is_chosen: [Bool], dx: Int, dy: Int) {
 
   // They go the whole way if there's room for them all.
   spec all_fit = every i, pose in before {
-    if is_chosen[i] { fits(old @plain, pose.x + dx, pose.y + dy) }
+    if movers[i] { fits(old @plain, pose.x + dx, pose.y + dy) }
   }
 
   claim every i, pose in @poses {
-    if all_fit and is_chosen[i] { pose.x == before[i].x + dx and pose.y == before[i].y + dy }
+    if all_fit and movers[i] { pose.x == before[i].x + dx and pose.y == before[i].y + dy }
   }
 
   // Across and down alike, they stop short only when one of them is at the edge that lies ahead.
@@ -104,16 +101,16 @@ pub fn Board.slide(edit self, is_chosen: [Bool], dx: Int, dy: Int) {
   }
 
   claim (every i, pose in @poses {
-    if is_chosen[i] { pose.x == before[i].x + dx }
-  }) or any i, pose in @poses { is_chosen[i] and is_at_edge(pose.x, dx, @plain.width) }
+    if movers[i] { pose.x == before[i].x + dx }
+  }) or any i, pose in @poses { movers[i] and is_at_edge(pose.x, dx, @plain.width) }
 
   claim (every i, pose in @poses {
-    if is_chosen[i] { pose.y == before[i].y + dy }
-  }) or any i, pose in @poses { is_chosen[i] and is_at_edge(pose.y, dy, @plain.height) }
+    if movers[i] { pose.y == before[i].y + dy }
+  }) or any i, pose in @poses { movers[i] and is_at_edge(pose.y, dy, @plain.height) }
 
-  (across, down) = @room(is_chosen, dx, dy)
+  (across, down) = @room(movers, dx, dy)
   for i, edit pose in @poses {
-    if is_chosen[i] {
+    if movers[i] {
       pose = Pose { ..pose, x: i32(pose.x + across), y: i32(pose.y + down) }
     }
   }
@@ -146,12 +143,12 @@ fn way_in(middles: [Int], span: Int) -> Int? {
   if least > most { none } else { max(least, min(0, most)) }
 }
 
-// Whether the chosen zebras have all slid the same way, and the rest haven't stirred.
-pub spec fn is_slide(before: [Pose], after: [Pose], is_chosen: [Bool]) -> Bool {
-  after.size == before.size and is_chosen.size == before.size and every i, now in after {
-    if is_chosen[i] {
+// Whether the movers have all slid the same way, and the rest haven't stirred.
+pub spec fn is_slide(before: [Pose], after: [Pose], movers: [Bool]) -> Bool {
+  after.size == before.size and movers.size == before.size and every i, now in after {
+    if movers[i] {
       now == Pose { ..before[i], x: now.x, y: now.y } and every j, other in after {
-        if is_chosen[j] {
+        if movers[j] {
           now.x - other.x == before[i].x - before[j].x
             and now.y - other.y == before[i].y - before[j].y
         }
@@ -162,25 +159,25 @@ pub spec fn is_slide(before: [Pose], after: [Pose], is_chosen: [Bool]) -> Bool {
   }
 }
 
-// Whether the herd would be on the plain if the chosen zebras slid this way.
-pub spec fn has_room(plain: Plain, poses: [Pose], is_chosen: [Bool], dx: Int, dy: Int) -> Bool {
-  is_chosen.size == poses.size and every i, pose in poses {
-    if is_chosen[i] { fits(plain, pose.x + dx, pose.y + dy) } else { fits(plain, pose.x, pose.y) }
+// Whether the herd would be on the plain if the movers slid this way.
+pub spec fn has_room(plain: Plain, poses: [Pose], movers: [Bool], dx: Int, dy: Int) -> Bool {
+  movers.size == poses.size and every i, pose in poses {
+    if movers[i] { fits(plain, pose.x + dx, pose.y + dy) } else { fits(plain, pose.x, pose.y) }
   }
 }
 
-// The herd in these poses, once the chosen zebras have slid in from the edges as one piece, by the
-// least that fits. It's none if nothing does.
-pub fn Board.slid_in(plain: Plain, poses: [Pose], is_chosen: [Bool]) -> Board? {
-  require is_chosen.size == poses.size
+// The herd in these poses, once the movers have slid in from the edges as one piece, by the least
+// that fits. It's none if nothing does.
+pub fn Board.slid_in(plain: Plain, poses: [Pose], movers: [Bool]) -> Board? {
+  require movers.size == poses.size
   claim if result is some(board) {
-    board.plain == plain and is_slide(poses, board.poses, is_chosen)
+    board.plain == plain and is_slide(poses, board.poses, movers)
   }
 
   // If any slide would do, one is found that's no longer, either across or down.
   claim every dx: i32 {
     every dy: i32 {
-      if has_room(plain, poses, is_chosen, dx, dy) {
+      if has_room(plain, poses, movers, dx, dy) {
         result is some(board) and every i, pose in board.poses {
           (Int(pose.x) - poses[i].x).abs() <= Int(dx).abs()
             and (Int(pose.y) - poses[i].y).abs() <= Int(dy).abs()
@@ -192,18 +189,18 @@ pub fn Board.slid_in(plain: Plain, poses: [Pose], is_chosen: [Bool]) -> Board? {
   var across = List<Int>(), down = List<Int>()
   for i, pose in poses {
     invariant every x in across {
-      any j in 0..i { is_chosen[j] and poses[j].x == x }
+      any j in 0..i { movers[j] and poses[j].x == x }
     }
 
     invariant every y in down {
-      any j in 0..i { is_chosen[j] and poses[j].y == y }
+      any j in 0..i { movers[j] and poses[j].y == y }
     }
 
     invariant every j in 0..i {
-      if is_chosen[j] { across.has(poses[j].x) and down.has(poses[j].y) }
+      if movers[j] { across.has(poses[j].x) and down.has(poses[j].y) }
     }
 
-    if not is_chosen[i] { continue }
+    if not movers[i] { continue }
     across.push(pose.x)
     down.push(pose.y)
   }
@@ -211,6 +208,6 @@ pub fn Board.slid_in(plain: Plain, poses: [Pose], is_chosen: [Bool]) -> Board? {
   (dx, dy) = (try way_in(across, plain.width), try way_in(down, plain.height))
   Board.of(plain, List.filled_by(poses.size, i => {
     pose = poses[i]
-    if is_chosen[i] { Pose { ..pose, x: i32(pose.x + dx), y: i32(pose.y + dy) } } else { pose }
+    if movers[i] { Pose { ..pose, x: i32(pose.x + dx), y: i32(pose.y + dy) } } else { pose }
   }))
 }

@@ -1,11 +1,12 @@
 // Puts flesh and stripes on a skeleton.
 import math { tau }
 import random { Rng }
-import ../point { Point, point, turned }
+import ../chance { random_float, random_offset }
+import ../point { Point, point }
 import ../rules/pose { reach }
 import ./contour { Loop }
 import ./field { Field }
-import ./skeleton { Joint, Limb, Skeleton, between }
+import ./skeleton { Joint, Skeleton }
 
 // The length of a stitch.
 const outline_spacing = 3.0
@@ -99,9 +100,9 @@ fn blend_limbs(limbs: [List<Bone>], place: Point, fineness: F64) -> F64 {
 data Ripple { crests: Point, phase: F64, push: Point }
 
 fn Ripple.new(edit rng: Rng) -> Ripple {
-  crests = turned(point(between(edit rng, 0.05, 0.13), 0.0), between(edit rng, 0.0, 360.0))
-  push = turned(point(between(edit rng, 1.0, 2.0), 0.0), between(edit rng, 0.0, 360.0))
-  Ripple { crests, phase: between(edit rng, 0.0, tau), push }
+  crests = random_offset(edit rng, 0.05, 0.13)
+  push = random_offset(edit rng, 1.0, 2.0)
+  Ripple { crests, phase: random_float(edit rng, 0.0, tau), push }
 }
 
 fn rippled(place: Point, ripples: [Ripple]) -> Point {
@@ -116,7 +117,7 @@ fn rippled(place: Point, ripples: [Ripple]) -> Point {
 fn grow_stripes(skeleton: Skeleton, depth: Field, edit rng: Rng) -> Field {
   limbs = skeleton.striped_limbs().map(limb => bones_of(limb, first_phase: rng.float()))
   ripples = List.filled_by(4, _ => Ripple(edit rng))
-  fineness = between(edit rng, 0.76, 0.82)
+  fineness = random_float(edit rng, 0.76, 0.82)
   Field.of(place => {
     if depth.at(place) < -fringe { return 0.0 }
     blend_limbs(limbs, rippled(place, ripples), fineness)

@@ -1,5 +1,6 @@
 // A zebra as chains of joints. It faces right, and each one holds its neck and legs differently.
 import random { Rng }
+import ../chance { random_float }
 import ../point { Point, point, turned }
 
 // `stripe_gap` is the distance from one dark stripe to the next, on the way to this joint.
@@ -83,18 +84,16 @@ fn stepping(leg: [Joint], forward: F64, knee: F64) -> Limb {
   bent(bent(leg, 0, -forward), 2, knee * max(forward, 0.0))
 }
 
-pub fn between(edit rng: Rng, low: F64, high: F64) -> F64 { low + (high - low) * rng.float() }
-
 pub fn Skeleton.new(edit rng: Rng) -> Skeleton {
-  stride = between(edit rng, 9.0, 22.0)
+  stride = random_float(edit rng, 9.0, 22.0)
   stoop = if rng.chance(0.3) {
-    between(edit rng, 22.0, 42.0)
+    random_float(edit rng, 22.0, 42.0)
   } else {
-    between(edit rng, -14.0, 12.0)
+    random_float(edit rng, -14.0, 12.0)
   }
 
   // The head turns back as the neck goes down, so that the nose never tucks under the chest.
-  nod = between(edit rng, -12.0, 8.0) - 0.55 * stoop
+  nod = random_float(edit rng, -12.0, 8.0) - 0.55 * stoop
   skull = [head, ear, bent(ear, 0, 32.0), [joint(eye.x, eye.y, 0.0)]].map(
     part => swung(swung(part, poll, nod), withers, stoop)
   )
@@ -104,10 +103,10 @@ pub fn Skeleton.new(edit rng: Rng) -> Skeleton {
     head: skull[0],
     other_legs: [
       stepping(foreleg, -0.45 * stride, 0.0),
-      stepping(foreleg, 1.2 * stride, between(edit rng, 0.3, 2.2)),
+      stepping(foreleg, 1.2 * stride, random_float(edit rng, 0.3, 2.2)),
       stepping(hind_leg, 1.1 * stride, -0.2),
     ],
-    tail: bent(tail, 1, between(edit rng, 0.0, 20.0)),
+    tail: bent(tail, 1, random_float(edit rng, 0.0, 20.0)),
     mane: swung(mane, withers, stoop),
     ears: [skull[1], skull[2]],
     eye: skull[3][0].place,

@@ -7,7 +7,7 @@ import ./pen { Pen, fill_oval, stroke_path }
 const night = "#0b0e1c"
 
 // It goes on the flank of the zebra that's nearest the middle, and a larger herd has a larger one.
-pub fn draw_face(pen: Pen, poses: [Pose]) {
+pub fn draw(pen: Pen, poses: [Pose]) {
   var middle = point(0.0, 0.0)
   for pose in poses { middle += pose.center() / F64(poses.size) }
   host = poses.min_by(pose => (pose.center() - middle).length()) else return
