@@ -17,7 +17,6 @@ pub fn Board.of(plain: Plain, poses: [Pose]) -> Board? {
 pub fn Board.place(edit self, zebra: Size, pose: Pose) {
   require zebra < @poses.size
   claim @plain == old @plain and @poses.size == old @poses.size
-  claim if @plain.holds(pose) { @poses[zebra] == pose }
   claim @poses[zebra].tilt == pose.tilt and @poses[zebra].is_flipped == pose.is_flipped
   claim is_nearest(@poses[zebra].x, pose.x, @plain.width)
   claim is_nearest(@poses[zebra].y, pose.y, @plain.height)

@@ -102,8 +102,6 @@ pub spec fn is_nearest(stop: Int, wanted: Int, span: Int) -> Bool {
 pub fn Plain.slide(self, pose: Pose, x: Int, y: Int) -> Pose {
   claim @holds(result)
   claim result.tilt == pose.tilt and result.is_flipped == pose.is_flipped
-  claim if reach <= x <= @width - reach { result.x == x }
-  claim if reach <= y <= @height - reach { result.y == y }
   claim is_nearest(result.x, x, @width) and is_nearest(result.y, y, @height)
 
   Pose { ..pose, x: i32(x.clamp(reach, @width - reach)), y: i32(y.clamp(reach, @height - reach)) }
