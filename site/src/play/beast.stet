@@ -4,7 +4,7 @@ import ../puzzle/puzzle { Puzzle }
 import ../rules/board { Board }
 import ../rules/pose { Pose }
 import ../zebra/body { Body }
-import ./hints { Count, Hints }
+import ./hint_tally { Count, HintTally }
 
 const units_in_a_tenth = 10.0
 
@@ -12,7 +12,7 @@ const units_in_a_tenth = 10.0
 pub data Beast { poses: List<Pose>, hints: Int, hints_by_try: List<Count>? = none } where hints >= 0
 pub Beast is Json
 
-pub fn Beast.which_hints(self) -> Hints { Hints(@hints, by_try: @hints_by_try) }
+pub fn Beast.which_hints(self) -> HintTally { HintTally(@hints, by_try: @hints_by_try) }
 
 // Whether the herd can stand in these poses, and wins there. A save may hold any poses at all.
 pub fn is_beast(puzzle: Puzzle, poses: [Pose]) -> Bool {

@@ -13,7 +13,7 @@ import ../rules/survey
 import ../rules/verdict { judge }
 import ./beast { checked }
 import ./herds { Herd }
-import ./hints { Hints }
+import ./hint_tally { HintTally }
 import ./saved
 import ./session { Session }
 
@@ -87,7 +87,7 @@ fn as_saved(which: Herd, dealt: Puzzle) -> Board? {
 
 fn as_left(which: Herd, dealt: Puzzle) -> Board { as_saved(which, dealt) else start_of(dealt) }
 
-fn saved_hints() -> Hints { saved.progress.of(@herd).which_hints() }
+fn saved_hints() -> HintTally { saved.progress.of(@herd).which_hints() }
 
 // Another tab may be playing this herd too. Its moves replace the board here, along with any drag
 // and all that could be undone, since each of those would be saved over them.

@@ -4,7 +4,7 @@ import ../puzzle/puzzle { Puzzle }
 import ../rules/pose { Pose }
 import ./beast { Beast, checked, is_beast, tenths_long }
 import ./herds { Chapter, Herd }
-import ./hints { Count, Hints }
+import ./hint_tally { Count, HintTally }
 
 const wild_herds_kept = 20
 
@@ -25,9 +25,9 @@ pub type Entry {
 
 pub Entry is Json
 
-pub fn Entry.which_hints(self) -> Hints { Hints(@hints, by_try: @hints_by_try) }
+pub fn Entry.which_hints(self) -> HintTally { HintTally(@hints, by_try: @hints_by_try) }
 
-fn Entry.with_hints(self, hints: Hints) -> Entry {
+fn Entry.with_hints(self, hints: HintTally) -> Entry {
   Entry { ..self, hints: hints.count, hints_by_try: hints.list_to_save() }
 }
 
@@ -123,7 +123,13 @@ pub fn Progress.note_beast(edit self, herd: Herd, puzzle: Puzzle) {
 
 // `hints` are those that the mover knows this try to have had. That's more than are saved if it has
 // just undone a Start over, or if the herd was forgotten while it was open.
-pub fn Progress.note(edit self, herd: Herd, poses: [Pose], is_win: Bool, hints: Hints = Hints()) {
+pub fn Progress.note(
+  edit self,
+  herd: Herd,
+  poses: [Pose],
+  is_win: Bool,
+  hints: HintTally = HintTally(),
+) {
   spec was = old @of(herd)
   claim @of(herd).poses == poses and @of(herd).hints == max(was.hints, hints.count)
   claim @of(herd).which_hints() == was.which_hints().raised_to(hints)
@@ -156,7 +162,7 @@ pub fn Progress.start_over(edit self, herd: Herd, start: [Pose]) {
 }
 
 // `before` are the hints that the taker knows this try to have had already, as for `note`.
-pub fn Progress.note_hint(edit self, herd: Herd, before: Hints = Hints()) {
+pub fn Progress.note_hint(edit self, herd: Herd, before: HintTally = HintTally()) {
   spec was = old @of(herd)
   claim @of(herd).hints == max(was.hints, before.count) + 1
   claim @of(herd).award == was.award and @of(herd).poses == was.poses

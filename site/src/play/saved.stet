@@ -3,16 +3,16 @@ import storage
 import ../puzzle/puzzle { Puzzle }
 import ../rules/pose { Pose }
 import ./herds { Herd }
-import ./hints { Hints }
+import ./hint_tally { HintTally }
 import ./progress { Progress }
 
 live slot = storage.slot("progress", Progress(), from_text: Progress.read)
 pub live progress = @slot.value
 
 type Deed =
-  | move(puzzle: read Puzzle, poses: List<Pose>, is_win: Bool, hints: Hints)
+  | move(puzzle: read Puzzle, poses: List<Pose>, is_win: Bool, hints: HintTally)
   | beast(read Puzzle)
-  | hint(before: Hints)
+  | hint(before: HintTally)
   | start_over(List<Pose>)
 
 // All saving goes through here. Each deed is proved to spare the other herds, in progress.stet.
@@ -28,10 +28,10 @@ fn save(which: Herd, deed: Deed) {
   })
 }
 
-pub fn note(which: Herd, puzzle: Puzzle, poses: [Pose], is_win: Bool, hints: Hints) {
+pub fn note(which: Herd, puzzle: Puzzle, poses: [Pose], is_win: Bool, hints: HintTally) {
   save(which, :move(puzzle, poses, is_win, hints))
 }
 
 pub fn note_beast(which: Herd, puzzle: Puzzle) { save(which, :beast(puzzle)) }
-pub fn note_hint(which: Herd, before: Hints) { save(which, :hint(before)) }
+pub fn note_hint(which: Herd, before: HintTally) { save(which, :hint(before)) }
 pub fn start_over(which: Herd, start: [Pose]) { save(which, :start_over(start)) }

@@ -4,7 +4,7 @@ import test_tabs { BrowserTab, css, open_blank_tab, open_tab }
 import ../helpers { Player, first_herd, open_with, play, save_of }
 import ../point { point }
 import ./herds { Chapter }
-import ./hints { Hints }
+import ./hint_tally { HintTally }
 
 with test_tabs
 
@@ -186,7 +186,7 @@ fn full_save() -> Text {
   var played = Progress()
   wild = List.filled_by(20, seed => Herd.wild(2, u32(seed)))
   for i, herd in Chapter.all.map(it => Herd.chapter(it)) + wild {
-    played.note(herd, [Pose { x: i32(200 + i), y: 200 }], i % 3 > 0, hints: Hints(i % 2))
+    played.note(herd, [Pose { x: i32(200 + i), y: 200 }], i % 3 > 0, hints: HintTally(i % 2))
   }
 
   json.encode(played)

@@ -7,7 +7,7 @@ import ../puzzle/puzzle { Puzzle }
 import ../puzzle/turn { Aim, Control, Turn }
 import ../rules/board { Board }
 import ../rules/pose { Pose }
-import ./hints { Hints }
+import ./hint_tally { HintTally }
 
 // `offset` goes from the pointer to the middle of the zebra, or of its knob.
 pub type Hold = body(offset: Point) | knob(offset: Point)
@@ -26,11 +26,11 @@ data Checkpoint { board: Board, tries_ended: Size }
 pub type Session {
   pub readonly board: Board,
   pub readonly chosen: Size = 0,
-  pub readonly hints: Hints,
+  pub readonly hints: HintTally,
   // Why the last flip or tilt stopped short.
   pub readonly obstacle: Obstacle? = none,
   // The hints of each try that was ended here. Undoing a Start over brings its share back.
-  set_aside: List<Hints> = [],
+  set_aside: List<HintTally> = [],
   grip: Grip? = none,
   run: Run? = none,
   // The last turn that was tried, and the tilts that were found to be closed to it.
@@ -38,7 +38,7 @@ pub type Session {
   history: History<Checkpoint> = History.new(),
 }
 
-pub fn Session.new(take board: Board, hints: Hints = Hints()) -> Session {
+pub fn Session.new(take board: Board, hints: HintTally = HintTally()) -> Session {
   Session { board, hints }
 }
 
@@ -161,10 +161,10 @@ pub fn Session.place(edit self, pose: Pose) {
   @change(it => it.place(zebra, pose))
 }
 
-pub fn Session.raise_hints_to(edit self, hints: Hints) { @hints = @hints.raised_to(hints) }
+pub fn Session.raise_hints_to(edit self, hints: HintTally) { @hints = @hints.raised_to(hints) }
 
 // Goes back to an earlier win in one step. Its hints come too, or it would earn a new try the star.
-pub fn Session.bring_back(edit self, win: Board, hints: Hints) {
+pub fn Session.bring_back(edit self, win: Board, hints: HintTally) {
   claim if old @is_dragging() or win.poses == old @board.poses {
     identical(self, old self)
   } else {
@@ -247,7 +247,7 @@ pub fn Session.undo(edit self) {
   // Joined tries have no fewer hints than any of them had, and none that was never taken.
   claim @hints.count >= old @hints.count
   claim every ended in (old @set_aside)[@set_aside.size..] { @hints.count >= ended.count }
-  claim every taken: Hints {
+  claim every taken: HintTally {
     if (old @hints).are_among(taken) and every ended in old @set_aside { ended.are_among(taken) } {
       @hints.are_among(taken)
     }

@@ -4,37 +4,37 @@ pub type Count = Int where it >= 0
 
 // `by_try` has a place for each of the herd's tries, with the current one last. A 2 there stands
 // for the first two hints that were taken in that try. The first place is for an older save's.
-pub type Hints { pub readonly count: Count, by_try: List<Count> }
+pub type HintTally { pub readonly count: Count, by_try: List<Count> }
   claim @by_try.size >= 2 and @count == @by_try.sum()
 
 // A save has the count, and beside it the list. If there's no list, or it doesn't add up, these are
 // taken to be the herd's earliest hints, so that none is counted twice.
-pub fn Hints.new(count: Count = 0, by_try: List<Count>? = none) -> Hints {
+pub fn HintTally.new(count: Count = 0, by_try: List<Count>? = none) -> HintTally {
   claim result.count == count
 
   if by_try is some(list) and list.size >= 2 and list.sum(it => i128(it)) == count {
-    Hints { count, by_try: list }
+    HintTally { count, by_try: list }
   } else {
-    Hints { count, by_try: [count, 0] }
+    HintTally { count, by_try: [count, 0] }
   }
 }
 
 // It's none if the count says it all.
-pub fn Hints.list_to_save(self) -> List<Count>? {
-  claim Hints(@count, by_try: result) == self
+pub fn HintTally.list_to_save(self) -> List<Count>? {
+  claim HintTally(@count, by_try: result) == self
 
-  if self == Hints(@count) { none } else { @by_try }
+  if self == HintTally(@count) { none } else { @by_try }
 }
 
-spec fn Hints.from_try(self, at: Int) -> Int { @by_try.get(at) else 0 }
+spec fn HintTally.from_try(self, at: Int) -> Int { @by_try.get(at) else 0 }
 
 // Whether the other has every one of these hints.
-pub spec fn Hints.are_among(self, other: Hints) -> Bool {
+pub spec fn HintTally.are_among(self, other: HintTally) -> Bool {
   every at: Int { @from_try(at) <= other.from_try(at) }
 }
 
 // `by_try`, with a place for each try that either knows of.
-fn Hints.beside(self, other: Hints) -> List<Count> {
+fn HintTally.beside(self, other: HintTally) -> List<Count> {
   claim result.size == max(@by_try.size, other.by_try.size) and result.sum() == @count
   claim every at: Int { (result.get(at) else 0) == @from_try(at) }
 
@@ -43,24 +43,25 @@ fn Hints.beside(self, other: Hints) -> List<Count> {
   places
 }
 
-pub fn Hints.with_one_more(self) -> Hints {
+pub fn HintTally.with_one_more(self) -> HintTally {
   claim result.count == @count + 1 and @are_among(result)
 
   var by_try = @by_try
   by_try[by_try.size - 1] += 1
-  Hints { count: @count + 1, by_try }
+  HintTally { count: @count + 1, by_try }
 }
 
 // No hints, for the try that comes next. If this one took none, that one can have its place.
-pub fn Hints.next_try(self) -> Hints {
+pub fn HintTally.next_try(self) -> HintTally {
   claim result.count == 0
 
   is_used = @by_try[@by_try.size - 1] > 0
-  Hints { count: 0, by_try: List.filled(if is_used { @by_try.size + 1 } else { @by_try.size }, 0) }
+  places = if is_used { @by_try.size + 1 } else { @by_try.size }
+  HintTally { count: 0, by_try: List.filled(places, 0) }
 }
 
 // The hints of both, with each counted once.
-pub fn Hints.joined(self, other: Hints) -> Hints {
+pub fn HintTally.joined(self, other: HintTally) -> HintTally {
   claim every at: Int {
     result.from_try(at) == max(@from_try(at), other.from_try(at))
   }
@@ -75,11 +76,11 @@ pub fn Hints.joined(self, other: Hints) -> Hints {
     by_try.push(max(held, theirs[at]))
   }
 
-  Hints { count: by_try.sum(), by_try }
+  HintTally { count: by_try.sum(), by_try }
 }
 
 // Adds the oldest of the other's hints that aren't here, until there are as many here as there.
-pub fn Hints.raised_to(self, other: Hints) -> Hints {
+pub fn HintTally.raised_to(self, other: HintTally) -> HintTally {
   claim result.count == max(@count, other.count)
   claim @are_among(result) and result.are_among(@joined(other))
 
@@ -96,11 +97,11 @@ pub fn Hints.raised_to(self, other: Hints) -> Hints {
     wanted -= added
   }
 
-  Hints { count: by_try.sum(), by_try }
+  HintTally { count: by_try.sum(), by_try }
 }
 
 // However they're mixed, tries and beasts never come to more hints than were taken.
-pub proof fn never_more_than_taken(one: Hints, other: Hints, taken: Hints) {
+pub proof fn never_more_than_taken(one: HintTally, other: HintTally, taken: HintTally) {
   require one.are_among(taken) and other.are_among(taken)
   claim one.joined(other).are_among(taken) and one.raised_to(other).are_among(taken)
   claim one.count <= taken.count
