@@ -2,8 +2,9 @@
 import json
 import test_tabs { BrowserTab, TestColor, css, role, wait }
 import ./picture/tags { Painted }
+import ./play/entry { Entry }
 import ./play/herds { Herd }
-import ./play/progress { Entry, Progress }
+import ./play/progress { Progress }
 import ./point { Point, point }
 import ./puzzle/puzzle { Puzzle, deal }
 import ./rules/pose { Pose }

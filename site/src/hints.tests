@@ -96,12 +96,12 @@ test "holding H shows one hint, and holding it again walks one zebra" {
   player = play(:chapter(:dazzle))
   var poses = copy player.puzzle.start
   player.hold_key("h", 30)
-  expect player.entry().hints == 1 and player.poses() == poses
+  expect player.entry().hints.count == 1 and player.poses() == poses
   expect player.tab.is_visible("Walk there")
 
   player.hold_key("h", 30)
   poses[0] = Pose { ..player.poses()[0], x: 540, y: 380, tilt: 0 }
-  expect player.entry().hints == 1 and player.poses() == poses
+  expect player.entry().hints.count == 1 and player.poses() == poses
   expect not player.tab.is_visible("Walk there")
 }
 

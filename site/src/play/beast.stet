@@ -1,18 +1,14 @@
 // A position that wins, and how long it is.
-import json { Json }
 import ../puzzle/puzzle { Puzzle }
 import ../rules/board { Board }
 import ../rules/pose { Pose }
 import ../zebra/body { Body }
-import ./hint_tally { Count, HintTally }
+import ./hint_tally { HintTally }
 
 const units_in_a_tenth = 10.0
 
 // `hints` are those that its try had taken. Its length isn't saved, so that it can't be wrong.
-pub data Beast { poses: List<Pose>, hints: Int, hints_by_try: List<Count>? = none } where hints >= 0
-pub Beast is Json
-
-pub fn Beast.which_hints(self) -> HintTally { HintTally(@hints, by_try: @hints_by_try) }
+pub data Beast { poses: List<Pose>, hints: HintTally }
 
 // Whether the herd can stand in these poses, and wins there. A save may hold any poses at all.
 pub fn is_beast(puzzle: Puzzle, poses: [Pose]) -> Bool {

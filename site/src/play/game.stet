@@ -87,7 +87,7 @@ fn as_saved(which: Herd, dealt: Puzzle) -> Board? {
 
 fn as_left(which: Herd, dealt: Puzzle) -> Board { as_saved(which, dealt) else start_of(dealt) }
 
-fn saved_hints() -> HintTally { saved.progress.of(@herd).which_hints() }
+fn saved_hints() -> HintTally { saved.progress.of(@herd).hints }
 
 // Another tab may be playing this herd too. Its moves replace the board here, along with any drag
 // and all that could be undone, since each of those would be saved over them.
@@ -226,7 +226,7 @@ pub fn start_over() {
 pub fn bring_back_longest() {
   kept = @longest else return
   win = Board.of(@puzzle.plain, kept.poses) else panic("a beast is on its plain")
-  @session.bring_back(win, kept.which_hints())
+  @session.bring_back(win, kept.hints)
 }
 
 fn standing_hint() -> Hint? {

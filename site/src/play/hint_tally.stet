@@ -2,62 +2,64 @@
 
 pub type Count = Int where it >= 0
 
-// `by_try` has a place for each of the herd's tries, with the current one last. A 2 there stands
-// for the first two hints that were taken in that try. The first place is for an older save's.
-pub type HintTally { pub readonly count: Count, by_try: List<Count> }
-  claim @by_try.size >= 2 and @count == @by_try.sum()
+// `listed` says which tries the hints were taken in, and is none if the count says it all. A save
+// may give any list, and gets it back as it was, so the rules go by `by_try()`.
+pub data HintTally { count: Count = 0, listed: List<Count>? = none }
 
-// A save has the count, and beside it the list. If there's no list, or it doesn't add up, these are
-// taken to be the herd's earliest hints, so that none is counted twice.
-pub fn HintTally.new(count: Count = 0, by_try: List<Count>? = none) -> HintTally {
-  claim result.count == count
+// This has a place for each of the herd's tries, with the current one last. A 2 there stands for
+// the first two hints that were taken in that try. If there's no list, or it doesn't add up, the
+// hints go in the first place, as the herd's earliest, so that none is counted twice.
+fn HintTally.by_try(self) -> List<Count> {
+  claim result.size >= 2 and result.sum() == @count
 
-  if by_try is some(list) and list.size >= 2 and list.sum(it => i128(it)) == count {
-    HintTally { count, by_try: list }
+  if @listed is some(list) and list.size >= 2 and list.sum(it => i128(it)) == @count {
+    list
   } else {
-    HintTally { count, by_try: [count, 0] }
+    [@count, 0]
   }
 }
 
-// It's none if the count says it all.
-pub fn HintTally.list_to_save(self) -> List<Count>? {
-  claim HintTally(@count, by_try: result) == self
+fn HintTally.of(take by_try: List<Count>) -> HintTally {
+  proved require by_try.size >= 2
+  claim result.by_try() == by_try
 
-  if self == HintTally(@count) { none } else { @by_try }
+  count = by_try.sum()
+  HintTally { count, listed: if by_try == [count, 0] { none } else { by_try } }
 }
 
-spec fn HintTally.from_try(self, at: Int) -> Int { @by_try.get(at) else 0 }
+spec fn HintTally.from_try(self, at: Int) -> Int { @by_try().get(at) else 0 }
 
 // Whether the other has every one of these hints.
 pub spec fn HintTally.are_among(self, other: HintTally) -> Bool {
   every at: Int { @from_try(at) <= other.from_try(at) }
 }
 
-// `by_try`, with a place for each try that either knows of.
+// `by_try()`, with a place for each try that either knows of.
 fn HintTally.beside(self, other: HintTally) -> List<Count> {
-  claim result.size == max(@by_try.size, other.by_try.size) and result.sum() == @count
+  claim result.size == max(@by_try().size, other.by_try().size) and result.sum() == @count
   claim every at: Int { (result.get(at) else 0) == @from_try(at) }
 
-  var places = @by_try
-  while places.size < other.by_try.size { places.push(0) }
+  size = other.by_try().size
+  var places = @by_try()
+  while places.size < size { places.push(0) }
   places
 }
 
 pub fn HintTally.with_one_more(self) -> HintTally {
   claim result.count == @count + 1 and @are_among(result)
 
-  var by_try = @by_try
+  var by_try = @by_try()
   by_try[by_try.size - 1] += 1
-  HintTally { count: @count + 1, by_try }
+  HintTally.of(by_try)
 }
 
 // No hints, for the try that comes next. If this one took none, that one can have its place.
 pub fn HintTally.next_try(self) -> HintTally {
   claim result.count == 0
 
-  is_used = @by_try[@by_try.size - 1] > 0
-  places = if is_used { @by_try.size + 1 } else { @by_try.size }
-  HintTally { count: 0, by_try: List.filled(places, 0) }
+  by_try = @by_try()
+  is_used = by_try[by_try.size - 1] > 0
+  HintTally.of(List.filled(if is_used { by_try.size + 1 } else { by_try.size }, 0))
 }
 
 // The hints of both, with each counted once.
@@ -76,7 +78,7 @@ pub fn HintTally.joined(self, other: HintTally) -> HintTally {
     by_try.push(max(held, theirs[at]))
   }
 
-  HintTally { count: by_try.sum(), by_try }
+  HintTally.of(by_try)
 }
 
 // Adds the oldest of the other's hints that aren't here, until there are as many here as there.
@@ -97,7 +99,7 @@ pub fn HintTally.raised_to(self, other: HintTally) -> HintTally {
     wanted -= added
   }
 
-  HintTally { count: by_try.sum(), by_try }
+  HintTally.of(by_try)
 }
 
 // However they're mixed, tries and beasts never come to more hints than were taken.
@@ -106,7 +108,7 @@ pub proof fn never_more_than_taken(one: HintTally, other: HintTally, taken: Hint
   claim one.joined(other).are_among(taken) and one.raised_to(other).are_among(taken)
   claim one.count <= taken.count
 
-  sum_is_no_more(one.by_try, taken.by_try)
+  sum_is_no_more(one.by_try(), taken.by_try())
 }
 
 proof fn sum_is_no_more(fewer: [Count], more: [Count]) {

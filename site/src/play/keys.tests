@@ -23,18 +23,18 @@ test "no key that's held gives more than one step of a hint" {
   for command in (main_commands + larger_steps).filter(it => it.keys != "h") {
     tab.focus(css(".hint"))
     hold(player, command.keys)
-    expect player.entry().hints == 0
+    expect player.entry().hints.count == 0
   }
 
   for keys in ["h", "enter", "shift+enter", "space"] {
     if tab.is_enabled("Start over") { tab.click("Start over") }
     tab.focus(css(".hint"))
     hold(player, keys)
-    expect player.entry().hints == 1
+    expect player.entry().hints.count == 1
     expect player.poses() == start and tab.is_visible("Walk there")
 
     hold(player, keys)
-    expect player.entry().hints == 1 and not tab.is_visible("Walk there")
+    expect player.entry().hints.count == 1 and not tab.is_visible("Walk there")
     expect player.poses().count(pose => not start.has(pose)) == 1
   }
 }

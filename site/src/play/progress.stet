@@ -3,33 +3,11 @@ import json { Json }
 import ../puzzle/puzzle { Puzzle }
 import ../rules/pose { Pose }
 import ./beast { Beast, checked, is_beast, tenths_long }
+import ./entry { Entry }
 import ./herds { Chapter, Herd }
-import ./hint_tally { Count, HintTally }
+import ./hint_tally { HintTally }
 
 const wild_herds_kept = 20
-
-// From the least to the best. A star is for winning a try that had no hint.
-pub type Award = unsolved | solved | star
-pub Award is Json
-
-pub type Entry {
-  pub readonly poses: List<Pose> = [],
-  // Those of the current try.
-  pub readonly hints: Int = 0,
-  hints_by_try: List<Count>? = none,
-  pub readonly award: Award = :unsolved,
-  pub readonly longest: Beast? = none,
-}
-  // The reader checks this too, so an entry that breaks it is unreadable.
-  claim @hints >= 0
-
-pub Entry is Json
-
-pub fn Entry.which_hints(self) -> HintTally { HintTally(@hints, by_try: @hints_by_try) }
-
-fn Entry.with_hints(self, hints: HintTally) -> Entry {
-  Entry { ..self, hints: hints.count, hints_by_try: hints.list_to_save() }
-}
 
 // The keys are the herds' codes. The wild ones are in the order in which they were last played.
 pub type Progress { entries: Map<Text, Entry> = Map() }
@@ -43,7 +21,7 @@ pub type Progress { entries: Map<Text, Entry> = Map() }
   // Only a new try takes back a hint.
   claim every method except [start_over] {
     every code, was in (old self).entries {
-      if @entries.get(code) is some(now) { now.hints >= was.hints }
+      if @entries.get(code) is some(now) { now.hints.count >= was.hints.count }
     }
   }
 
@@ -91,10 +69,7 @@ pub fn Progress.note_beast(edit self, herd: Herd, puzzle: Puzzle) {
       or best is some(beast)
         and tenths_long(puzzle.bodies, was.poses) > tenths_long(puzzle.bodies, beast.poses))
   claim if is_record {
-    @of(herd) == Entry {
-      ..was,
-      longest: Beast { poses: was.poses, hints: was.hints, hints_by_try: was.hints_by_try },
-    }
+    @of(herd) == Entry { ..was, longest: Beast { poses: was.poses, hints: was.hints } }
   } else {
     identical(self, old self)
   }
@@ -115,10 +90,8 @@ pub fn Progress.note_beast(edit self, herd: Herd, puzzle: Puzzle) {
     return
   }
 
-  @entries[herd.code()] = Entry {
-    ..entry,
-    longest: Beast { poses: entry.poses, hints: entry.hints, hints_by_try: entry.hints_by_try },
-  }
+  longest = Beast { poses: entry.poses, hints: entry.hints }
+  @entries[herd.code()] = Entry { ..entry, longest }
 }
 
 // `hints` are those that the mover knows this try to have had. That's more than are saved if it has
@@ -128,23 +101,23 @@ pub fn Progress.note(
   herd: Herd,
   poses: [Pose],
   is_win: Bool,
-  hints: HintTally = HintTally(),
+  hints: HintTally = HintTally {},
 ) {
   spec was = old @of(herd)
-  claim @of(herd).poses == poses and @of(herd).hints == max(was.hints, hints.count)
-  claim @of(herd).which_hints() == was.which_hints().raised_to(hints)
+  claim @of(herd).poses == poses and @of(herd).hints.count == max(was.hints.count, hints.count)
+  claim @of(herd).hints == was.hints.raised_to(hints)
 
   // A win brings an award, and nothing else does. A new star takes a try that had no hint.
   claim if is_win { @of(herd).award != :unsolved } else { @of(herd).award == was.award }
   claim (@of(herd).award == :star)
-    == (was.award == :star or (is_win and was.hints == 0 and hints.count == 0))
+    == (was.award == :star or (is_win and was.hints.count == 0 and hints.count == 0))
 
   claim spares_others(old @entries, @entries, herd.code())
 
-  var entry = @of(herd).with_hints(@of(herd).which_hints().raised_to(hints))
-  entry.poses = poses
+  var entry = Entry { ..@of(herd), poses }
+  entry.hints = entry.hints.raised_to(hints)
   if is_win and entry.award != :star {
-    entry.award = if entry.hints == 0 { :star } else { :solved }
+    entry.award = if entry.hints.count == 0 { :star } else { :solved }
   }
 
   keep(edit @entries, herd.code(), entry)
@@ -153,24 +126,24 @@ pub fn Progress.note(
 // The zebras go back in the same change, so that no tab finds the last try's board without its
 // hints.
 pub fn Progress.start_over(edit self, herd: Herd, start: [Pose]) {
-  claim @of(herd).poses == start and @of(herd).hints == 0
+  claim @of(herd).poses == start and @of(herd).hints.count == 0
   claim @of(herd).award == old @of(herd).award
   claim spares_others(old @entries, @entries, herd.code())
 
-  entry = Entry { ..@of(herd), poses: start }
-  keep(edit @entries, herd.code(), entry.with_hints(entry.which_hints().next_try()))
+  entry = @of(herd)
+  keep(edit @entries, herd.code(), Entry { ..entry, poses: start, hints: entry.hints.next_try() })
 }
 
 // `before` are the hints that the taker knows this try to have had already, as for `note`.
-pub fn Progress.note_hint(edit self, herd: Herd, before: HintTally = HintTally()) {
+pub fn Progress.note_hint(edit self, herd: Herd, before: HintTally = HintTally {}) {
   spec was = old @of(herd)
-  claim @of(herd).hints == max(was.hints, before.count) + 1
+  claim @of(herd).hints.count == max(was.hints.count, before.count) + 1
   claim @of(herd).award == was.award and @of(herd).poses == was.poses
   claim spares_others(old @entries, @entries, herd.code())
 
   entry = @of(herd)
-  hints = entry.which_hints().raised_to(before).with_one_more()
-  keep(edit @entries, herd.code(), entry.with_hints(hints))
+  hints = entry.hints.raised_to(before).with_one_more()
+  keep(edit @entries, herd.code(), Entry { ..entry, hints })
 }
 
 // Whether every herd but this one is as it was, apart from any wild ones beyond the 20 that are

@@ -1,4 +1,6 @@
 import ../puzzle/samples { dealt, with_zeke_at }
+import ./entry { Award }
+import ./hint_tally { Count }
 
 const pair = Herd.chapter(:pair)
 
@@ -25,11 +27,11 @@ test "a new try can earn the star, and can't lose it" {
     (1, [0, 0, 1], :star),
   ]
 
-  for (hints, hints_by_try, award) in tries {
+  for (count, listed, award) in tries {
     progress.start_over(pair, [])
-    for _ in 0..hints { progress.note_hint(pair) }
+    for _ in 0..count { progress.note_hint(pair) }
     progress.note(pair, [], true)
-    expect progress.of(pair) == Entry { hints, hints_by_try, award }
+    expect progress.of(pair) == Entry { hints: HintTally { count, listed }, award }
   }
 }
 
@@ -64,7 +66,10 @@ test "playing one of the seven, or a wild herd that's remembered, forgets nothin
 
 test "a save with too many wild herds is cut to 20, and keeps the one that's being played" {
   var progress = Progress {}
-  for seed in 0..30 { progress.entries["wild-3-{seed}"] = Entry { hints: 1 } }
+  for seed in 0..30 {
+    progress.entries["wild-3-{seed}"] = Entry { hints: HintTally { count: 1 } }
+  }
+
   progress.note(:wild(3, 2), [], true)
   expect wild_seeds(progress) == seeds(11, 30) + [2]
   expect progress.of(:wild(3, 2)).award == :solved
@@ -76,7 +81,7 @@ test "a wild herd that was played a moment ago isn't the one that's forgotten" {
   progress.note(:wild(3, 0), [Pose { x: 200, y: 200 }], false)
   progress.note_hint(:wild(3, 20))
   expect progress.of(:wild(3, 0))
-    == Entry { poses: [Pose { x: 200, y: 200 }], hints: 1, hints_by_try: [0, 1] }
+    == Entry { poses: [Pose { x: 200, y: 200 }], hints: HintTally { count: 1, listed: [0, 1] } }
 }
 
 type Seed = u32 where it < 30
@@ -97,7 +102,7 @@ test "the wild herds that are remembered are the 20 that were played last" (turn
 
 test "a herd that's in the save twice costs no other" {
   progress = Progress.read(`{"entries":{"1":{"award":"star"},"2":{"hints":1},"2":{"hints":2}}}`)
-  expect progress?.of(pair).award == :star and progress?.of(:chapter(:crowd)).hints == 2
+  expect progress?.of(pair).award == :star and progress?.of(:chapter(:crowd)).hints.count == 2
 }
 
 test "an entry is written back as it was read, even if its list of hints doesn't add up" {
@@ -148,8 +153,8 @@ test "the longest beast is the first of the longest wins, with the hints that it
         (x, y, tenths) = places[place]
         move_to(edit progress, puzzle, with_zeke_at(x, y))
         if tenths is some(length) {
-          hints_by_try = progress.of(pair).hints_by_try
-          wins.push((length, Beast { poses: with_zeke_at(x, y), hints, hints_by_try }))
+          tally = HintTally { count: hints, listed: progress.of(pair).hints.listed }
+          wins.push((length, Beast { poses: with_zeke_at(x, y), hints: tally }))
         }
       }
       :hint => {
@@ -181,7 +186,7 @@ test "a kept beast that doesn't win, or doesn't fit, gives way to any that does"
   off_the_plain = longest.map(pose => Pose { ..pose, x: pose.x - 100 })
   poses = each(with_zeke_at(520, 140), longest[..1].map(it => it), longest + longest, off_the_plain)
   var progress = Progress {}
-  progress.entries["1"] = Entry { longest: Beast { poses, hints: 0 } }
+  progress.entries["1"] = Entry { longest: Beast { poses, hints: HintTally {} } }
   move_to(edit progress, puzzle, shortest)
   expect progress.of(pair).longest?.poses == shortest
 }

@@ -186,7 +186,8 @@ fn full_save() -> Text {
   var played = Progress()
   wild = List.filled_by(20, seed => Herd.wild(2, u32(seed)))
   for i, herd in Chapter.all.map(it => Herd.chapter(it)) + wild {
-    played.note(herd, [Pose { x: i32(200 + i), y: 200 }], i % 3 > 0, hints: HintTally(i % 2))
+    hints = HintTally { count: i % 2 }
+    played.note(herd, [Pose { x: i32(200 + i), y: 200 }], i % 3 > 0, hints: hints)
   }
 
   json.encode(played)

@@ -38,7 +38,7 @@ pub type Session {
   history: History<Checkpoint> = History.new(),
 }
 
-pub fn Session.new(take board: Board, hints: HintTally = HintTally()) -> Session {
+pub fn Session.new(take board: Board, hints: HintTally = HintTally {}) -> Session {
   Session { board, hints }
 }
 

@@ -112,7 +112,7 @@ fn take_step(edit session: Session, step: Step) {
     :redo => session.redo()
     :start_over => session.start_over(start())
     :hint => session.raise_hints_to(session.hints.with_one_more())
-    :bring_back => session.bring_back(nudged(), HintTally())
+    :bring_back => session.bring_back(nudged(), HintTally {})
   }
 }
 

@@ -5,7 +5,7 @@ import ../rules/seam { Fit }
 import ../rules/verdict { Verdict }
 import ../zebra/body { Body }
 import ./beast { tenths_long }
-import ./progress { Award }
+import ./entry { Award }
 
 const names: List<Text> = ["Zara", "Zeke", "Ziggy", "Zola", "Zuri", "Zed", "Zinnia", "Zorro"]
 
