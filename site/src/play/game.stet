@@ -104,7 +104,7 @@ task follow_other_hints {
   restart on saved_hints()
 
   hints = saved_hints()
-  if hints.count >= @session.hints.count {
+  if hints.count >= @session.hints().count {
     @session.raise_hints_to(hints)
   } else if as_saved(@herd, @puzzle) is some(board) {
     take_up(board)
@@ -113,7 +113,7 @@ task follow_other_hints {
 
 fn take_up(board: Board) {
   hints = saved_hints()
-  if hints.count < @session.hints.count { @asked = none }
+  if hints.count < @session.hints().count { @asked = none }
   @session = Session(board, hints: hints)
 }
 
@@ -123,7 +123,7 @@ task save {
   restart on @herd, @poses
 
   if @poses != as_left(@herd, @puzzle).poses {
-    saved.note(@herd, @puzzle, @poses, @verdict.is_win, @session.hints)
+    saved.note(@herd, @puzzle, @poses, @verdict.is_win, @session.hints())
   } else if @verdict.is_win and @longest is none {
     // It was left won in an older save.
     saved.note_beast(@herd, @puzzle)
@@ -257,7 +257,7 @@ pub fn take_hint() {
     @asked = Asked { hint: found, goal, flags_before, flags_after }
 
     // The save has the last word on which try this is, since another tab may have begun one.
-    saved.note_hint(@herd, @session.hints)
+    saved.note_hint(@herd, @session.hints())
     @session.raise_hints_to(saved_hints())
   }
 }

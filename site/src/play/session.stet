@@ -2,12 +2,14 @@
 // try's hints, and what can be undone.
 import extra/undo { History }
 import ../point { Point, point }
+import ../puzzle/closed_angles { ClosedAngles }
 import ../puzzle/group { Group, Obstacle }
 import ../puzzle/puzzle { Puzzle }
 import ../puzzle/turn { Aim, Control, Turn }
 import ../rules/board { Board }
 import ../rules/pose { Pose }
 import ./hint_tally { HintTally }
+import ./tries { Tries }
 
 // `offset` goes from the pointer to the middle of the zebra, or of its knob.
 pub type Hold = body(offset: Point) | knob(offset: Point)
@@ -26,23 +28,21 @@ data Checkpoint { board: Board, tries_ended: Size }
 pub type Session {
   pub readonly board: Board,
   pub readonly chosen: Size = 0,
-  pub readonly hints: HintTally,
   // Why the last flip or tilt stopped short.
   pub readonly obstacle: Obstacle? = none,
-  // The hints of each try that was ended here. Undoing a Start over brings its share back.
-  set_aside: List<HintTally> = [],
+  tries: Tries,
   grip: Grip? = none,
   run: Run? = none,
-  // The last turn that was tried, and the tilts that were found to be closed to it.
-  ruled_out: (Turn, Set<Int>)? = none,
+  closed_angles: ClosedAngles = ClosedAngles(),
   history: History<Checkpoint> = History.new(),
 }
 
 pub fn Session.new(take board: Board, hints: HintTally = HintTally {}) -> Session {
-  Session { board, hints }
+  Session { board, tries: Tries(hints) }
 }
 
 pub fn Session.pose(self) -> Pose { @board.poses[@chosen] }
+pub fn Session.hints(self) -> HintTally { @tries.current }
 pub fn Session.is_dragging(self) -> Bool { @grip is not none }
 
 pub fn Session.can_undo(self) -> Bool {
@@ -58,11 +58,11 @@ pub fn Session.can_bring_back(self, poses: [Pose]) -> Bool {
 }
 
 fn Session.checkpoint(self) -> Checkpoint {
-  Checkpoint { board: @board, tries_ended: @set_aside.size }
+  Checkpoint { board: @board, tries_ended: @tries.ended.size }
 }
 
 fn Session.record(edit self, take before: Board) {
-  @history.record(Checkpoint { board: before, tries_ended: @set_aside.size })
+  @history.record(Checkpoint { board: before, tries_ended: @tries.ended.size })
 }
 
 fn Session.end_run(edit self) {
@@ -136,19 +136,22 @@ fn Session.tilt_to(edit self, degrees: Int) {
 
 pub fn Session.turn_to(edit self, puzzle: Puzzle, movers: [Bool], asked: Int, control: Control) {
   turn = @turn(movers)
+
+  // A lone zebra can't break up or run out of room, so there are no angles to judge. And unlike a
+  // group, it stops at the steepest tilt without a word.
   if turn.group.is_lone() { return @tilt_to(asked) }
   aim = Aim { control, now: @pose().tilt, asked }
-  var closed = if @ruled_out is some((last, tilts)) and last == turn { tilts } else { Set<Int>() }
-  if turn.toward(puzzle, aim, edit closed) is some(board) {
+  if @closed_angles.find_open(puzzle, turn, aim) is some(board) {
     @change(it => it = board, run: :tilting(turn.group.movers))
   }
 
   @obstacle = turn.obstacle(puzzle, aim, @pose().tilt)
-  @ruled_out = (turn, closed)
 }
 
 pub fn Session.flip(edit self, puzzle: Puzzle, movers: [Bool]) {
   group = @group(movers)
+
+  // A lone zebra's flip can't be refused, so it's spared the slow judging that a group's needs.
   if group.is_lone() { return @place(@pose().flipped()) }
   match group.flipped(puzzle) {
     :open(board) => @change(it => it = board)
@@ -161,14 +164,14 @@ pub fn Session.place(edit self, pose: Pose) {
   @change(it => it.place(zebra, pose))
 }
 
-pub fn Session.raise_hints_to(edit self, hints: HintTally) { @hints = @hints.raised_to(hints) }
+pub fn Session.raise_hints_to(edit self, hints: HintTally) { @tries.raise_to(hints) }
 
 // Goes back to an earlier win in one step. Its hints come too, or it would earn a new try the star.
 pub fn Session.bring_back(edit self, win: Board, hints: HintTally) {
   claim if old @is_dragging() or win.poses == old @board.poses {
     identical(self, old self)
   } else {
-    @board == win and @hints.count == max(old @hints.count, hints.count)
+    @board == win and @tries.current.count == max(old @tries.current.count, hints.count)
   }
 
   if not @can_bring_back(win.poses) { return }
@@ -181,8 +184,7 @@ pub fn Session.start_over(edit self, start: Board) {
   @cancel()
   @end_run()
   if @board == start { @forget_redo() } else { @change(it => it = start) }
-  @set_aside.push(@hints)
-  @hints = @hints.next_try()
+  @tries.begin_next()
 }
 
 // A History forgets what could be redone when it records a step, so this records the last again.
@@ -245,11 +247,15 @@ pub fn Session.cancel(edit self) {
 // In the middle of a drag, it's that drag which is undone, unless it has moved nothing.
 pub fn Session.undo(edit self) {
   // Joined tries have no fewer hints than any of them had, and none that was never taken.
-  claim @hints.count >= old @hints.count
-  claim every ended in (old @set_aside)[@set_aside.size..] { @hints.count >= ended.count }
+  claim @tries.current.count >= old @tries.current.count
+  claim every ended in (old @tries.ended)[@tries.ended.size..] {
+    @tries.current.count >= ended.count
+  }
+
   claim every taken: HintTally {
-    if (old @hints).are_among(taken) and every ended in old @set_aside { ended.are_among(taken) } {
-      @hints.are_among(taken)
+    if (old @tries.current).are_among(taken)
+        and every ended in old @tries.ended { ended.are_among(taken) } {
+      @tries.current.are_among(taken)
     }
   }
 
@@ -259,8 +265,7 @@ pub fn Session.undo(edit self) {
   if has_dragged { return }
   var back = @checkpoint()
   @history.undo(edit back)
-  for ended in @set_aside[back.tries_ended..] { @hints = @hints.joined(ended) }
-  @set_aside.truncate(back.tries_ended)
+  @tries.join_back_to(back.tries_ended)
   @board = back.board
 }
 

@@ -111,7 +111,7 @@ fn take_step(edit session: Session, step: Step) {
     :undo => session.undo()
     :redo => session.redo()
     :start_over => session.start_over(start())
-    :hint => session.raise_hints_to(session.hints.with_one_more())
+    :hint => session.raise_hints_to(session.hints().with_one_more())
     :bring_back => session.bring_back(nudged(), HintTally {})
   }
 }
@@ -228,7 +228,7 @@ fn Try.fill_from(edit self, others: [Int], most: Int) {
 fn expect_each_hint_counted_once(plays: [Play]) {
   var session = Session(start()), at = 0, taken = 0
   var tries: List<Try> = [Try { began_at: 0 }]
-  var beast = session.hints, beast_hints = List<Int>()
+  var beast = session.hints(), beast_hints = List<Int>()
   for play in plays {
     before = session.board
     match play {
@@ -237,7 +237,7 @@ fn expect_each_hint_counted_once(plays: [Play]) {
       :undo => session.undo()
       :redo => session.redo()
       :start_over => session.start_over(start())
-      :keep_beast => beast = session.hints
+      :keep_beast => beast = session.hints()
       :bring_back => session.bring_back(nudged(), beast)
     }
 
@@ -262,8 +262,8 @@ fn expect_each_hint_counted_once(plays: [Play]) {
       tries[tries.size - 1].fill_from(joined.hints, taken)
     }
 
-    expect session.hints.count <= taken
-    expect session.hints.count == tries[tries.size - 1].hints.size
+    expect session.hints().count <= taken
+    expect session.hints().count == tries[tries.size - 1].hints.size
     expect play != :start_over or not session.can_redo()
   }
 }
@@ -355,7 +355,7 @@ test "the angles that were ruled out for one turn aren't held against another" {
   for _ in 0..100 {
     if rng.chance(0.2) { session.end_tilts() }
     if rng.chance(0.1) { session.flip(puzzle, [true, true, false]) }
-    var forgetful = Session { ..session, ruled_out: none }
+    var forgetful = Session { ..session, closed_angles: ClosedAngles() }
     (asked, control) = (rng.between(-40, 40), Control.all[rng.below(2)])
     session.turn_to(puzzle, [true, true, false], asked, control)
     forgetful.turn_to(puzzle, [true, true, false], asked, control)

@@ -61,7 +61,7 @@ pub view Toolbar() {
       </Tool>
       <Tool
         label="Start over"
-        disabled={game.poses == game.puzzle.start and game.session.hints.count == 0}
+        disabled={game.poses == game.puzzle.start and game.session.hints().count == 0}
         on.click={game.start_over()}
       >
         <Icon name={icons.rotate_ccw}/>

@@ -79,7 +79,7 @@ view Portrait() {
     if game.longest is some(kept) {
       <p id="longest">{words.longest(game.puzzle.bodies, kept.poses, game.poses)}</p>
     }
-    <p id="help-taken" class="muted">{words.help_taken(game.session.hints.count)}</p>
+    <p id="help-taken" class="muted">{words.help_taken(game.session.hints().count)}</p>
     <footer>
       <button class="ghost" on.click={@is_open = false}>"Keep looking"</button>
       <button on.click={copy_link()}><Icon name={icons.share_2}/>"Copy a link"</button>
