@@ -1,29 +1,17 @@
-// One sitting at a puzzle: the board, the zebra that's chosen, the drag that's under way, this
-// try's hints, and what can be undone.
-import extra/undo { History }
-import ../point { Point, point }
+// One sitting at a puzzle. It makes the player's moves on the board, and keeps the drag, the tries
+// and the steps to undo in line with them.
+import ../point { Point }
 import ../puzzle/closed_angles { ClosedAngles }
 import ../puzzle/group { Group, Obstacle }
 import ../puzzle/puzzle { Puzzle }
 import ../puzzle/turn { Aim, Control, Turn }
 import ../rules/board { Board }
 import ../rules/pose { Pose }
+import ./grip { Grip, Hold }
 import ./hint_tally { HintTally }
+import ./move_kind { MoveKind }
 import ./tries { Tries }
-
-// `offset` goes from the pointer to the middle of the zebra, or of its knob.
-pub type Hold = body(offset: Point) | knob(offset: Point)
-
-// `turn` has the group that's being dragged, and is what any tilt in this drag is worked out from.
-data Grip { pointer: Int, hold: Hold, before: Board, turn: Turn }
-
-// A run of small changes of one kind, such as presses of an arrow key, is undone as one step. It's
-// only recorded when it ends, since it's no step at all if it comes back to where it began.
-type RunKind = sliding | tilting(movers: List<Bool>)
-data Run { kind: RunKind, before: Board }
-
-// What an Undo goes back to.
-data Checkpoint { board: Board, tries_ended: Size }
+import ./undo_log { Checkpoint, UndoLog }
 
 pub type Session {
   pub readonly board: Board,
@@ -32,9 +20,8 @@ pub type Session {
   pub readonly obstacle: Obstacle? = none,
   tries: Tries,
   grip: Grip? = none,
-  run: Run? = none,
+  undo_log: UndoLog = UndoLog(),
   closed_angles: ClosedAngles = ClosedAngles(),
-  history: History<Checkpoint> = History.new(),
 }
 
 pub fn Session.new(take board: Board, hints: HintTally = HintTally {}) -> Session {
@@ -45,48 +32,41 @@ pub fn Session.pose(self) -> Pose { @board.poses[@chosen] }
 pub fn Session.hints(self) -> HintTally { @tries.current }
 pub fn Session.is_dragging(self) -> Bool { @grip is not none }
 
-pub fn Session.can_undo(self) -> Bool {
-  @dragged() is not none or @run is not none or @history.can_undo()
-}
-
-pub fn Session.can_redo(self) -> Bool {
-  not @is_dragging() and @run is none and @history.can_redo()
-}
+pub fn Session.can_undo(self) -> Bool { @dragged() is not none or @undo_log.can_undo() }
+pub fn Session.can_redo(self) -> Bool { not @is_dragging() and @undo_log.can_redo() }
 
 pub fn Session.can_bring_back(self, poses: [Pose]) -> Bool {
   not @is_dragging() and poses != @board.poses
 }
 
-fn Session.checkpoint(self) -> Checkpoint {
-  Checkpoint { board: @board, tries_ended: @tries.ended.size }
-}
-
-fn Session.record(edit self, take before: Board) {
-  @history.record(Checkpoint { board: before, tries_ended: @tries.ended.size })
+fn Session.checkpoint(self, take board: Board) -> Checkpoint {
+  Checkpoint { board, tries_ended: @tries.ended.size }
 }
 
 fn Session.end_run(edit self) {
   @obstacle = none
-  if @run.take() is some(run) { @record(run.before) }
+  @undo_log.end_run()
 }
 
 // In the middle of a drag, everything acts on what's being dragged, in place of these `movers`.
+fn Session.moving(self, movers: [Bool]) -> [Bool] { @grip?.turn.group.movers else movers }
+
 fn Session.group(self, movers: [Bool]) -> Group {
-  Group { board: @board, zebra: @chosen, movers: @grip?.turn.group.movers else movers }
+  Group { board: @board, zebra: @chosen, movers: @moving(movers) }
 }
 
 // The turn that's under way, or else the one that these `movers` would begin.
 pub fn Session.turn(self, movers: [Bool]) -> Turn {
   if @grip is some(grip) { return grip.turn }
-  if @run is some(run) and run.kind is :tilting(turning) {
-    return Turn(Group { board: run.before, zebra: @chosen, movers: turning })
+  if @undo_log.run is some(run) and run.kind is :tilt(turning) {
+    return Turn(Group { board: run.before.board, zebra: @chosen, movers: turning })
   }
 
   Turn(@group(movers))
 }
 
 pub fn Session.end_tilts(edit self) {
-  if @run?.kind is some(:tilting(_)) { @end_run() }
+  if @undo_log.run?.kind is some(:tilt(_)) { @end_run() }
   @obstacle = none
 }
 
@@ -97,41 +77,33 @@ pub fn Session.choose(edit self, zebra: Size) {
   @end_run()
 }
 
-// A change in the middle of a drag, such as a turn of the wheel, is a part of that drag's step.
-fn Session.change(edit self, make_change: fn(edit Board), run: RunKind? = none) {
-  before = @board
-  make_change(edit @board)
-  if @board == before { return }
+// A move in the middle of a drag, such as a turn of the wheel, is a part of that drag's step.
+fn Session.move_to(edit self, take board: Board, take kind: MoveKind) {
+  if board == @board { return }
+  before = @checkpoint(replace(edit @board, board))
   @obstacle = none
-  if @grip is some(grip) {
-    // The turn goes along with a slide, and begins afresh after a flip.
-    turn = match run {
-      some(:tilting(_)) => grip.turn
-      some(:sliding) => Turn { ..grip.turn, x: @pose().x, y: @pose().y }
-      none => Turn(Group { ..grip.turn.group, board: @board })
-    }
-
-    @grip = Grip { ..grip, turn }
-    return
+  if edit @grip is some(grip) {
+    grip.follow(kind, @board)
+  } else {
+    @undo_log.add(kind, before, @board)
   }
+}
 
-  if @run is some(under_way) and under_way.kind == run {
-    if @board == under_way.before { @run = none }
-    return
-  }
-
-  @end_run()
-  if run is some(kind) { @run = Run { kind, before } } else { @record(before) }
+// The board as it would be with the chosen zebra in this pose.
+fn Session.placed(self, pose: Pose) -> Board {
+  var board = @board
+  board.place(@chosen, pose)
+  board
 }
 
 pub fn Session.nudge(edit self, movers: [Bool], dx: Int, dy: Int) {
-  group = @group(movers)
-  @change(it => it.slide(group.movers, dx, dy), run: :sliding)
+  var board = @board
+  board.slide(@moving(movers), dx, dy)
+  @move_to(board, :slide)
 }
 
 fn Session.tilt_to(edit self, degrees: Int) {
-  (zebra, pose) = (@chosen, @pose().tilted_to(degrees))
-  @change(it => it.place(zebra, pose), run: :tilting(@only_chosen()))
+  @move_to(@placed(@pose().tilted_to(degrees)), :tilt(@only_chosen()))
 }
 
 pub fn Session.turn_to(edit self, puzzle: Puzzle, movers: [Bool], asked: Int, control: Control) {
@@ -142,7 +114,7 @@ pub fn Session.turn_to(edit self, puzzle: Puzzle, movers: [Bool], asked: Int, co
   if turn.group.is_lone() { return @tilt_to(asked) }
   aim = Aim { control, now: @pose().tilt, asked }
   if @closed_angles.find_open(puzzle, turn, aim) is some(board) {
-    @change(it => it = board, run: :tilting(turn.group.movers))
+    @move_to(board, :tilt(turn.group.movers))
   }
 
   @obstacle = turn.obstacle(puzzle, aim, @pose().tilt)
@@ -154,15 +126,12 @@ pub fn Session.flip(edit self, puzzle: Puzzle, movers: [Bool]) {
   // A lone zebra's flip can't be refused, so it's spared the slow judging that a group's needs.
   if group.is_lone() { return @place(@pose().flipped()) }
   match group.flipped(puzzle) {
-    :open(board) => @change(it => it = board)
+    :open(board) => @move_to(board, :jump)
     :closed(why) => @obstacle = why
   }
 }
 
-pub fn Session.place(edit self, pose: Pose) {
-  zebra = @chosen
-  @change(it => it.place(zebra, pose))
-}
+pub fn Session.place(edit self, pose: Pose) { @move_to(@placed(pose), :jump) }
 
 pub fn Session.raise_hints_to(edit self, hints: HintTally) { @tries.raise_to(hints) }
 
@@ -175,7 +144,7 @@ pub fn Session.bring_back(edit self, win: Board, hints: HintTally) {
   }
 
   if not @can_bring_back(win.poses) { return }
-  @change(it => it = win)
+  @move_to(win, :jump)
   @raise_hints_to(hints)
 }
 
@@ -183,14 +152,8 @@ pub fn Session.bring_back(edit self, win: Board, hints: HintTally) {
 pub fn Session.start_over(edit self, start: Board) {
   @cancel()
   @end_run()
-  if @board == start { @forget_redo() } else { @change(it => it = start) }
+  if @board == start { @undo_log.forget_redo(@checkpoint(start)) } else { @move_to(start, :jump) }
   @tries.begin_next()
-}
-
-// A History forgets what could be redone when it records a step, so this records the last again.
-fn Session.forget_redo(edit self) {
-  var last = @checkpoint()
-  if @history.undo(edit last) { @history.record(last) } else { @history.clear() }
 }
 
 // A second finger is ignored while the first is down.
@@ -205,19 +168,11 @@ pub fn Session.is_held_by(self, pointer: Int) -> Bool { @grip?.pointer == pointe
 // Slides whatever is held by its body, to follow the pointer.
 pub fn Session.drag_to(edit self, place: Point) {
   grip = @grip else return
-  :body(offset) = grip.hold else return
-  way = place - @pose().center() + offset
-  @nudge(grip.turn.group.movers, way.x.round().to_int_clamped(), way.y.round().to_int_clamped())
+  (dx, dy) = grip.wanted_slide(place, @pose()) else return
+  @nudge(grip.turn.group.movers, dx, dy)
 }
 
-// The tilt that the pointer asks for, if it holds the knob. It's measured from the turn's own
-// middle, so a group that slides in from an edge doesn't change it.
-pub fn Session.knob_tilt(self, place: Point) -> Int? {
-  grip = try @grip
-  :knob(offset) = grip.hold else return none
-  stalk = place - point(F64(grip.turn.x), F64(grip.turn.y)) + offset
-  stalk.x.atan2(-stalk.y).to_degrees().round().to_int_clamped()
-}
+pub fn Session.knob_tilt(self, place: Point) -> Int? { @grip?.wanted_tilt(place) }
 
 pub fn Session.only_chosen(self) -> List<Bool> {
   List.filled_by(@board.poses.size, zebra => zebra == @chosen)
@@ -234,7 +189,7 @@ pub fn Session.release(edit self, take at_rest: Board) {
   grip = @grip.take() else return
   if at_rest != @board { @obstacle = none }
   @board = at_rest
-  if @board != grip.before { @record(grip.before) }
+  if @board != grip.before { @undo_log.add(:jump, @checkpoint(grip.before), @board) }
 }
 
 // Puts back whatever is being dragged.
@@ -263,8 +218,7 @@ pub fn Session.undo(edit self) {
   @cancel()
   @end_run()
   if has_dragged { return }
-  var back = @checkpoint()
-  @history.undo(edit back)
+  back = @undo_log.undo(@checkpoint(@board))
   @tries.join_back_to(back.tries_ended)
   @board = back.board
 }
@@ -273,7 +227,6 @@ pub fn Session.undo(edit self) {
 pub fn Session.redo(edit self) {
   @end_run()
   if not @can_redo() { return }
-  var ahead = @checkpoint()
-  @history.redo(edit ahead)
+  ahead = @undo_log.redo(@checkpoint(copy @board))
   @board = ahead.board
 }
