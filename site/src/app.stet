@@ -1,9 +1,9 @@
 import widgets/toasts { ToastList }
 import widgets/tooltips { Tooltips }
-import ./views/victory { Victory }
 import ./play/game
 import ./play/keys
 import ./play/saved
+import ./play/sync  // Its tasks start with the page.
 import ./views/header { Header }
 import ./views/herd { HerdList, SeamList }
 import ./views/lion { Lion }
@@ -12,6 +12,7 @@ import ./views/notices { Notices }
 import ./views/plain_view { PlainView }
 import ./views/steady
 import ./views/toolbar { Toolbar }
+import ./views/victory { Victory }
 
 // No other code can write to the save, and so none can wipe it.
 claim never uses Storage.set except [saved.save]

@@ -1,11 +1,10 @@
 // The page's state, and all that the player can do to it.
 import router
-import ../picture/hide { Hide }
-import ../picture/scene { Scene, knob_place }
+import ../picture/scene { knob_place }
 import ../point { Point }
 import ../puzzle/group { Group }
 import ../puzzle/hint { Hint, find, followed }
-import ../puzzle/puzzle { Puzzle, deal }
+import ../puzzle/puzzle { deal }
 import ../puzzle/settle { settle }
 import ../rules/board { Board }
 import ../rules/pose { Pose }
@@ -13,7 +12,6 @@ import ../rules/survey
 import ../rules/verdict { judge }
 import ./beast { checked }
 import ./herds { Herd }
-import ./hint_tally { HintTally }
 import ./saved
 import ./session { Session }
 
@@ -28,9 +26,8 @@ const hint_pull = 30.0
 var default_herd = Herd.chapter(saved.progress.first_unsolved())
 
 pub var herd = wanted_herd()
-pub var puzzle = deal(@herd.recipe())
-pub var hides = @puzzle.bodies.map(body => Hide(body))
-pub var session = Session(as_left(@herd, @puzzle), hints: saved_hints())
+pub live puzzle = deal(@herd.recipe())
+pub var session = session_as_left()
 pub var moves_groups = false
 
 // A hint is only good while the other zebras stay where they were when it was asked for.
@@ -49,90 +46,31 @@ live kept_beast = saved.progress.of(@herd).longest
 pub live longest = checked(@puzzle, @kept_beast)
 pub live can_bring_back_longest = @longest is some(kept) and @session.can_bring_back(kept.poses)
 
-pub live scene = Scene {
-  plain: @puzzle.plain,
-  poses: @poses,
-  seams: @sighting.seams,
-  strictness: @puzzle.strictness,
-  verdict: @verdict,
-  chosen: @session.chosen,
-  movers: @session.turn(movers()).group.movers,
-  hint: @hint,
-}
-
 // An address may name no herd, or one that doesn't exist.
 fn wanted_herd() -> Herd {
   Herd.from_code(router.query("herd") else "") else @default_herd
 }
 
+fn session_as_left() -> Session {
+  Session(saved.board_or_start(@herd, @puzzle), hints: saved.hints(@herd))
+}
+
 task follow_address {
   restart on router.url
 
-  if wanted_herd() != @herd { open(wanted_herd()) }
-}
-
-fn open(wanted: Herd) {
-  @herd = wanted
-  @puzzle = deal(wanted.recipe())
-  @hides = @puzzle.bodies.map(body => Hide(body))
-  @session = Session(as_left(@herd, @puzzle), hints: saved_hints())
+  if wanted_herd() == @herd { return }
+  @herd = wanted_herd()
+  @session = session_as_left()
   @asked = none
 }
 
-// It's none for a herd that has no moves saved, or whose save was edited by hand and doesn't fit.
-fn as_saved(which: Herd, dealt: Puzzle) -> Board? {
-  left = saved.progress.of(which).poses
-  if left.size == dealt.start.size { Board.of(dealt.plain, left) } else { none }
+// Begins again from the save, with no drag and nothing to undo.
+pub fn take_up_save() {
+  if saved.hints(@herd).count < @session.hints().count { @asked = none }
+  @session = session_as_left()
 }
 
-fn as_left(which: Herd, dealt: Puzzle) -> Board { as_saved(which, dealt) else start_of(dealt) }
-
-fn saved_hints() -> HintTally { saved.progress.of(@herd).hints }
-
-// Another tab may be playing this herd too. Its moves replace the board here, along with any drag
-// and all that could be undone, since each of those would be saved over them.
-task follow_other_tabs {
-  restart on saved.progress.of(@herd).poses
-
-  board = as_saved(@herd, @puzzle) else return
-  if board.poses != @poses { take_up(board) }
-}
-
-// The hints go down at another tab's Start over, which may move no zebra. They also go if the herd
-// is forgotten, but then there's no board to take up, and this one keeps its hints.
-task follow_other_hints {
-  restart on saved_hints()
-
-  hints = saved_hints()
-  if hints.count >= @session.hints().count {
-    @session.raise_hints_to(hints)
-  } else if as_saved(@herd, @puzzle) is some(board) {
-    take_up(board)
-  }
-}
-
-fn take_up(board: Board) {
-  hints = saved_hints()
-  if hints.count < @session.hints().count { @asked = none }
-  @session = Session(board, hints: hints)
-}
-
-// A drag isn't saved until it ends, since it may yet be canceled.
-task save {
-  run while not @session.is_dragging()
-  restart on @herd, @poses
-
-  if @poses != as_left(@herd, @puzzle).poses {
-    saved.note(@herd, @puzzle, @poses, @verdict.is_win, @session.hints())
-  } else if @verdict.is_win and @longest is none {
-    // It was left won in an older save.
-    saved.note_beast(@herd, @puzzle)
-  }
-}
-
-fn start_of(dealt: Puzzle) -> Board {
-  Board.of(dealt.plain, dealt.start) else panic("a puzzle starts on its plain")
-}
+pub fn take_up_saved_hints() { @session.raise_hints_to(saved.hints(@herd)) }
 
 pub fn zebra_at(place: Point) -> Size? {
   survey.zebra_at(place, @puzzle.bodies, @poses)
@@ -145,7 +83,7 @@ pub fn is_on_knob(place: Point, scale: F64) -> Bool {
 }
 
 // The zebras that move when the chosen one does.
-fn movers() -> List<Bool> {
+pub fn movers() -> List<Bool> {
   (leaders, chosen) = (@verdict.leaders, @session.chosen)
   if @moves_groups {
     leaders.map(leader => leader == leaders[chosen])
@@ -218,7 +156,7 @@ pub fn toggle_groups() {
 }
 
 pub fn start_over() {
-  @session.start_over(start_of(@puzzle))
+  @session.start_over(@puzzle.start_board())
   @asked = none
   saved.start_over(@herd, @puzzle.start)
 }
@@ -258,6 +196,6 @@ pub fn take_hint() {
 
     // The save has the last word on which try this is, since another tab may have begun one.
     saved.note_hint(@herd, @session.hints())
-    @session.raise_hints_to(saved_hints())
+    take_up_saved_hints()
   }
 }

@@ -1,6 +1,7 @@
 // Keeps the player's progress in the browser.
 import storage
 import ../puzzle/puzzle { Puzzle }
+import ../rules/board { Board }
 import ../rules/pose { Pose }
 import ./herds { Herd }
 import ./hint_tally { HintTally }
@@ -8,6 +9,18 @@ import ./progress { Progress }
 
 live slot = storage.slot("progress", Progress(), from_text: Progress.read)
 pub live progress = @slot.value
+
+// It's none for a herd that has no moves saved, or whose save was edited by hand and doesn't fit.
+pub fn board(which: Herd, puzzle: Puzzle) -> Board? {
+  left = @progress.of(which).poses
+  if left.size == puzzle.start.size { Board.of(puzzle.plain, left) } else { none }
+}
+
+pub fn board_or_start(which: Herd, puzzle: Puzzle) -> Board {
+  board(which, puzzle) else puzzle.start_board()
+}
+
+pub fn hints(which: Herd) -> HintTally { @progress.of(which).hints }
 
 type Deed =
   | move(puzzle: read Puzzle, poses: List<Pose>, is_win: Bool, hints: HintTally)

@@ -1,6 +1,7 @@
 // Deals a herd that can be solved. It huddles the zebras, lets their stripes grow together where
 // they overlap, and then scatters them.
 import random
+import ../rules/board { Board }
 import ../rules/pose { Frame, Plain, Pose }
 import ../rules/seam { Strictness }
 import ../rules/survey
@@ -35,6 +36,10 @@ pub fn Puzzle.judge(self, poses: [Pose]) -> Verdict {
   claim result == verdict.judge(survey.look(@bodies, poses), @strictness)
 
   rule_on(@bodies, poses, @strictness)
+}
+
+pub fn Puzzle.start_board(self) -> Board {
+  Board.of(@plain, @start) else panic("a puzzle starts on its plain")
 }
 
 // A small herd has a small plain, so its zebras are drawn larger.

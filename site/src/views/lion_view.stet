@@ -5,18 +5,19 @@ import ../picture/lion_picture
 import ../picture/pen { fresh_pen }
 import ../picture/tags { Painted }
 import ../play/game
+import ./pictures
 
 pub view LionView(id: HtmlName) {
   var width = 0
   var painted: List<Painted> = []
 
   task paint {
-    restart on game.scene, @width
+    restart on pictures.scene, @width
 
     await next_draw()
     canvas = document.get_element_by_id(id)?.as<HTMLCanvasElement>() else return
-    pen = fresh_pen(canvas, game.scene.plain) else return
-    @painted = lion_picture.draw(pen, game.scene, game.hides)
+    pen = fresh_pen(canvas, pictures.scene.plain) else return
+    @painted = lion_picture.draw(pen, pictures.scene, pictures.hides)
   }
 
   <canvas

@@ -7,6 +7,7 @@ import ../picture/tags { Painted }
 import ../play/game
 import ../point { Point, point }
 import ../rules/pose { Pose }
+import ./pictures
 import ./steady
 
 // How far the wheel turns for each degree. A mouse's notch is about 100, and a trackpad's far less.
@@ -47,12 +48,12 @@ pub view PlainView() {
   var presses_since_drag = 0
 
   task paint {
-    restart on game.scene, @width
+    restart on pictures.scene, @width
 
     await next_draw()
     canvas = document.element("canvas#plain")
-    pen = fresh_pen(canvas, game.scene.plain) else return
-    @painted = plain_picture.draw(pen, game.scene, game.hides)
+    pen = fresh_pen(canvas, pictures.scene.plain) else return
+    @painted = plain_picture.draw(pen, pictures.scene, pictures.hides)
   }
 
   fn press(event: PointerEvent) {

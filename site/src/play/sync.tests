@@ -2,6 +2,7 @@ import random
 import test_tabs { css }
 import ../helpers { Player, first_herd, play }
 import ../point { point }
+import ../rules/pose { Pose }
 
 with test_tabs
 
