@@ -1,6 +1,8 @@
 // The keyboard's shortcuts.
 import widgets/shortcuts { Command, Keys }
 import ./game
+import ./longest
+import ./outline
 
 pub type Order =
   | next_zebra
@@ -56,10 +58,10 @@ pub fn press(event: KeyEvent) {
     :tilt(degrees) => game.tilt_by(degrees)
     :flip => game.flip()
     :toggle_groups => game.toggle_groups()
-    :hint => if not event.repeat { game.take_hint() }
+    :hint => if not event.repeat { outline.take_hint() }
     :undo => game.undo()
     :redo => game.redo()
-    :longest => game.bring_back_longest()
+    :longest => longest.bring_back()
     :cancel_drag => game.cancel_drag()
   }
 }

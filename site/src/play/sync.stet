@@ -1,5 +1,6 @@
 // Keeps the game and the save in step: it saves this tab's moves, and follows other tabs'.
 import ./game
+import ./longest
 import ./saved
 
 // Another tab may be playing this herd too. Its moves replace the board here, along with any drag
@@ -30,7 +31,7 @@ task save {
 
   if game.poses != saved.board_or_start(game.herd, game.puzzle).poses {
     saved.note(game.herd, game.puzzle, game.poses, game.verdict.is_win, game.session.hints())
-  } else if game.verdict.is_win and game.longest is none {
+  } else if game.verdict.is_win and longest.beast is none {
     // It was left won in an older save.
     saved.note_beast(game.herd, game.puzzle)
   }

@@ -2,6 +2,7 @@
 import ../picture/hide { Hide }
 import ../picture/scene { Scene }
 import ../play/game
+import ../play/outline
 
 pub live scene = Scene {
   plain: game.puzzle.plain,
@@ -11,7 +12,7 @@ pub live scene = Scene {
   verdict: game.verdict,
   chosen: game.session.chosen,
   movers: game.session.turn(game.movers()).group.movers,
-  hint: game.hint,
+  hint: outline.hint,
 }
 
 // Only the browser can make these, so they can't be a live value.

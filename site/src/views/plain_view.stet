@@ -5,6 +5,7 @@ import ../picture/pen { fresh_pen }
 import ../picture/plain_picture
 import ../picture/tags { Painted }
 import ../play/game
+import ../play/hand
 import ../point { Point, point }
 import ../rules/pose { Pose }
 import ./pictures
@@ -33,7 +34,7 @@ fn place_of(event: PointerEvent) -> Point { point(event.x, event.y) * scale_of(e
 
 // Chooses the zebra that's under the pointer, and returns false if there's none.
 fn choose_at(event: PointerEvent) -> Bool {
-  zebra = game.zebra_at(place_of(event)) else return false
+  zebra = hand.zebra_at(place_of(event)) else return false
   game.choose(zebra)
   true
 }
@@ -61,7 +62,7 @@ pub view PlainView() {
     @pressed_at = on_screen(event)
     @presses_since_drag += 1
     steady.hold()
-    game.grab(event.id, place_of(event), scale_of(event))
+    hand.grab(event.id, place_of(event), scale_of(event))
   }
 
   fn follow(event: PointerEvent) {
@@ -69,14 +70,14 @@ pub view PlainView() {
       @presses_since_drag = 0
     }
 
-    game.drag(event.id, place_of(event))
-    @can_grab = game.zebra_at(place_of(event)) is not none
-      or game.is_on_knob(place_of(event), scale_of(event))
+    hand.drag(event.id, place_of(event))
+    @can_grab = hand.zebra_at(place_of(event)) is not none
+      or hand.is_on_knob(place_of(event), scale_of(event))
   }
 
   fn let_go(event: PointerEvent) {
     @pressed_at = none
-    game.release(event.id)
+    hand.release(event.id)
   }
 
   // The browser reports a double click even if one of its presses was a drag.
@@ -108,7 +109,7 @@ pub view PlainView() {
     on.pointerdown={press(event)}
     on.pointermove={follow(event)}
     on.pointerup={let_go(event)}
-    on.pointercancel={game.lose_grip(event.id)}
+    on.pointercancel={hand.lose_grip(event.id)}
     on.dblclick={double_click(event)}
     on.wheel={turn_wheel(event)}
   ></canvas>

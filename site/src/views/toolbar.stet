@@ -1,6 +1,8 @@
 // The controls under the plain, which act on the chosen zebra or its group.
 import icons { Icon }
 import ../play/game
+import ../play/longest
+import ../play/outline
 import ../rules/pose { steepest_tilt }
 
 // Left to itself, the slider would point at the next degree, and so never get past a closed angle.
@@ -44,9 +46,9 @@ pub view Toolbar() {
       data-tip="Drop the zebra on its outline, or press again"
       data-tip-keys="H"
       disabled={game.verdict.is_win}
-      on.click={game.take_hint()}
+      on.click={outline.take_hint()}
     >
-      if game.hint is none {
+      if outline.hint is none {
         <Icon name={icons.lightbulb}/>"Hint"
       } else {
         <Icon name={icons.footprints}/>"Walk there"
@@ -69,8 +71,8 @@ pub view Toolbar() {
       <Tool
         label="My longest"
         data-tip-keys="L"
-        disabled={not game.can_bring_back_longest}
-        on.click={game.bring_back_longest()}
+        disabled={not longest.can_bring_back}
+        on.click={longest.bring_back()}
       >
         <Icon name={icons.trophy}/>
       </Tool>

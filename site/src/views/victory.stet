@@ -4,6 +4,7 @@ import icons { Icon }
 import widgets/dialog { Dialog }
 import widgets/toasts
 import ../play/game
+import ../play/longest
 import ../play/words
 import ./header { go_to, go_wild }
 import ./lion { Face }
@@ -76,7 +77,7 @@ view Portrait() {
     </div>
     <h2>"One enormous animal"</h2>
     <p id="beast">"{words.beast(game.puzzle.bodies, game.poses)} The lion thinks better of it."</p>
-    if game.longest is some(kept) {
+    if longest.beast is some(kept) {
       <p id="longest">{words.longest(game.puzzle.bodies, kept.poses, game.poses)}</p>
     }
     <p id="help-taken" class="muted">{words.help_taken(game.session.hints().count)}</p>
