@@ -22,10 +22,6 @@ html, body { background: var(--night) }
   background: none;
 }
 
-/* In a drag the page can't be scrolled, and keeps the measures that views/steady.stet took. */
-html:has(#plain.grabbing) { overflow: hidden; overflow-anchor: none }
-.game:has(#plain.grabbing) { width: var(--page-width); margin-left: var(--page-left) }
-
 main { display: grid; grid-template-columns: minmax(0, 2fr) minmax(0, 1fr); gap: 12px 18px }
 .field, .watch { display: grid; grid-template-columns: minmax(0, 1fr); gap: 12px; align-content: start }
 .watch { container-type: inline-size }
@@ -38,7 +34,7 @@ canvas { display: block; width: 100%; aspect-ratio: 3 / 2; border-radius: var(--
 .stage { margin: 0 }
 .caption { margin: 0; padding: 0 4px; color: #ead9c3; font: 0.85rem / 1.4rem var(--font-sans) }
 
-/* The row above the plain keeps its size, so that the plain never moves under a dragging hand. */
+/* The row above the plain keeps its size, for the reason that views/steady.stet gives. */
 .arena { display: grid; grid-template: 2.25rem auto / minmax(0, auto) minmax(0, 1fr) auto; align-items: end }
 .arena .caption { padding-bottom: 4px; line-height: 1rem }
 #plain { grid-area: 2 / 1 / auto / -1 }
@@ -48,13 +44,13 @@ canvas { display: block; width: 100%; aspect-ratio: 3 / 2; border-radius: var(--
 
 .panel { padding: 12px 16px; border-radius: var(--radius); background: var(--panel) }
 
-/* In one column, the lion and his view go above the plain, where a dragging hand can't hide them. */
+/* In one column, the lion and his view go above the plain, where a dragging hand can't hide them.
+   views/steady.css has a rule for the same screens. */
 @media (max-width: 860px) and (orientation: portrait), (max-width: 600px) {
   .game { padding: 8px }
   main { grid-template-columns: minmax(0, 1fr); gap: 10px }
   .watch { display: contents }
   .lion, .sight { order: -1 }
-  .game:has(#plain.grabbing) .lion { height: var(--lion-height); align-content: center }
 
   /* His view takes the height that's left by the plain, its controls and all that's above. */
   .sight { justify-self: center; width: clamp(60%, (100svh - var(--taken)) * 1.5 - 100vw, 100%) }

@@ -10,7 +10,7 @@ import ./views/lion { Lion }
 import ./views/lion_view { LionView }
 import ./views/notices { Notices }
 import ./views/plain_view { PlainView }
-import ./views/steady
+import ./views/steady { SteadyPage }
 import ./views/toolbar { Toolbar }
 import ./views/victory { Victory }
 
@@ -18,14 +18,7 @@ import ./views/victory { Victory }
 claim never uses Storage.set except [saved.save]
 
 view Page() {
-  <div
-    class="game dark"
-    style.min-height="{steady.least_page_height}px"
-    style.--page-left="{steady.page_left}px"
-    style.--page-width="{steady.page_width}px"
-    style.--lion-height="{steady.lion_height}px"
-    on.keydown={keys.press(event)}
-  >
+  <SteadyPage on.keydown={keys.press(value)}>
     <Header/>
     <main>
       <div class="field">
@@ -49,5 +42,5 @@ view Page() {
     </main>
     <Tooltips/>
     <ToastList/>
-  </div>
+  </SteadyPage>
 }

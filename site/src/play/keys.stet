@@ -48,9 +48,6 @@ const larger_steps: List<Command<Order>> = [
 var listener = shortcuts.Listener()
 
 pub fn press(event: KeyEvent) {
-  // The page would scroll to whatever got the focus, and take the plain from under the hand.
-  if event.key == "Tab" and game.session.is_dragging() { event.prevent_default() }
-
   order = @listener.press(event, main_commands + larger_steps) else return
   match order {
     :next_zebra => game.choose_next()

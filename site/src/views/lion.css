@@ -3,7 +3,8 @@
 .tally { font: 1.2rem / 1.1 var(--font-heading) }
 #count { display: inline-block; font-size: 2.6rem; color: var(--primary-text); animation: pop 0.35s }
 
-/* This keeps room for his longest remark, so that nothing moves in the middle of a drag. */
+/* This keeps room for two lines. On the narrowest screens a remark can take more, and there it's
+   steady.stet that keeps the plain still in a drag. */
 #remark { min-height: 3em; margin-top: 4px; font-style: italic; color: #ead9c3 }
 
 @keyframes pop { from { scale: 1.5 } }

@@ -1,20 +1,47 @@
-// Keeps the plain still under a hand, while all that's round it grows and shrinks. style.css holds
-// the page to these measures, and stops it from being scrolled in a drag.
+// Keeps the plain still from a press to its release, while all that's round it grows and shrinks.
+// These are all the things that could move it, and what stops each:
+// - The page gets shorter, and scrolls back to fill the screen. It keeps `least_page_height`.
+// - The wheel or a key scrolls the page. steady.css turns scrolling off in a drag.
+// - That takes the scroll bar away, which widens the page. It keeps `page_left` and `page_width`.
+// - Tab scrolls to whatever gets the focus. `ignore_tab` stops it in a drag.
+// - In one column the lion is above the plain, and his remark takes another line. He keeps
+//   `lion_height`.
+// - A notice or a win's buttons appear above the plain. Their row, which is in `.arena` in
+//   style.css, always has the same height.
 import browser
 import page
+import ../play/game
 
-// A page that got shorter than this would scroll back to fill the screen. It outlasts the press, so
-// that the plain doesn't jump between the halves of a double click either.
-pub var least_page_height = 0.0
+// This outlasts the press, so that the plain doesn't jump between the halves of a double click
+// either.
+var least_page_height = 0.0
 
-// A scroll bar that comes or goes would change these.
-pub var page_left = 0.0
-pub var page_width = 0.0
+var page_left = 0.0
+var page_width = 0.0
+var lion_height = 0.0
 
-// In one column the lion is above the plain, and his remark may take another line.
-pub var lion_height = 0.0
+// The page's outermost element, which passes the measures on to steady.css.
+pub view SteadyPage(children: view(), on.keydown: KeyEvent) {
+  <div
+    class="game dark"
+    style.min-height="{@least_page_height}px"
+    style.--page-left="{@page_left}px"
+    style.--page-width="{@page_width}px"
+    style.--lion-height="{@lion_height}px"
+    on.keydown={
+      ignore_tab(event)
+      on.keydown(event)
+    }
+  >
+    children()
+  </div>
+}
 
-// Call this at a press, before it changes anything.
+fn ignore_tab(event: KeyEvent) {
+  if event.key == "Tab" and game.session.is_dragging() { event.prevent_default() }
+}
+
+// Takes the measures. Call this at a press, before it changes anything.
 pub fn hold() {
   whole = page.rect(".game") else panic("the page is always there")
   lion = page.rect(".lion") else panic("the lion is always there")
