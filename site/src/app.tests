@@ -1,6 +1,6 @@
 // The page as a whole. Each subject has a file of its own.
-import test_tabs
-import ./helpers { first_herd, play }
+import test_tabs { css, open_tab }
+import ./helpers { DialogLines, Player, first_herd, play }
 import ./point { point }
 import ./rules/pose { Pose }
 
@@ -38,4 +38,23 @@ test "the largest herd can be dragged about and solved by hints" {
 test "random clicks and keys break nothing" {
   set_time_limit(120s)
   first_herd().tab.run_random_steps(60)
+}
+
+test "the first game goes as README.md shows" {
+  set_time_limit(120s)
+  player = Player(open_tab("/"))
+  tab = player.tab
+  expect tab.is_visible("Two by Two") and tab.texts(css(".tally")) == ["He counts 2"]
+  for button in ["Hint", "Walk there"] { tab.click(button) }
+  expect tab.texts(css(".seams li")) == ["Zara 100% merged"] and player.count() == "1"
+  expect player.read_dialog() == DialogLines {
+    beast: "It has 2 heads and 8 legs, and is 2.7 meters long. The lion thinks better of it.",
+    longest: "Your longest yet",
+    help_taken: "Solved with 1 hint",
+  }
+
+  where_he_walked = player.poses()[1].center()
+  tab.click("Start over")
+  player.drag(player.puzzle.start[1].center(), where_he_walked)
+  expect player.read_dialog().help_taken == "★ Solved without a hint"
 }

@@ -61,7 +61,7 @@ test "an address that names no herd gets the first" {
   expect open_tab("/?herd=wild-99-x").texts(css("#title")) == ["Two by Two"]
 }
 
-test "it gets the first that's unsolved, or the first of all once all seven are solved" {
+test "with no herd named, the first unsolved one opens, or the first once all are solved" {
   (solved, address, title) =
     each(("124", "/?herd=9", "A Square Meal"), ("1234567", "/", "Two by Two"))
   var entries = List<Text>()
