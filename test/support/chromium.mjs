@@ -74,6 +74,8 @@ export async function withTab(use) {
     chromium.kill();
     await exited;
     server.close();
-    fs.rmSync(profile, { recursive: true, force: true, maxRetries: 10 });
+
+    // Chromium's helpers may still be writing there, and only this form lists the files again.
+    await fs.promises.rm(profile, { recursive: true, force: true, maxRetries: 10 });
   }
 }
